@@ -1,0 +1,32 @@
+import server/scenarios { anonymous, kill, start }
+import ./scenes { admin, sign_up, with_server }
+
+with scenarios
+
+test "releases are numbered in order, even across a crash" {
+  with_server(() => {
+    dee = admin()
+    expect dee.post("/releases", `{"name":"Launch","date":"2026-01-01"}`).int_at("number") == 1
+    kill()
+    start([])
+    expect dee.post("/releases", `{"name":"Hotfix","date":"2026-01-01"}`).int_at("number") == 2
+  })
+}
+
+test "a release can't be dated in the future, or before the latest one" {
+  with_server(() => {
+    dee = admin()
+    expect dee.post("/releases", `{"name":"Typo","date":"2072-03-01"}`).status() == 400
+    expect dee.post("/releases", `{"name":"Today","date":"2027-03-01"}`).status() == 201
+    late = dee.post("/releases", `{"name":"Late","date":"2027-02-28"}`)
+    expect late.status() == 409 and late.text_at("error") == "out_of_order"
+  })
+}
+
+test "only a designer publishes a release" {
+  with_server(() => {
+    release = `{"name":"Launch","date":"2026-01-01"}`
+    expect anonymous().post("/releases", release).status() == 401
+    expect sign_up("ann").post("/releases", release).status() == 403
+  })
+}
