@@ -2,14 +2,23 @@
 import error
 import time
 import server/store
+import ./edits { Edit, Refusal }
+import ./features { Feature, Id, Name }
 
-pub type Name = Text where not it.is_blank() and it.size <= 120, "must have 1 to 120 bytes"
+// This counts the features that have left the game too.
+pub const max_features = 5_000
 
-pub data Release { name: Name, date: time.Date }
+pub data Release { name: Name, date: time.Date, changes: List<Edit> }
 
 pub type Catalog {
   // Releases are numbered from 1. Release 0 stands for the time before the game had anything.
   pub readonly releases: store.Table<Int, Release> = store.Table(),
+
+  // Each feature as it was left by each release that touched it.
+  pub readonly versions: store.Table<(Text, Int), Feature> = store.Table(),
+
+  // The last of those for each feature.
+  pub readonly latest: store.Table<Text, Feature> = store.Table(),
 }
 
 pub Catalog is store.Tables
@@ -18,7 +27,23 @@ pub fn Catalog.new() -> Catalog { Catalog {} }
 
 pub fn Catalog.latest_release(self) -> Size { @releases.size() }
 
-// Adds the next release, and returns its number.
+pub fn Catalog.is_live(self, id: Str) -> Bool {
+  @latest.read(id, feature => feature.is_live()) == true
+}
+
+// Returns the feature as it was just after that release, or none if it wasn't in the game.
+pub fn Catalog.feature_at(self, id: Str, release: Int) -> Feature? {
+  claim if result is some(feature) { feature.is_live() }
+
+  for row in @versions.all().under(id).through((id, release)).reversed().limit(1) {
+    feature = row.value()
+    if feature.is_live() { return feature }
+  }
+
+  none
+}
+
+// Adds the next release, and returns its number. If it fails, the store undoes what it has done.
 pub fn Catalog.publish(edit self, release: Release) -> Int {
   if @releases.get(@latest_release()) is some(previous) and release.date < previous.date {
     refusal = error.conflict("is before the latest release", code: "out_of_order")
@@ -26,6 +51,21 @@ pub fn Catalog.publish(edit self, release: Release) -> Int {
   }
 
   number = @latest_release() + 1
+  for index, change in release.changes {
+    @apply(change, number) catch refusal {
+      conflict = error.conflict("{refusal.reason}", code: "{refusal}")
+      fail error.with_field(conflict, "changes[{index}].feature")
+    }
+  }
+
   @releases.insert(number, release)
   number
+}
+
+fn Catalog.apply(edit self, change: Edit, release: Int) {
+  id = change.feature()
+  feature = change.applied_to(@feature_at(id, release), other => @is_live(other))
+  if not @latest.has(id) and @latest.size() >= max_features { fail Refusal.too_many_features }
+  @versions.put((id, release), feature)
+  @latest.put(id, feature)
 }

@@ -2,24 +2,34 @@
 import server/access_test { Customer }
 import server/request_search
 import server/scenarios { day, wait }
-import ./scenes { admin, log_in, sign_up, with_server }
+import ./scenes { admin, log_in, release, sign_up, with_game, with_server }
 
 with scenarios
+
+// These leave the game as it was, so they can be published again and again.
+const one_of_each_change = [
+  `{"type":"add","feature":"net","name":"Net"}`,
+  `{"type":"rename","feature":"net","name":"Web"}`,
+  `{"type":"rebalance","feature":"net","values":{"range":3}}`,
+  `{"type":"merge","feature":"net","into":"bow"}`,
+  `{"type":"add","feature":"net","name":"Net"}`,
+  `{"type":"remove","feature":"net"}`,
+]
 
 // Creates one player, and sends a working request to each route that needs an example.
 fn set_up_customer(name: Str) -> Customer {
   (player, dee) = (sign_up(name), admin())
-  _ = dee.post("/releases", `{"name":"Launch","date":"2026-01-01"}`)
+  _ = release(dee, "2027-01-01", one_of_each_change)
   Customer { people: [player], staff: [dee], staff_only: ["/releases/*"] }
 }
 
 test "each route keeps players apart" {
   set_time_limit(5m)
-  access_test.run(with_server, set_up_customer)
+  access_test.run(with_game, set_up_customer)
 }
 
 test "no sequence of requests breaks a rule" (seed: request_search.Seed) {
-  request_search.run(with_server, seed, set_up_customer)
+  request_search.run(with_game, seed, set_up_customer)
 }
 
 test "an old session needs the password to delete the account" {

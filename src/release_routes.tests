@@ -30,3 +30,15 @@ test "only a designer publishes a release" {
     expect sign_up("ann").post("/releases", release).status() == 403
   })
 }
+
+test "a release with one bad change saves none of them, and says which it was" {
+  with_server(() => {
+    dee = admin()
+    start_of_body =
+      `{"name":"Launch","date":"2026-01-01","changes":[{"type":"add","feature":"bow","name":"Bow"}`
+    refused = dee.post("/releases", start_of_body + `,{"type":"remove","feature":"axe"}]}`)
+    expect refused.status() == 409 and refused.text_at("error") == "not_in_game"
+    expect refused.text_at("field") == "changes[1].feature"
+    expect dee.post("/releases", start_of_body + "]}").int_at("number") == 1
+  })
+}

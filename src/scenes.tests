@@ -1,5 +1,5 @@
 // Helpers for the tests that run the real server on a simulated network, disk and clock.
-import server/scenarios { TestClient, anonymous, as_user }
+import server/scenarios { Reply, TestClient, anonymous, as_user }
 import ./main
 
 // The scene starts on 2027-03-01.
@@ -16,3 +16,43 @@ pub fn admin() -> TestClient { log_in("dee") }
 fn enter(path: Str, name: Str) -> TestClient {
   as_user(name).with_login(anonymous().post(path, "name={name}&password={name}+password", :form))
 }
+
+// Each change is a JSON object.
+pub fn release(designer: TestClient, date: Str, changes: [Str]) -> Reply {
+  designer.post(
+    "/releases",
+    `{"name":"Update","date":"` + date + `","changes":[` + changes.join(",") + "]}",
+  )
+}
+
+// A server with three seasons. The jetpack comes and goes, and the axe's changes cancel.
+pub fn with_game(scene: fn()) {
+  with_server(() => {
+    dee = admin()
+    expect release(dee, "2026-01-01", season_1).status() == 201
+    expect release(dee, "2026-05-01", season_2).status() == 201
+    expect release(dee, "2026-09-01", season_3).status() == 201
+    scene()
+  })
+}
+
+const season_1 = [
+  `{"type":"add","feature":"bow","name":"Bow","values":{"damage":10}}`,
+  `{"type":"add","feature":"axe","name":"Axe","values":{"damage":20}}`,
+  `{"type":"add","feature":"sling","name":"Sling"}`,
+]
+
+const season_2 = [
+  `{"type":"add","feature":"jetpack","name":"Jetpack"}`,
+  `{"type":"rebalance","feature":"bow","values":{"damage":12}}`,
+  `{"type":"rebalance","feature":"axe","values":{"damage":25}}`,
+  `{"type":"merge","feature":"sling","into":"jetpack"}`,
+]
+
+const season_3 = [
+  `{"type":"add","feature":"glider","name":"Glider"}`,
+  `{"type":"remove","feature":"jetpack"}`,
+  `{"type":"rename","feature":"bow","name":"Longbow"}`,
+  `{"type":"rebalance","feature":"bow","values":{"damage":15.5}}`,
+  `{"type":"rebalance","feature":"axe","values":{"damage":20.0}}`,
+]

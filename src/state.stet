@@ -24,14 +24,20 @@ pub State is saved_state.Stored {
 }
 
 fn catalog_rules(before: Catalog, after: Catalog, edit tx: Tx) {
-  Catalog { releases } = after
+  Catalog { releases, versions, latest } = after
 
   is_untouched = releases.all_changes(before.releases, (_, _, _) => false)
+    and versions.all_changes(before.versions, (_, _, _) => false)
+    and latest.all_changes(before.latest, (_, _, _) => false)
   tx.guard_rule(
     "only designers change the catalog",
     is_untouched or tx.role >= access.designer_role,
   )
 
   history_is_fixed = releases.all_old_rows(before.releases, _ => false)
+    and versions.all_changes(
+      before.versions,
+      ((_, release), _, _) => release > before.latest_release(),
+    )
   tx.guard_rule("a published release never changes", history_is_fixed)
 }

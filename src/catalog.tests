@@ -1,0 +1,39 @@
+import ./samples { add, amount, game_with, merge, publish, remove, rename, set }
+
+test "a feature is found as it was at each release" {
+  game = game_with([add("bow")], [add("bow2"), rename("bow", "Longbow"), remove("bow"), add("bow")])
+  names = [0, 1, 2, 3, 4, 5].map(release => game.feature_at("bow", release)?.name else "-")
+  expect names == ["-", "BOW", "BOW", "Longbow", "-", "BOW"]
+}
+
+test "a rebalance sets and drops the values that it lists, and leaves the rest" {
+  game = game_with([add("bow"), set("bow", "range", 3)], [set("bow", "power", none)])
+  expect game.feature_at("bow", 1)?.values.size == 2
+  expect game.feature_at("bow", 2)?.values
+    == Map<Id, features.Amount>.of_pairs([("range", amount(3))])
+}
+
+// Returns the error's code, or none if the changes are accepted.
+fn refusal_of(changes: [Edit]) -> Text? {
+  var game = game_with([add("bow"), add("axe"), add("sling"), remove("sling")])
+  publish(edit game, changes) catch e { return e.code }
+  none
+}
+
+test refusal_of {
+  [add("sling"), merge("sling", "bow")]      => none
+  [add("bow")]                               => "already_in_game"
+  [rename("wand", "Wand")]                   => "not_in_game"
+  [set("sling", "power", 1)]                 => "not_in_game"
+  [merge("bow", "axe"), remove("bow")]       => "not_in_game"
+  [merge("bow", "bow")]                      => "bad_merge"
+  [merge("bow", "sling")]                    => "bad_merge"
+  [merge("bow", "axe"), merge("axe", "bow")] => "bad_merge"
+}
+
+test "a feature has at most 50 values, and a game at most 5,000 features" {
+  expect refusal_of(List.filled_by(49, i => set("bow", "v{i}", 1))) is none
+  expect refusal_of(List.filled_by(50, i => set("bow", "v{i}", 1))) == "too_many_values"
+  expect refusal_of(List.filled_by(4_997, i => add("f{i}")) + [add("sling")]) is none
+  expect refusal_of(List.filled_by(4_998, i => add("f{i}"))) == "too_many_features"
+}
