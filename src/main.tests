@@ -25,7 +25,7 @@ fn set_up_customer(name: Str) -> Customer {
 
 test "each route keeps players apart" {
   set_time_limit(5m)
-  access_test.run(with_game, set_up_customer)
+  access_test.run(with_game, set_up_customer, [:shared("/features")])
 }
 
 test "no sequence of requests breaks a rule" (seed: request_search.Seed) {

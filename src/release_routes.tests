@@ -1,5 +1,5 @@
 import server/scenarios { anonymous, kill, start }
-import ./scenes { admin, sign_up, with_server }
+import ./scenes { admin, sign_up, with_game, with_server }
 
 with scenarios
 
@@ -40,5 +40,16 @@ test "a release with one bad change saves none of them, and says which it was" {
     expect refused.status() == 409 and refused.text_at("error") == "not_in_game"
     expect refused.text_at("field") == "changes[1].feature"
     expect dee.post("/releases", start_of_body + "]}").int_at("number") == 1
+  })
+}
+
+test "only a designer reads the history back" {
+  with_game(() => {
+    (dee, ann) = (admin(), sign_up("ann"))
+    expect dee.get("/releases").json_at("items.2")
+      == `{"number":3,"name":"Update","date":"2026-09-01"}`
+    expect dee.get("/releases/3").json_at("changes.1") == `{"type":"remove","feature":"jetpack"}`
+    expect dee.get("/releases/4").status() == 404
+    expect ann.get("/releases").status() == 403 and ann.get("/releases/3").status() == 403
   })
 }
