@@ -1,5 +1,6 @@
 // What the designers have published. Only this module edits it.
 import error
+import graph
 import time
 import server/store
 import ./edits { Edit, Refusal }
@@ -10,15 +11,24 @@ pub const max_features = 5_000
 
 pub data Release { name: Name, date: time.Date, changes: List<Edit> }
 
+data ReleaseIndexes { date: store.Index<time.Date> }
+
+ReleaseIndexes is store.Indexes<Int, Release> {
+  fn add_keys(edit self, _number: Int, release: Release) { @date.add(release.date) }
+}
+
 pub type Catalog {
   // Releases are numbered from 1. Release 0 stands for the time before the game had anything.
-  pub readonly releases: store.Table<Int, Release> = store.Table(),
+  pub readonly releases: store.Table<Int, Release, store.InMemory, ReleaseIndexes> = store.Table(),
 
   // Each feature as it was left by each release that touched it.
   pub readonly versions: store.Table<(Text, Int), Feature> = store.Table(),
 
   // The last of those for each feature.
   pub readonly latest: store.Table<Text, Feature> = store.Table(),
+
+  // The live feature that each merged one is part of today, if any, however many merges away.
+  pub readonly heirs: store.Table<Text, Id> = store.Table(),
 }
 
 pub Catalog is store.Tables
@@ -26,6 +36,11 @@ pub Catalog is store.Tables
 pub fn Catalog.new() -> Catalog { Catalog {} }
 
 pub fn Catalog.latest_release(self) -> Size { @releases.size() }
+
+// The last release from before that day. She may have stopped playing before one on the day itself.
+pub fn Catalog.release_before(self, day: time.Date) -> Size {
+  @releases.all_by(it => it.date).before(day).count()
+}
 
 pub fn Catalog.is_live(self, id: Str) -> Bool {
   @latest.read(id, feature => feature.is_live()) == true
@@ -43,6 +58,17 @@ pub fn Catalog.feature_at(self, id: Str, release: Int) -> Feature? {
   none
 }
 
+// Returns a feature that has been in the game at some time. If it was merged, its fate names the
+// feature that it's part of today, or is `:removed` if that has gone too.
+pub fn Catalog.today(self, id: Str) -> Feature {
+  var feature = @latest.get(id) else panic("no feature is ever forgotten")
+  if feature.fate is :merged(_) {
+    feature.fate = if @heirs.get(id) is some(heir) { :merged(heir) } else { :removed }
+  }
+
+  feature
+}
+
 // Adds the next release, and returns its number. If it fails, the store undoes what it has done.
 pub fn Catalog.publish(edit self, release: Release) -> Int {
   if @releases.get(@latest_release()) is some(previous) and release.date < previous.date {
@@ -58,6 +84,7 @@ pub fn Catalog.publish(edit self, release: Release) -> Int {
     }
   }
 
+  @find_heirs()
   @releases.insert(number, release)
   number
 }
@@ -68,4 +95,18 @@ fn Catalog.apply(edit self, change: Edit, release: Int) {
   if not @latest.has(id) and @latest.size() >= max_features { fail Refusal.too_many_features }
   @versions.put((id, release), feature)
   @latest.put(id, feature)
+}
+
+// Follows every chain of merges once, so that a tour never has to.
+fn Catalog.find_heirs(edit self) {
+  var absorbed = Map<Id, List<Id>>()
+  for row in @latest.all() {
+    if row.value().fate is :merged(into) { absorbed.get_or_insert(into, []).push(row.key()) }
+  }
+
+  @heirs.clear()
+  for heir, parts in absorbed {
+    if not @is_live(heir) { continue }
+    for part in graph.reachable(parts, id => absorbed.get(id) else []) { @heirs.put(part, heir) }
+  }
 }

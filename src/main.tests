@@ -20,12 +20,13 @@ const one_of_each_change = [
 fn set_up_customer(name: Str) -> Customer {
   (player, dee) = (sign_up(name), admin())
   _ = release(dee, "2027-01-01", one_of_each_change)
+  _ = player.get("/changes?last_release=1")
   Customer { people: [player], staff: [dee], staff_only: ["/releases/*"] }
 }
 
 test "each route keeps players apart" {
   set_time_limit(5m)
-  access_test.run(with_game, set_up_customer, [:shared("/features")])
+  access_test.run(with_game, set_up_customer, [:shared("/features"), :shared("/changes")])
 }
 
 test "no sequence of requests breaks a rule" (seed: request_search.Seed) {
