@@ -5,9 +5,11 @@ import time
 import server/store
 import ./edits { Edit, Refusal }
 import ./features { Feature, Id, Name }
+import ./lessons { Lesson }
 
-// This counts the features that have left the game too.
+// These count the features that have left the game, and the lessons that are retired.
 pub const max_features = 5_000
+pub const max_lessons = 5_000
 
 pub data Release { name: Name, date: time.Date, changes: List<Edit> }
 
@@ -29,6 +31,10 @@ pub type Catalog {
 
   // The live feature that each merged one is part of today, if any, however many merges away.
   pub readonly heirs: store.Table<Text, Id> = store.Table(),
+
+  // Their prerequisites exist, and never form a cycle. A lesson is retired and not removed, so that
+  // this stays true.
+  pub readonly lessons: store.Table<Text, Lesson> = store.Table(),
 }
 
 pub Catalog is store.Tables
@@ -72,15 +78,13 @@ pub fn Catalog.today(self, id: Str) -> Feature {
 // Adds the next release, and returns its number. If it fails, the store undoes what it has done.
 pub fn Catalog.publish(edit self, release: Release) -> Int {
   if @releases.get(@latest_release()) is some(previous) and release.date < previous.date {
-    refusal = error.conflict("is before the latest release", code: "out_of_order")
-    fail error.with_field(refusal, "date")
+    fail conflict("date", "is before the latest release", "out_of_order")
   }
 
   number = @latest_release() + 1
   for index, change in release.changes {
     @apply(change, number) catch refusal {
-      conflict = error.conflict("{refusal.reason}", code: "{refusal}")
-      fail error.with_field(conflict, "changes[{index}].feature")
+      fail conflict("changes[{index}].feature", "{refusal.reason}", "{refusal}")
     }
   }
 
@@ -109,4 +113,45 @@ fn Catalog.find_heirs(edit self) {
     if not @is_live(heir) { continue }
     for part in graph.reachable(parts, id => absorbed.get(id) else []) { @heirs.put(part, heir) }
   }
+}
+
+// Adds a lesson, or replaces the one that has this id.
+pub fn Catalog.save_lesson(edit self, id: Str, lesson: Lesson) {
+  @check_was_released("feature", lesson.feature)
+  if lesson.topic is :merged(merged) { @check_was_released("topic.into", merged.into) }
+  for index, feature in lesson.mentions { @check_was_released("mentions[{index}]", feature) }
+  for index, needed in lesson.needs {
+    if not @lessons.has(needed) {
+      fail conflict("needs[{index}]", "isn't a lesson", "unknown_lesson")
+    }
+  }
+
+  if graph.reachable(lesson.needs, needed => @lesson(needed).needs).any(needed => needed == id) {
+    fail conflict("needs", "would make the lesson its own prerequisite", "cycle")
+  }
+
+  if not @lessons.has(id) and @lessons.size() >= max_lessons {
+    fail error.conflict("there are too many lessons", code: "too_many_lessons")
+  }
+
+  @lessons.put(id, lesson)
+}
+
+pub fn Catalog.retire_lesson(edit self, id: Str) {
+  if not @lessons.update(id, lesson => { lesson.is_retired = true }) { fail error.not_found() }
+}
+
+// Returns a lesson that has been saved at some time.
+pub fn Catalog.lesson(self, id: Str) -> Lesson {
+  @lessons.get(id) else panic("no lesson is ever forgotten")
+}
+
+fn Catalog.check_was_released(self, field: Str, feature: Str) {
+  if not @latest.has(feature) {
+    fail conflict(field, "has never been in the game", "unknown_feature")
+  }
+}
+
+fn conflict(field: Str, take reason: error.Sentence, code: error.Sentence) -> error.Error {
+  error.with_field(error.conflict(reason, code), field)
 }

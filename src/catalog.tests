@@ -1,4 +1,4 @@
-import ./samples { add, amount, game_with, merge, publish, remove, rename, set }
+import ./samples { add, amount, game_with, lesson, merge, publish, remove, rename, set }
 
 test "a feature is found as it was at each release" {
   game = game_with([add("bow")], [add("bow2"), rename("bow", "Longbow"), remove("bow"), add("bow")])
@@ -36,4 +36,32 @@ test "a feature has at most 50 values, and a game at most 5,000 features" {
   expect refusal_of(List.filled_by(50, i => set("bow", "v{i}", 1))) == "too_many_values"
   expect refusal_of(List.filled_by(4_997, i => add("f{i}")) + [add("sling")]) is none
   expect refusal_of(List.filled_by(4_998, i => add("f{i}"))) == "too_many_features"
+}
+
+// Lesson c needs b, which needs a. Returns the error's code, or none if the lesson is accepted.
+fn lesson_refusal(id: Str, new: Lesson) -> Text? {
+  var game = game_with([add("bow"), add("sling"), remove("sling")])
+  game.save_lesson("a", lesson("bow", :basics))
+  game.save_lesson("b", lesson("bow", :detail, ["a"]))
+  game.save_lesson("c", lesson("bow", :detail, ["b"]))
+  game.retire_lesson("b")
+  game.save_lesson(id, new) catch e { return e.code }
+  none
+}
+
+test lesson_refusal {
+  "d", lesson("sling", :removed, ["a", "c"])                   => none
+  "d", lesson("wand", :basics)                                 => "unknown_feature"
+  "d", lesson("bow", :merged(lessons.Merged { into: "wand" })) => "unknown_feature"
+  "d", Lesson { ..lesson("bow", :basics), mentions: ["wand"] } => "unknown_feature"
+  "d", lesson("bow", :basics, ["e"])                           => "unknown_lesson"
+  "a", lesson("bow", :basics, ["a"])                           => "cycle"
+  "a", lesson("bow", :basics, ["c"])                           => "cycle"
+}
+
+test "there are at most 5,000 lessons, and those can still be rewritten" {
+  var game = game_with([add("bow")])
+  for i in 0..5_000 { game.save_lesson("l{i}", lesson("bow", :basics)) }
+  expect game.save_lesson("l0", lesson("bow", :detail)) succeeds
+  expect game.save_lesson("more", lesson("bow", :detail)) fails error.Error { status: 409, .. }
 }

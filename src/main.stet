@@ -12,12 +12,14 @@ import server/saved_state
 import ./access
 import ./accounts
 import ./feature_routes
+import ./lesson_routes
 import ./release_routes
 import ./state { database }
 
 fn add_routes(edit router: http.Router<Text>) {
   accounts.add_routes(edit router)
   feature_routes.add_routes(edit router)
+  lesson_routes.add_routes(edit router)
   release_routes.add_routes(edit router)
   router.health("/healthz", () => true)
 }

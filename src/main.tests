@@ -2,7 +2,7 @@
 import server/access_test { Customer }
 import server/request_search
 import server/scenarios { day, wait }
-import ./scenes { admin, log_in, release, sign_up, with_game, with_server }
+import ./scenes { admin, log_in, release, save_lesson, sign_up, with_game, with_server }
 
 with scenarios
 
@@ -20,8 +20,9 @@ const one_of_each_change = [
 fn set_up_customer(name: Str) -> Customer {
   (player, dee) = (sign_up(name), admin())
   _ = release(dee, "2027-01-01", one_of_each_change)
+  save_lesson(dee, "gliding", "glider", "basics")
   _ = player.get("/changes?last_release=1")
-  Customer { people: [player], staff: [dee], staff_only: ["/releases/*"] }
+  Customer { people: [player], staff: [dee], staff_only: ["/releases/*", "/lessons/*"] }
 }
 
 test "each route keeps players apart" {

@@ -3,6 +3,7 @@ import time
 import ./catalog { Catalog, Release }
 import ./edits { Add, Edit, Merge, Rebalance, Remove, Rename }
 import ./features { Amount, Id, Name }
+import ./lessons { Lesson, Links, Topic }
 
 pub fn amount(whole: Int) -> Amount {
   Amount { number: features.Millionths.units(whole * 1_000_000) }
@@ -37,4 +38,8 @@ pub fn game_with(launch: [Edit], later: [Edit] = []) -> Catalog {
   publish(edit game, launch)
   for change in later { publish(edit game, [change]) }
   game
+}
+
+pub fn lesson(feature: Id, topic: Topic, needs: Links = []) -> Lesson {
+  Lesson { feature, topic, title: "Title", body: "Body", needs, mentions: [] }
 }

@@ -1,4 +1,5 @@
 // Helpers for the tests that run the real server on a simulated network, disk and clock.
+import json
 import server/scenarios { Reply, TestClient, anonymous, as_user }
 import ./main
 
@@ -56,3 +57,10 @@ const season_3 = [
   `{"type":"rebalance","feature":"bow","values":{"damage":15.5}}`,
   `{"type":"rebalance","feature":"axe","values":{"damage":20.0}}`,
 ]
+
+// Saves a lesson whose title is its id.
+pub fn save_lesson(designer: TestClient, id: Str, feature: Str, topic: Str, body: Str = "Try it.") {
+  lesson = json.object().put("feature", feature).object("topic", json.object().put("type", topic))
+  expect designer.put("/lessons/{id}", lesson.put("title", id).put("body", body).finish()).status()
+    == 200
+}

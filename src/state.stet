@@ -24,12 +24,13 @@ pub State is saved_state.Stored {
 }
 
 fn catalog_rules(before: Catalog, after: Catalog, edit tx: Tx) {
-  Catalog { releases, versions, latest, heirs } = after
+  Catalog { releases, versions, latest, heirs, lessons } = after
 
   is_untouched = releases.all_changes(before.releases, (_, _, _) => false)
     and versions.all_changes(before.versions, (_, _, _) => false)
     and latest.all_changes(before.latest, (_, _, _) => false)
     and heirs.all_changes(before.heirs, (_, _, _) => false)
+    and lessons.all_changes(before.lessons, (_, _, _) => false)
   tx.guard_rule(
     "only designers change the catalog",
     is_untouched or tx.role >= access.designer_role,

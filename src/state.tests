@@ -1,6 +1,6 @@
 // These tests break each rule in `State.rules` on purpose. The routes never do, so nothing else
 // would notice if a rule were weakened or removed.
-import ./samples { add, game_with, publish }
+import ./samples { add, game_with, lesson, publish }
 
 // Returns whether the rules let a member make this edit to a State that has one release.
 fn is_allowed(user_id: Str, role: Int, make_edit: fn(edit State)) -> Bool {
@@ -14,6 +14,7 @@ fn is_allowed(user_id: Str, role: Int, make_edit: fn(edit State)) -> Bool {
 test "only designers change the catalog" {
   expect is_allowed("dee", access.designer_role, state => publish(edit state.catalog, [add("axe")]))
   expect not is_allowed("ann", 0, state => publish(edit state.catalog, [add("axe")]))
+  expect not is_allowed("ann", 0, state => state.catalog.save_lesson("a", lesson("bow", :basics)))
 }
 
 test "a published release never changes" {
