@@ -19,6 +19,14 @@ ReleaseIndexes is store.Indexes<Int, Release> {
   fn add_keys(edit self, _number: Int, release: Release) { @date.add(release.date) }
 }
 
+data FeatureIndexes { for_everyone: store.Index<Text> }
+
+FeatureIndexes is store.Indexes<Id, Feature> {
+  fn add_keys(edit self, id: Id, feature: Feature) {
+    if feature.for_everyone { @for_everyone.add(id) }
+  }
+}
+
 pub type Catalog {
   // Releases are numbered from 1. Release 0 stands for the time before the game had anything.
   pub readonly releases: store.Table<Int, Release, store.InMemory, ReleaseIndexes> = store.Table(),
@@ -27,7 +35,7 @@ pub type Catalog {
   pub readonly versions: store.Table<(Text, Int), Feature> = store.Table(),
 
   // The last of those for each feature.
-  pub readonly latest: store.Table<Text, Feature> = store.Table(),
+  pub readonly latest: store.Table<Id, Feature, store.InMemory, FeatureIndexes> = store.Table(),
 
   // The live feature that each merged one is part of today, if any, however many merges away.
   pub readonly heirs: store.Table<Text, Id> = store.Table(),
@@ -51,6 +59,9 @@ pub fn Catalog.release_before(self, day: time.Date) -> Size {
 pub fn Catalog.is_live(self, id: Str) -> Bool {
   @latest.read(id, feature => feature.is_live()) == true
 }
+
+// This includes those that have left the game.
+pub fn Catalog.for_everyone(self) -> List<Id> { @latest.all_by(it => it.for_everyone).keys() }
 
 // Returns the feature as it was just after that release, or none if it wasn't in the game.
 pub fn Catalog.feature_at(self, id: Str, release: Int) -> Feature? {

@@ -1,0 +1,34 @@
+// What a tour knows about its player.
+import ./catalog { Catalog }
+import ./changes { Change }
+import ./features { Feature, Id }
+
+pub type Picks = List<Id> where it.size <= 1_000
+pub data Interests { owns: Picks, wants: Picks }
+
+// One stop of a tour. `told` is the feature as she'll know it afterward.
+pub data Step { feature: Id, told: Feature, change: Change? }
+
+pub type Player {
+  pub readonly last_release: Int,
+  pub readonly interests: Interests,
+
+  // What this tour has told her, which takes the place of what she knew at `last_release`.
+  pub readonly told: Map<Id, Feature> = Map(),
+}
+
+pub fn Player.new(last_release: Int, take interests: Interests) -> Player {
+  Player { last_release, interests }
+}
+
+// Returns the feature as she last knew it, or none if she has never heard of it.
+pub fn Player.knows(self, catalog: Catalog, id: Id) -> Feature? {
+  @told.get(id) else catalog.feature_at(id, @last_release)
+}
+
+// This is false of a feature that came and went without her.
+pub fn Player.may_hear_of(self, catalog: Catalog, id: Id) -> Bool {
+  catalog.is_live(id) or @knows(catalog, id) is not none
+}
+
+pub fn Player.record(edit self, step: Step) { @told[step.feature] = step.told }
