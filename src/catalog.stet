@@ -27,6 +27,14 @@ FeatureIndexes is store.Indexes<Id, Feature> {
   }
 }
 
+data LessonIndexes { feature: store.Index<(Text, Int)> }
+
+LessonIndexes is store.Indexes<Id, Lesson> {
+  fn add_keys(edit self, _id: Id, lesson: Lesson) {
+    @feature.add((lesson.feature, lessons.rank(lesson.topic)))
+  }
+}
+
 pub type Catalog {
   // Releases are numbered from 1. Release 0 stands for the time before the game had anything.
   pub readonly releases: store.Table<Int, Release, store.InMemory, ReleaseIndexes> = store.Table(),
@@ -42,7 +50,7 @@ pub type Catalog {
 
   // Their prerequisites exist, and never form a cycle. A lesson is retired and not removed, so that
   // this stays true.
-  pub readonly lessons: store.Table<Text, Lesson> = store.Table(),
+  pub readonly lessons: store.Table<Id, Lesson, store.InMemory, LessonIndexes> = store.Table(),
 }
 
 pub Catalog is store.Tables
@@ -127,7 +135,7 @@ fn Catalog.find_heirs(edit self) {
 }
 
 // Adds a lesson, or replaces the one that has this id.
-pub fn Catalog.save_lesson(edit self, id: Str, lesson: Lesson) {
+pub fn Catalog.save_lesson(edit self, id: Id, lesson: Lesson) {
   @check_was_released("feature", lesson.feature)
   if lesson.topic is :merged(merged) { @check_was_released("topic.into", merged.into) }
   for index, feature in lesson.mentions { @check_was_released("mentions[{index}]", feature) }
@@ -155,6 +163,11 @@ pub fn Catalog.retire_lesson(edit self, id: Str) {
 // Returns a lesson that has been saved at some time.
 pub fn Catalog.lesson(self, id: Str) -> Lesson {
   @lessons.get(id) else panic("no lesson is ever forgotten")
+}
+
+// The ids of a feature's lessons, in the order that they're taught.
+pub fn Catalog.lessons_on(self, feature: Str) -> List<Id> {
+  @lessons.all_by(it => it.feature).under(feature).keys()
 }
 
 fn Catalog.check_was_released(self, field: Str, feature: Str) {

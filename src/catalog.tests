@@ -39,7 +39,7 @@ test "a feature has at most 50 values, and a game at most 5,000 features" {
 }
 
 // Lesson c needs b, which needs a. Returns the error's code, or none if the lesson is accepted.
-fn lesson_refusal(id: Str, new: Lesson) -> Text? {
+fn lesson_refusal(id: Id, new: Lesson) -> Text? {
   var game = game_with([add("bow"), add("sling"), remove("sling")])
   game.save_lesson("a", lesson("bow", :basics))
   game.save_lesson("b", lesson("bow", :detail, ["a"]))

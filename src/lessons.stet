@@ -1,6 +1,8 @@
 // A short lesson, and what it's about.
 import json { Json }
-import ./features { Amount, Id, Name }
+import sha256
+import ./changes { Change }
+import ./features { Amount, Feature, Id, Name }
 
 // A lesson about a change names its outcome. So when the value, the name or the merge changes
 // again, the lesson drops out of every tour by itself.
@@ -18,6 +20,30 @@ pub data Renamed { to: Name }
 pub data Rebalanced { value: Id, to: Amount? }  // `to` is none if the value was dropped.
 pub data Merged { into: Id }
 
+// Whether a lesson on this topic suits a player for whom the feature has changed in this way.
+pub fn Topic.applies(self, today: Feature, change: Change?, wants_basics: Bool) -> Bool {
+  match (self, change) {
+    (:basics, _) => today.is_live() and (change is some(:added) or wants_basics)
+    (:detail, _) => today.is_live()
+    (:renamed(renamed), some(:altered(altered))) => {
+      altered.renamed_from is not none and renamed.to == today.name
+    }
+    (:rebalanced(rebalanced), some(:altered(altered))) => {
+      altered.values.get(rebalanced.value) is some(shift) and shift.to == rebalanced.to
+    }
+    (:merged(merged), some(:merged(heir))) => merged.into == heir
+    (:removed, some(:removed)) => true
+    (:renamed(_) | :rebalanced(_) | :merged(_) | :removed, _) => false
+  }
+}
+
+// A feature's lessons go from its basics, through its changes, to its details.
+pub table rank(topic: Topic) -> Int {
+  :basics => 0
+  :detail => 2
+  else    => 1
+}
+
 pub type Body = Text where not it.is_blank() and it.size <= 2_000, "must have 1 to 2,000 bytes"
 pub type Links = List<Id> where it.size <= 20
 
@@ -30,3 +56,8 @@ pub data Lesson {
   mentions: Links,  // The other features that its words name.
   is_retired: Bool = false,
 }
+
+pub type Wording = [u8; 32]
+
+// A hash of what a player reads. A lesson counts as unchanged for as long as this is.
+pub fn Lesson.wording(self) -> Wording { sha256.sha256(json.encode((@title, @body))) }

@@ -1,5 +1,6 @@
+import ./lessons { Lesson, Topic }
 import ./player { Interests, Picks }
-import ./samples { add, amount, game_with, merge, publish, remove, rename, set }
+import ./samples { add, amount, game_with, lesson, merge, publish, remove, rename, set }
 
 // She left after release 1.
 fn returning(owns: Picks, wants: Picks = []) -> Player { Player(1, Interests { owns, wants }) }
@@ -11,9 +12,13 @@ fn advance(game: Catalog, edit ann: Player) -> Step {
   step
 }
 
-// Takes the rest of the tour, and returns the name of each step's feature.
+// Takes the rest of the tour, and returns each step's lesson, or else its feature's name.
 fn finish(game: Catalog, edit ann: Player) -> List<Text> {
-  names = List.filled_by(plan(game, ann).steps_left, _ => advance(game, edit ann).told.name)
+  names = List.filled_by(plan(game, ann).steps_left, _ => {
+    step = advance(game, edit ann)
+    step.lesson?.id else step.told.name
+  })
+
   expect plan(game, ann).next is none
   names
 }
@@ -64,4 +69,65 @@ test "a new feature that's removed during the tour is mentioned only if she had 
   expect advance(game, edit ann).feature == "net"
   publish(edit game, [remove("net"), remove("wand")])
   expect finish(game, edit ann) == ["NET"]
+}
+
+fn power_is(to: Int) -> Topic {
+  :rebalanced(lessons.Rebalanced { value: "power", to: amount(to) })
+}
+
+test "only the lessons on a change's final outcome are offered" {
+  var game = game_with(
+    [add("bow")],
+    [set("bow", "power", 12), rename("bow", "A"), set("bow", "power", 15), rename("bow", "B")],
+  )
+  for (id, topic) in [
+    ("twelve", power_is(12)),
+    ("fifteen", power_is(15)),
+    ("named-a", Topic.renamed(lessons.Renamed { to: "A" })),
+    ("named-b", Topic.renamed(lessons.Renamed { to: "B" })),
+    ("archery", Topic.basics),
+    ("trick-shots", Topic.detail),
+    ("farewell", Topic.removed),
+  ] {
+    game.save_lesson(id, lesson("bow", topic))
+  }
+
+  expect tour(game, returning(["bow"])) == ["fifteen", "named-b"]
+  expect tour(game, returning([], ["bow"])) == ["archery", "fifteen", "named-b"]
+  publish(edit game, [remove("bow")])
+  expect tour(game, returning([], ["bow"])) == ["farewell"]
+}
+
+test "prerequisites come first, apart from those that she knows or that came and went" {
+  var game = game_with([add("bow")], [add("fuel"), add("jet"), add("wand"), remove("jet")])
+  game.save_lesson("archery", lesson("bow", :basics))
+  game.save_lesson("flying", lesson("jet", :basics))
+  game.save_lesson("fueling", lesson("fuel", :basics))
+  game.save_lesson("mixing", lesson("fuel", :detail, ["fueling"]))
+  game.save_lesson("casting", lesson("wand", :basics, ["archery", "flying", "mixing", "fueling"]))
+  expect tour(game, returning([], ["wand"])) == ["fueling", "mixing", "casting"]
+}
+
+test "a lesson that names a feature that came and went is withheld" {
+  var game = game_with([], [add("jet"), add("wand"), remove("jet")])
+  game.save_lesson("casting", Lesson { ..lesson("wand", :basics), mentions: ["jet"] })
+  expect tour(game, returning([], ["wand"])) == ["WAND"]
+  expect tour(game, Player(2, Interests { owns: [], wants: ["wand"] })) == ["casting"]
+}
+
+test "a lesson comes again only when its words change" {
+  var game = game_with([add("bow")], [set("bow", "power", 12)]), ann = returning(["bow"])
+  game.save_lesson("ouch", lesson("bow", power_is(12)))
+  expect finish(game, edit ann) == ["ouch"]
+
+  publish(edit game, [set("bow", "power", 15)])
+  game.save_lesson("ouch", lesson("bow", power_is(15)))
+  expect finish(game, edit ann) == ["BOW"]
+
+  game.save_lesson("ouch", Lesson { ..lesson("bow", power_is(15)), body: "New words" })
+  expect tour(game, ann) == ["ouch"]
+  game.retire_lesson("ouch")
+  expect tour(game, ann) == []
+  game.save_lesson("ouch", lesson("bow", power_is(15)))
+  expect tour(game, ann) == []
 }

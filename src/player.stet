@@ -2,12 +2,16 @@
 import ./catalog { Catalog }
 import ./changes { Change }
 import ./features { Feature, Id }
+import ./lessons { Lesson, Wording }
 
 pub type Picks = List<Id> where it.size <= 1_000
 pub data Interests { owns: Picks, wants: Picks }
 
 // One stop of a tour. `told` is the feature as she'll know it afterward.
-pub data Step { feature: Id, told: Feature, change: Change? }
+pub data Step { feature: Id, told: Feature, change: Change?, lesson: Edition? }
+
+// A lesson as it was worded at one time.
+pub data Edition { id: Id, wording: Wording }
 
 pub type Player {
   pub readonly last_release: Int,
@@ -15,6 +19,9 @@ pub type Player {
 
   // What this tour has told her, which takes the place of what she knew at `last_release`.
   pub readonly told: Map<Id, Feature> = Map(),
+
+  // The lessons that she has finished, each as it was worded when she last did.
+  pub readonly finished: Map<Id, Wording> = Map(),
 }
 
 pub fn Player.new(last_release: Int, take interests: Interests) -> Player {
@@ -31,4 +38,11 @@ pub fn Player.may_hear_of(self, catalog: Catalog, id: Id) -> Bool {
   catalog.is_live(id) or @knows(catalog, id) is not none
 }
 
-pub fn Player.record(edit self, step: Step) { @told[step.feature] = step.told }
+pub fn Player.has_finished(self, id: Id, lesson: Lesson) -> Bool {
+  @finished.get(id) is some(wording) and wording == lesson.wording()
+}
+
+pub fn Player.record(edit self, step: Step) {
+  @told[step.feature] = step.told
+  if step.lesson is some(edition) { @finished[edition.id] = edition.wording }
+}
