@@ -32,7 +32,10 @@ type Guide {
 fn Guide.new(catalog: Catalog, player: Player) -> Guide {
   Interests { owns, wants } = player.interests
   for_everyone = catalog.for_everyone().filter(id => player.may_hear_of(catalog, id))
-  followed = with_heirs(catalog, for_everyone + owns + wants)
+
+  // What she has just asked about goes first.
+  deepened = player.paces.keys().filter(id => player.pace(id) is :deep).reversed()
+  followed = with_heirs(catalog, deepened + for_everyone + owns + wants)
   Guide { catalog, player, followed, wanted: with_heirs(catalog, wants) }
 }
 
@@ -54,8 +57,9 @@ fn Guide.news(self, id: Id) -> Change? {
 
 // The lessons that she gets for a feature's own sake, and not as prerequisites.
 fn Guide.lessons_for(self, feature: Id) -> List<Id> {
+  is_deep = @player.pace(feature) is :deep
   @catalog.lessons_on(feature).filter(id => {
-    is_asked_for = @followed.has(feature) and @catalog.lesson(id).topic is not :detail
+    is_asked_for = is_deep or (@followed.has(feature) and @catalog.lesson(id).topic is not :detail)
     (is_asked_for or @player.finished.has(id)) and @is_due(id)
   })
 }
@@ -63,13 +67,14 @@ fn Guide.lessons_for(self, feature: Id) -> List<Id> {
 // Whether a lesson is true of her, and would teach her something.
 fn Guide.is_due(self, id: Id) -> Bool {
   lesson = @catalog.lesson(id)
-  if lesson.is_retired or @player.has_finished(id, lesson) { return false }
+  pace = @player.pace(lesson.feature)
+  if pace is :brief or lesson.is_retired or @player.has_finished(id, lesson) { return false }
   if not lesson.mentions.all(other => @player.may_hear_of(@catalog, other)) { return false }
 
   // This goes by the game that she left, so that a feature's first step doesn't cancel the rest.
   today = @catalog.today(lesson.feature)
   change = changes.between(@catalog.feature_at(lesson.feature, @player.last_release), today)
-  lesson.topic.applies(today, change, wants_basics: @wanted.has(lesson.feature))
+  lesson.topic.applies(today, change, wants_basics: pace is :deep or @wanted.has(lesson.feature))
 }
 
 // A prerequisite that isn't due is one that she knows, or one that has nothing to do with her.

@@ -1,14 +1,14 @@
 import ./lessons { Lesson, Topic }
-import ./player { Interests, Picks }
+import ./player { Answer, Interests, Picks }
 import ./samples { add, amount, game_with, lesson, merge, publish, remove, rename, set }
 
 // She left after release 1.
 fn returning(owns: Picks, wants: Picks = []) -> Player { Player(1, Interests { owns, wants }) }
 
 // Takes one step, and returns it.
-fn advance(game: Catalog, edit ann: Player) -> Step {
+fn advance(game: Catalog, edit ann: Player, answer: Answer = :got_it) -> Step {
   step = plan(game, ann).next else panic("the tour is over")
-  ann.record(step)
+  ann.record(step, answer)
   step
 }
 
@@ -130,4 +130,39 @@ test "a lesson comes again only when its words change" {
   expect tour(game, ann) == []
   game.save_lesson("ouch", lesson("bow", power_is(15)))
   expect tour(game, ann) == []
+}
+
+// The bow has been rebalanced and renamed, and the wand is new. Its lesson needs one of the bow's.
+fn game_with_lessons() -> Catalog {
+  var game = game_with([add("bow")], [set("bow", "power", 15), rename("bow", "B"), add("wand")])
+  game.save_lesson("archery", lesson("bow", :basics))
+  game.save_lesson("fifteen", lesson("bow", power_is(15)))
+  game.save_lesson("named-b", lesson("bow", :renamed(lessons.Renamed { to: "B" })))
+  game.save_lesson("trick-shots", lesson("bow", :detail))
+  game.save_lesson("casting", lesson("wand", :basics, ["named-b"]))
+  game.save_lesson("duels", lesson("wand", :detail))
+  game
+}
+
+fn rest_after(answers: [Answer]) -> List<Text> {
+  game = game_with_lessons()
+  var ann = returning(["bow"], ["wand"])
+  for answer in answers { _ = advance(game, edit ann, answer) }
+  tour(game, ann)
+}
+
+test rest_after {
+  []                        => ["fifteen", "named-b", "casting"]
+  [:got_it]                 => ["named-b", "casting"]
+  [:knew_it]                => ["casting"]
+  [:tell_me_more]           => ["archery", "named-b", "trick-shots", "casting"]
+  [:tell_me_more, :knew_it] => ["casting"]
+  [:knew_it, :tell_me_more] => ["duels"]
+}
+
+test "a feature that she said she knew is still kept up to date" {
+  var game = game_with_lessons(), ann = returning(["bow"])
+  _ = advance(game, edit ann, :knew_it)
+  publish(edit game, [set("bow", "power", 3)])
+  expect tour(game, ann) == ["B"]
 }

@@ -13,6 +13,11 @@ pub data Step { feature: Id, told: Feature, change: Change?, lesson: Edition? }
 // A lesson as it was worded at one time.
 pub data Edition { id: Id, wording: Wording }
 
+pub type Answer = got_it | knew_it | tell_me_more
+
+// How much she's taught about a feature: no more lessons, the usual ones, or all that apply.
+pub type Pace = brief | usual | deep
+
 pub type Player {
   pub readonly last_release: Int,
   pub readonly interests: Interests,
@@ -22,6 +27,7 @@ pub type Player {
 
   // The lessons that she has finished, each as it was worded when she last did.
   pub readonly finished: Map<Id, Wording> = Map(),
+  pub readonly paces: Map<Id, Pace> = Map(),
 }
 
 pub fn Player.new(last_release: Int, take interests: Interests) -> Player {
@@ -42,7 +48,14 @@ pub fn Player.has_finished(self, id: Id, lesson: Lesson) -> Bool {
   @finished.get(id) is some(wording) and wording == lesson.wording()
 }
 
-pub fn Player.record(edit self, step: Step) {
+pub fn Player.pace(self, feature: Id) -> Pace { @paces.get(feature) else :usual }
+
+pub fn Player.record(edit self, step: Step, answer: Answer) {
   @told[step.feature] = step.told
   if step.lesson is some(edition) { @finished[edition.id] = edition.wording }
+  match answer {
+    :got_it => {}
+    :knew_it => @paces[step.feature] = :brief
+    :tell_me_more => @paces[step.feature] = :deep
+  }
 }
