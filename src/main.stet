@@ -8,6 +8,7 @@ import server/auth
 import server/config
 import server/http
 import server/members
+import server/private_rows
 import server/saved_state
 import ./access
 import ./accounts
@@ -15,12 +16,19 @@ import ./feature_routes
 import ./lesson_routes
 import ./release_routes
 import ./state { database }
+import ./tour_routes
+
+// A saved tour can only be read for its player, once she has signed in or in a change that's made
+// for her. That takes this claim and the three in src/access.stet. It doesn't hide keys, counts or
+// what's in an index.
+claim never uses private_rows.read_as except [access.viewer_for, access.writer_for]
 
 fn add_routes(edit router: http.Router<Text>) {
   accounts.add_routes(edit router)
   feature_routes.add_routes(edit router)
   lesson_routes.add_routes(edit router)
   release_routes.add_routes(edit router)
+  tour_routes.add_routes(edit router)
   router.health("/healthz", () => true)
 }
 

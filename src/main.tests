@@ -1,8 +1,9 @@
 // Tests of the whole server, which find each route by themselves.
 import server/access_test { Customer }
 import server/request_search
-import server/scenarios { day, wait }
-import ./scenes { admin, log_in, release, save_lesson, sign_up, with_game, with_server }
+import server/scenarios { anonymous, day, wait }
+import server/two_worlds
+import ./scenes { admin, log_in, release, save_lesson, sign_up, start_tour, with_game, with_server }
 
 with scenarios
 
@@ -18,11 +19,17 @@ const one_of_each_change = [
 
 // Creates one player, and sends a working request to each route that needs an example.
 fn set_up_customer(name: Str) -> Customer {
-  (player, dee) = (sign_up(name), admin())
+  (player, spare, dee) = (sign_up(name), log_in(name), admin())
   _ = release(dee, "2027-01-01", one_of_each_change)
   save_lesson(dee, "gliding", "glider", "basics")
   _ = player.get("/changes?last_release=1")
-  Customer { people: [player], staff: [dee], staff_only: ["/releases/*", "/lessons/*"] }
+  _ = start_tour(player)
+  Customer {
+    people: [player],
+    staff: [dee],
+    staff_only: ["/releases/*", "/lessons/*"],
+    leavers: [(spare, spare.new_request("POST", "/logout", ""))],
+  }
 }
 
 test "each route keeps players apart" {
@@ -32,6 +39,14 @@ test "each route keeps players apart" {
 
 test "no sequence of requests breaks a rule" (seed: request_search.Seed) {
   request_search.run(with_game, seed, set_up_customer)
+}
+
+test "no other player can tell that Ann has a tour" {
+  two_worlds.run(with_game, worlds => {
+    (ann, bo) = (sign_up("ann"), sign_up("bo"))
+    _ = start_tour(bo)
+    _ = worlds.secretly(owner: ann, outsiders: [bo, anonymous()], () => start_tour(ann))
+  })
 }
 
 test "an old session needs the password to delete the account" {

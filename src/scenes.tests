@@ -64,3 +64,8 @@ pub fn save_lesson(designer: TestClient, id: Str, feature: Str, topic: Str, body
   expect designer.put("/lessons/{id}", lesson.put("title", id).put("body", body).finish()).status()
     == 200
 }
+
+// Starts a tour of the bow, the sling and the glider, for a player who left in the first season.
+pub fn start_tour(player: TestClient) -> Reply {
+  player.post("/tours", `{"last_release":1,"owns":["bow","axe","sling"],"wants":["glider"]}`)
+}

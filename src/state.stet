@@ -1,25 +1,33 @@
 // The stored data, and the rules that every change to it follows.
+import server/private_rows { Private }
 import server/saved_state { Tx }
 import server/store
 import ./access
 import ./catalog { Catalog }
+import ./tours { Tour }
 
-pub type State { pub catalog: Catalog = Catalog.new() }
+pub type State {
+  pub catalog: Catalog = Catalog.new(),
+  pub tours: store.Table<(Text, Text), Private<Tour>> = store.Table(),  // by player and id
+}
+
 pub State is store.Tables
 
 pub const database = saved_state.Database<State>.new()
 
 // Deletes a removed member's rows. The library calls it as that member.
-pub fn State.remove_member(edit self, edit _tx: Tx, _member_id: Str) {
-  State { catalog: _ } = self  // A new table won't compile until it's listed here.
+pub fn State.remove_member(edit self, edit tx: Tx, _member_id: Str) {
+  State { catalog: _, tours: _ } = self  // A new table won't compile until it's listed here.
+  _ = @tours.remove_range(:under(tx.user_id))
 }
 
 pub State is saved_state.Stored {
   keeps_members = true
 
   fn rules(before: State, after: State, edit tx: Tx) {
-    State { catalog } = after  // A new table won't compile until it's listed here.
+    State { catalog, tours: _ } = after  // A new table won't compile until it's listed here.
     catalog_rules(before.catalog, catalog, edit tx)
+    tour_rules(before, after, edit tx)
   }
 }
 
@@ -42,4 +50,17 @@ fn catalog_rules(before: Catalog, after: Catalog, edit tx: Tx) {
       ((_, release), _, _) => release > before.latest_release(),
     )
   tx.guard_rule("a published release never changes", history_is_fixed)
+}
+
+fn tour_rules(before: State, after: State, edit tx: Tx) {
+  only_own = after.tours.all_changes(before.tours, ((player, _), _, _) => player == tx.user_id)
+    and after.tours.all_new_values(before.tours, row => row.owner, id => id == tx.user_id)
+  tx.guard_rule("a player changes only her own tours", only_own)
+
+  // A request may break this one, and then gets 409 with the message.
+  tx.guard_rule(
+    "a player has at most 20 tours",
+    after.tours.count_under(tx.user_id) <= tours.max_per_player,
+    message: "You have too many tours. Delete one first.",
+  )
 }

@@ -1,14 +1,30 @@
 // These tests break each rule in `State.rules` on purpose. The routes never do, so nothing else
 // would notice if a rule were weakened or removed.
+import ./player { Interests }
 import ./samples { add, game_with, lesson, publish }
 
-// Returns whether the rules let a member make this edit to a State that has one release.
+// Returns whether the rules let a member make this edit to a State that has one release, and one
+// tour of Ann's.
 fn is_allowed(user_id: Str, role: Int, make_edit: fn(edit State)) -> Bool {
-  before = State { catalog: game_with([add("bow")]) }
+  var before = State { catalog: game_with([add("bow")]) }
+  add_tour(edit before, "ann", 0)
   var after = copy before, tx = saved_state.fake_tx(user_id, Moment.epoch(), role)
   make_edit(edit after)
   saved_state.run_rules(before, after, edit tx)
   tx.broken_rule is none
+}
+
+fn empty_tour() -> Tour {
+  Tour {
+    last_release: 0,
+    interests: Interests { owns: [], wants: [] },
+    offer: none,
+    active_at: Moment.epoch(),
+  }
+}
+
+fn add_tour(edit state: State, player: Str, number: Int) {
+  state.tours.put((player, "{number}"), Private(player, empty_tour()))
 }
 
 test "only designers change the catalog" {
@@ -22,4 +38,27 @@ test "a published release never changes" {
   expect not is_allowed("dee", access.admin_role, state => {
     state.catalog = game_with([add("axe")])
   })
+}
+
+test "a player changes only her own tours" {
+  expect is_allowed("ann", 0, state => state.tours.remove(("ann", "0")))
+  expect not is_allowed("dee", access.admin_role, state => state.tours.remove(("ann", "0")))
+  expect not is_allowed("bo", 0, state => add_tour(edit state, "ann", 1))
+  expect not is_allowed(
+    "bo",
+    0,
+    state => state.tours.put(("bo", "0"), Private("ann", empty_tour())),
+  )
+}
+
+test "a player has at most 20 tours" {
+  expect is_allowed("ann", 0, state => for i in 1..20 { add_tour(edit state, "ann", i) })
+  expect not is_allowed("ann", 0, state => for i in 1..21 { add_tour(edit state, "ann", i) })
+}
+
+test "a removed member's tours are deleted, and nobody else's are" {
+  var state = State {}, tx = saved_state.fake_tx("ann", Moment.epoch())
+  for player in ["ann", "bo"] { add_tour(edit state, player, 0) }
+  state.remove_member(edit tx, "ann")
+  expect state.tours.all().keys() == [("bo", "0")]
 }

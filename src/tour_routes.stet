@@ -1,0 +1,108 @@
+// The routes by which a player takes a tour.
+import error
+import json { Json }
+import time
+import server/http { Created, Reply, Request, Response, SignedIn }
+import server/private_rows { Private }
+import server/saved_state { Tx }
+import server/verbs { Verbs }
+import ./access
+import ./catalog { Catalog }
+import ./dates
+import ./features { Id }
+import ./paging { Page, Wanted }
+import ./planner
+import ./player { Interests, Picks, Player }
+import ./state { database, State }
+import ./tour_views { TourView, Turn }
+import ./tours { Offer, Status, Tour }
+
+pub fn add_routes(edit router: http.Router<Text>) {
+  router.read("GET /tours", list)
+  router.read("GET /tours/:id", show)
+  router.write("DELETE /tours/:id", delete)
+
+  // There's room for the longest lists of interests.
+  router.with(http.Options { max_body: 200_000 }, group => { group.write("POST /tours", begin) })
+}
+
+data TourSummary is Json { id: Text, status: Status, last_release: Int, active_at: Moment }
+
+fn list(caller: SignedIn<Text>, request: Request, wanted: Wanted) -> Page<TourSummary> {
+  database.read(request, state => {
+    viewer = access.viewer_for(caller)
+    rows = state.tours.all().under(viewer.id())
+    page = rows.page(wanted.from, wanted.limit, ((_, id), stored) => {
+      tour = try viewer.read(stored)
+      TourSummary {
+        id,
+        status: tour.status(),
+        last_release: tour.last_release,
+        active_at: tour.active_at,
+      }
+    })
+
+    Page.of(page)
+  })
+}
+
+fn show(caller: SignedIn<Text>, request: Request, id: Str) -> TourView {
+  database.read(request, state => {
+    tour = access.tour(state, access.viewer_for(caller), id)
+    player = Player(tour.last_release, tour.interests)
+    steps_left = planner.plan(state.catalog, player).steps_left
+    tour_views.tour_view(state.catalog, player, id, tour, steps_left)
+  })
+}
+
+data NewTour is Json {
+  last_played: time.Date?,
+  last_release: Int?,
+  owns: Picks = [],
+  wants: Picks = [],
+}
+
+fn begin(caller: SignedIn<Text>, request: Request, new: NewTour) -> Response {
+  database.write(request, caller, (state, tx) => {
+    last_release = dates.last_release(state.catalog, new.last_played, new.last_release, tx.now)
+    interests = Interests { owns: new.owns, wants: new.wants }
+    player = Player(last_release, interests)
+    check_interests(state.catalog, player)
+    tour = Tour { last_release, interests, offer: none, active_at: tx.now }
+    id = tx.new_id()
+    Created(offer_next(edit state, edit tx, id, tour, player)).respond()
+  })
+}
+
+fn delete(caller: SignedIn<Text>, request: Request, id: Str) -> Response {
+  database.write(request, caller, (state, tx) => {
+    _ = access.tour(state, access.writer_for(tx), id)  // This fails unless she has such a tour.
+    state.tours.remove((tx.user_id, id))
+    http.empty(204)
+  })
+}
+
+fn check_interests(catalog: Catalog, player: Player) {
+  check_picks(catalog, player, "owns", player.interests.owns)
+  check_picks(catalog, player, "wants", player.interests.wants)
+}
+
+// A feature that came and went is refused in the same words as one that never existed.
+fn check_picks(catalog: Catalog, player: Player, field: Str, picks: [Id]) {
+  index = picks.find_where(id => not player.may_hear_of(catalog, id)) else return
+  refusal =
+    error.conflict("isn't in the game that you knew, or in today's", code: "unknown_feature")
+  fail error.with_field(refusal, "{field}[{index}]")
+}
+
+// Plans her next step, and saves the tour with that step on offer.
+fn offer_next(edit state: State, edit tx: Tx, id: Str, take tour: Tour, player: Player) -> Turn {
+  plan = planner.plan(state.catalog, player)
+  tour.offer = plan.next.map(step => Offer { id: tx.new_id(), step })
+  tour.active_at = tx.now
+  state.tours.put((tx.user_id, id), Private(tx.user_id, tour))
+  Turn {
+    tour: tour_views.tour_view(state.catalog, player, id, tour, plan.steps_left),
+    step: tour.offer.map(offer => tour_views.step_view(state.catalog, player, offer)),
+  }
+}
