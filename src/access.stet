@@ -4,6 +4,7 @@ import error
 import server/http
 import server/private_rows { Private, Reader }
 import server/saved_state { Tx }
+import ./player { Player }
 import ./state { State }
 import ./tours { Tour }
 
@@ -39,4 +40,15 @@ pub fn Viewer.read<T: Copy + Owned>(self, stored: Private<T>) -> T? {
 pub fn tour(state: State, viewer: Viewer, id: Str) -> Tour {
   stored = error.found(state.tours.get((viewer.id(), id)))
   error.found(viewer.read(stored))
+}
+
+// Works out what a tour knows about its player, from her answers so far.
+pub fn player(state: State, viewer: Viewer, id: Str, tour: Tour) -> Player {
+  var found = Player(tour.last_release, tour.interests)
+  for row in state.answers.all().under((viewer.id(), id)) {
+    answered = viewer.read(row.value()) else panic("the answers under her id are hers")
+    found.record(answered.step, answered.answer)
+  }
+
+  found
 }

@@ -3,7 +3,9 @@ import server/access_test { Customer }
 import server/request_search
 import server/scenarios { anonymous, day, wait }
 import server/two_worlds
-import ./scenes { admin, log_in, release, save_lesson, sign_up, start_tour, with_game, with_server }
+import ./scenes {
+  admin, answer, log_in, release, save_lesson, sign_up, start_tour, with_game, with_server,
+}
 
 with scenarios
 
@@ -23,7 +25,7 @@ fn set_up_customer(name: Str) -> Customer {
   _ = release(dee, "2027-01-01", one_of_each_change)
   save_lesson(dee, "gliding", "glider", "basics")
   _ = player.get("/changes?last_release=1")
-  _ = start_tour(player)
+  _ = answer(player, start_tour(player))
   Customer {
     people: [player],
     staff: [dee],

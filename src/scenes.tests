@@ -69,3 +69,13 @@ pub fn save_lesson(designer: TestClient, id: Str, feature: Str, topic: Str, body
 pub fn start_tour(player: TestClient) -> Reply {
   player.post("/tours", `{"last_release":1,"owns":["bow","axe","sling"],"wants":["glider"]}`)
 }
+
+// Answers the step that was sent in `turn`.
+pub fn answer(player: TestClient, turn: Reply, given: Str = "got_it") -> Reply {
+  body = json.object().put("step", turn.text_at("step.id")).put("answer", given).finish()
+  player.post("/tours/{turn.text_at("tour.id")}/answers", body)
+}
+
+pub fn resume(player: TestClient, turn: Reply) -> Reply {
+  player.post("/tours/{turn.text_at("tour.id")}/resume", "")
+}

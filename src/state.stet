@@ -4,11 +4,14 @@ import server/saved_state { Tx }
 import server/store
 import ./access
 import ./catalog { Catalog }
-import ./tours { Tour }
+import ./tours { Answered, Tour }
 
 pub type State {
   pub catalog: Catalog = Catalog.new(),
   pub tours: store.Table<(Text, Text), Private<Tour>> = store.Table(),  // by player and id
+
+  // By player, tour and position. Each tour's are only added to, until it's deleted.
+  pub answers: store.Table<(Text, Text, Int), Private<Answered>> = store.Table(),
 }
 
 pub State is store.Tables
@@ -17,7 +20,9 @@ pub const database = saved_state.Database<State>.new()
 
 // Deletes a removed member's rows. The library calls it as that member.
 pub fn State.remove_member(edit self, edit tx: Tx, _member_id: Str) {
-  State { catalog: _, tours: _ } = self  // A new table won't compile until it's listed here.
+  // A new table won't compile until it's listed here.
+  State { catalog: _, tours: _, answers: _ } = self
+  _ = @answers.remove_range(:under(tx.user_id))
   _ = @tours.remove_range(:under(tx.user_id))
 }
 
@@ -25,7 +30,8 @@ pub State is saved_state.Stored {
   keeps_members = true
 
   fn rules(before: State, after: State, edit tx: Tx) {
-    State { catalog, tours: _ } = after  // A new table won't compile until it's listed here.
+    // A new table won't compile until it's listed here.
+    State { catalog, tours: _, answers: _ } = after
     catalog_rules(before.catalog, catalog, edit tx)
     tour_rules(before, after, edit tx)
   }
@@ -55,7 +61,19 @@ fn catalog_rules(before: Catalog, after: Catalog, edit tx: Tx) {
 fn tour_rules(before: State, after: State, edit tx: Tx) {
   only_own = after.tours.all_changes(before.tours, ((player, _), _, _) => player == tx.user_id)
     and after.tours.all_new_values(before.tours, row => row.owner, id => id == tx.user_id)
+    and after.answers.all_changes(before.answers, ((player, _, _), _, _) => player == tx.user_id)
+    and after.answers.all_new_values(before.answers, row => row.owner, id => id == tx.user_id)
   tx.guard_rule("a player changes only her own tours", only_own)
+
+  answers_are_kept = after.answers.all_changes(before.answers, ((player, tour, _), was, now) => {
+    if after.tours.has((player, tour)) { was is none } else { now is none }
+  })
+
+  none_left_behind = after.tours.all_changes(before.tours, (key, _, now) => {
+    now is not none or after.answers.count_under(key) == 0
+  })
+
+  tx.guard_rule("an answer lasts just as long as its tour", answers_are_kept and none_left_behind)
 
   // A request may break this one, and then gets 409 with the message.
   tx.guard_rule(

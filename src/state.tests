@@ -1,6 +1,6 @@
 // These tests break each rule in `State.rules` on purpose. The routes never do, so nothing else
 // would notice if a rule were weakened or removed.
-import ./player { Interests }
+import ./player { Answer, Interests, Step }
 import ./samples { add, game_with, lesson, publish }
 
 // Returns whether the rules let a member make this edit to a State that has one release, and one
@@ -25,6 +25,23 @@ fn empty_tour() -> Tour {
 
 fn add_tour(edit state: State, player: Str, number: Int) {
   state.tours.put((player, "{number}"), Private(player, empty_tour()))
+  add_answer(edit state, player, "{number}", :got_it)
+}
+
+fn add_answer(edit state: State, player: Str, tour: Str, answer: Answer) {
+  step = Step {
+    feature: "bow",
+    told: game_with([add("bow")]).today("bow"),
+    change: :added,
+    lesson: none,
+  }
+
+  state.answers.put((player, tour, 0), Private(player, Answered { step, answer }))
+}
+
+fn delete_tour(edit state: State) {
+  state.tours.remove(("ann", "0"))
+  state.answers.remove(("ann", "0", 0))
 }
 
 test "only designers change the catalog" {
@@ -41,14 +58,21 @@ test "a published release never changes" {
 }
 
 test "a player changes only her own tours" {
-  expect is_allowed("ann", 0, state => state.tours.remove(("ann", "0")))
-  expect not is_allowed("dee", access.admin_role, state => state.tours.remove(("ann", "0")))
+  expect is_allowed("ann", 0, delete_tour)
+  expect not is_allowed("dee", access.admin_role, delete_tour)
   expect not is_allowed("bo", 0, state => add_tour(edit state, "ann", 1))
   expect not is_allowed(
     "bo",
     0,
     state => state.tours.put(("bo", "0"), Private("ann", empty_tour())),
   )
+}
+
+test "an answer lasts just as long as its tour" {
+  expect not is_allowed("ann", 0, state => add_answer(edit state, "ann", "0", :knew_it))
+  expect not is_allowed("ann", 0, state => add_answer(edit state, "ann", "1", :got_it))
+  expect not is_allowed("ann", 0, state => state.answers.remove(("ann", "0", 0)))
+  expect not is_allowed("ann", 0, state => state.tours.remove(("ann", "0")))
 }
 
 test "a player has at most 20 tours" {
@@ -61,4 +85,5 @@ test "a removed member's tours are deleted, and nobody else's are" {
   for player in ["ann", "bo"] { add_tour(edit state, player, 0) }
   state.remove_member(edit tx, "ann")
   expect state.tours.all().keys() == [("bo", "0")]
+  expect state.answers.all().keys() == [("bo", "0", 0)]
 }

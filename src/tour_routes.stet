@@ -12,14 +12,16 @@ import ./dates
 import ./features { Id }
 import ./paging { Page, Wanted }
 import ./planner
-import ./player { Interests, Picks, Player }
+import ./player { Answer, Interests, Picks, Player }
 import ./state { database, State }
 import ./tour_views { TourView, Turn }
-import ./tours { Offer, Status, Tour }
+import ./tours { Answered, Offer, Status, Tour }
 
 pub fn add_routes(edit router: http.Router<Text>) {
   router.read("GET /tours", list)
   router.read("GET /tours/:id", show)
+  router.write("POST /tours/:id/answers", answer_step)
+  router.write("POST /tours/:id/resume", resume_tour)
   router.write("DELETE /tours/:id", delete)
 
   // There's room for the longest lists of interests.
@@ -48,8 +50,9 @@ fn list(caller: SignedIn<Text>, request: Request, wanted: Wanted) -> Page<TourSu
 
 fn show(caller: SignedIn<Text>, request: Request, id: Str) -> TourView {
   database.read(request, state => {
-    tour = access.tour(state, access.viewer_for(caller), id)
-    player = Player(tour.last_release, tour.interests)
+    viewer = access.viewer_for(caller)
+    tour = access.tour(state, viewer, id)
+    player = access.player(state, viewer, id, tour)
     steps_left = planner.plan(state.catalog, player).steps_left
     tour_views.tour_view(state.catalog, player, id, tour, steps_left)
   })
@@ -74,10 +77,35 @@ fn begin(caller: SignedIn<Text>, request: Request, new: NewTour) -> Response {
   })
 }
 
+data NewAnswer is Json { step: Text, answer: Answer }
+
+fn answer_step(caller: SignedIn<Text>, request: Request, id: Str, new: NewAnswer) -> Response {
+  database.write(request, caller, (state, tx) => {
+    viewer = access.writer_for(tx)
+    var tour = access.tour(state, viewer, id)
+    answered = Answered { step: tour.take_step(new.step), answer: new.answer }
+    position = state.answers.count_under((tx.user_id, id))
+    state.answers.insert((tx.user_id, id, position), Private(tx.user_id, answered))
+    player = access.player(state, viewer, id, tour)
+    http.json_of(200, offer_next(edit state, edit tx, id, tour, player))
+  })
+}
+
+// This is a write, since an update may have changed the step that's on offer.
+fn resume_tour(caller: SignedIn<Text>, request: Request, id: Str) -> Response {
+  database.write(request, caller, (state, tx) => {
+    viewer = access.writer_for(tx)
+    tour = access.tour(state, viewer, id)
+    player = access.player(state, viewer, id, tour)
+    http.json_of(200, offer_next(edit state, edit tx, id, tour, player))
+  })
+}
+
 fn delete(caller: SignedIn<Text>, request: Request, id: Str) -> Response {
   database.write(request, caller, (state, tx) => {
     _ = access.tour(state, access.writer_for(tx), id)  // This fails unless she has such a tour.
     state.tours.remove((tx.user_id, id))
+    _ = state.answers.remove_range(:under((tx.user_id, id)))
     http.empty(204)
   })
 }
@@ -98,7 +126,13 @@ fn check_picks(catalog: Catalog, player: Player, field: Str, picks: [Id]) {
 // Plans her next step, and saves the tour with that step on offer.
 fn offer_next(edit state: State, edit tx: Tx, id: Str, take tour: Tour, player: Player) -> Turn {
   plan = planner.plan(state.catalog, player)
-  tour.offer = plan.next.map(step => Offer { id: tx.new_id(), step })
+
+  // The same step keeps its id, so that opening the tour on a second device doesn't spoil the
+  // first.
+  if tour.offer?.step != plan.next {
+    tour.offer = plan.next.map(step => Offer { id: tx.new_id(), step })
+  }
+
   tour.active_at = tx.now
   state.tours.put((tx.user_id, id), Private(tx.user_id, tour))
   Turn {

@@ -1,5 +1,6 @@
-import server/scenarios
-import ./scenes { admin, save_lesson, sign_up, start_tour, with_game }
+import tasks
+import server/scenarios { kill, start }
+import ./scenes { admin, answer, release, resume, save_lesson, sign_up, start_tour, with_game }
 
 with scenarios
 
@@ -40,12 +41,94 @@ test "a feature that came and went is refused like one that never existed" {
   })
 }
 
-test "nobody else can read or delete a tour, not even a designer" {
+test "nobody else can read, answer or delete a tour, not even a designer" {
   with_game(() => {
-    id = start_tour(sign_up("ann")).text_at("tour.id")
+    turn = start_tour(sign_up("ann"))
+    id = turn.text_at("tour.id")
     for other in [sign_up("bo"), admin()] {
+      expect answer(other, turn).status() == 404 and resume(other, turn).status() == 404
       expect other.get("/tours/{id}").status() == 404
         and other.delete("/tours/{id}").status() == 404
     }
+  })
+}
+
+test "a whole tour, with a crash partway" {
+  with_game(() => {
+    save_lesson(admin(), "stunts", "glider", "detail")
+    ann = sign_up("ann")
+    bow = start_tour(ann)
+    sling = answer(ann, bow)
+    expect sling.text_at("step.name") == "Sling" and sling.int_at("tour.steps_left") == 2
+
+    kill()
+    start([])
+    expect resume(ann, sling).body == sling.body
+    glider = answer(ann, sling)
+    stunts = answer(ann, glider, "tell_me_more")
+    expect stunts.text_at("step.lesson.id") == "stunts" and stunts.json_at("step.change") == "null"
+    end = answer(ann, stunts)
+    expect end.text_at("tour.status") == "finished"
+    expect [bow, sling, glider, stunts, end].all(turn => not turn.contains("etpack"))
+    expect answer(ann, stunts).text_at("error") == "stale_step"
+  })
+}
+
+test "an update while she's reading doesn't repeat the lesson, unless it rewrites it" {
+  with_game(() => {
+    (dee, ann) = (admin(), sign_up("ann"))
+    save_lesson(dee, "archery", "bow", "basics")
+    reading = ann.post("/tours", `{"last_release":1,"wants":["bow"]}`)
+    expect reading.text_at("step.lesson.id") == "archery"
+
+    _ = release(dee, "2027-03-01", [`{"type":"rebalance","feature":"bow","values":{"damage":10}}`])
+    save_lesson(dee, "archery", "bow", "basics")
+    news = answer(ann, reading)
+    expect news.json_at("step.lesson") == "null"
+    expect news.json_at("step.change")
+      == `{"type":"altered","values":{"damage":{"from":15.5,"to":10}}}`
+    expect answer(ann, news).json_at("step") == "null"
+
+    save_lesson(dee, "archery", "bow", "basics", body: "Aim higher.")
+    expect resume(ann, news).json_at("step.lesson")
+      == `{"id":"archery","title":"archery","body":"Aim higher.","revised":true}`
+  })
+}
+
+test "resuming after an update replaces a step that's out of date" {
+  with_game(() => {
+    ann = sign_up("ann")
+    stale = start_tour(ann)
+    _ = release(admin(), "2027-03-01", [`{"type":"merge","feature":"bow","into":"axe"}`])
+    fresh = resume(ann, stale)
+    expect fresh.text_at("step.name") == "Bow"
+    expect fresh.json_at("step.change") == `{"type":"merged","into":"axe","into_name":"Axe"}`
+    expect answer(ann, stale).status() == 409 and answer(ann, fresh).status() == 200
+  })
+}
+
+test "when two devices answer a step during an update, one answer counts" {
+  with_game(() => {
+    (dee, ann) = (admin(), sign_up("ann"))
+    turn = start_tour(ann)
+    statuses = simulate(only: [], () => tasks.map_index(3, i => {
+      if i < 2 { return answer(ann, turn).status() }
+      release(dee, "2027-03-01", [`{"type":"remove","feature":"glider"}`]).status()
+    }))
+
+    expect statuses.sorted() == [200, 201, 409]
+    expect resume(ann, turn).int_at("tour.steps_left") == 1
+  })
+}
+
+test "whatever fails, an accepted answer is kept and a retry doesn't count twice" {
+  with_game(() => {
+    ann = sign_up("ann")
+    turn = start_tour(ann)
+    device = ann.with_header("idempotency-key", "k")
+    reply = simulate(() => answer(device, turn))
+    if reply.end is :status(200) { expect resume(ann, turn).body == reply.body }
+    expect answer(device, turn).text_at("step.name") == "Sling"
+    expect resume(ann, turn).int_at("tour.steps_left") == 2
   })
 }
