@@ -25,7 +25,9 @@ fn set_up_customer(name: Str) -> Customer {
   _ = release(dee, "2027-01-01", one_of_each_change)
   save_lesson(dee, "gliding", "glider", "basics")
   _ = player.get("/changes?last_release=1")
-  _ = answer(player, start_tour(player))
+  _ = player.post("/tours", `{"last_played":"2026-02-01","wants":["glider"]}`)
+  tour = answer(player, start_tour(player)).text_at("tour.id")
+  _ = player.put("/tours/{tour}/interests", `{"owns":["sling"],"wants":["glider"]}`)
   Customer {
     people: [player],
     staff: [dee],

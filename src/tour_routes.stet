@@ -22,10 +22,14 @@ pub fn add_routes(edit router: http.Router<Text>) {
   router.read("GET /tours/:id", show)
   router.write("POST /tours/:id/answers", answer_step)
   router.write("POST /tours/:id/resume", resume_tour)
+  router.write("POST /tours/:id/quit", quit)
   router.write("DELETE /tours/:id", delete)
 
   // There's room for the longest lists of interests.
-  router.with(http.Options { max_body: 200_000 }, group => { group.write("POST /tours", begin) })
+  router.with(http.Options { max_body: 200_000 }, group => {
+    group.write("POST /tours", begin)
+    group.write("PUT /tours/:id/interests", set_interests)
+  })
 }
 
 data TourSummary is Json { id: Text, status: Status, last_release: Int, active_at: Moment }
@@ -101,6 +105,28 @@ fn resume_tour(caller: SignedIn<Text>, request: Request, id: Str) -> Response {
   })
 }
 
+data NewInterests is Json { owns: Picks, wants: Picks }
+
+fn set_interests(caller: SignedIn<Text>, request: Request, id: Str, new: NewInterests) -> Response {
+  database.write(request, caller, (state, tx) => {
+    viewer = access.writer_for(tx)
+    var tour = access.tour(state, viewer, id)
+    tour.interests = Interests { owns: new.owns, wants: new.wants }
+    player = access.player(state, viewer, id, tour)
+    check_interests(state.catalog, player)
+    http.json_of(200, offer_next(edit state, edit tx, id, tour, player))
+  })
+}
+
+fn quit(caller: SignedIn<Text>, request: Request, id: Str) -> Response {
+  database.write(request, caller, (state, tx) => {
+    var tour = access.tour(state, access.writer_for(tx), id)
+    tour.has_quit = true
+    state.tours.put((tx.user_id, id), Private(tx.user_id, tour))
+    http.empty(204)
+  })
+}
+
 fn delete(caller: SignedIn<Text>, request: Request, id: Str) -> Response {
   database.write(request, caller, (state, tx) => {
     _ = access.tour(state, access.writer_for(tx), id)  // This fails unless she has such a tour.
@@ -134,6 +160,7 @@ fn offer_next(edit state: State, edit tx: Tx, id: Str, take tour: Tour, player: 
   }
 
   tour.active_at = tx.now
+  tour.has_quit = false
   state.tours.put((tx.user_id, id), Private(tx.user_id, tour))
   Turn {
     tour: tour_views.tour_view(state.catalog, player, id, tour, plan.steps_left),

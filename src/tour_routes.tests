@@ -132,3 +132,36 @@ test "whatever fails, an accepted answer is kept and a retry doesn't count twice
     expect resume(ann, turn).int_at("tour.steps_left") == 2
   })
 }
+
+test "new interests change what's left, and repeat nothing" {
+  with_game(() => {
+    ann = sign_up("ann")
+    path = "/tours/{answer(ann, start_tour(ann)).text_at("tour.id")}/interests"
+    expect ann.put(path, `{"owns":["bow"],"wants":[]}`).text_at("tour.status") == "finished"
+    turn = ann.put(path, `{"owns":["bow"],"wants":["glider"]}`)
+    expect turn.text_at("step.name") == "Glider" and turn.int_at("tour.steps_left") == 1
+    expect ann.put(path, `{"owns":[],"wants":["jetpack"]}`).status() == 409
+    expect resume(ann, turn).body == turn.body
+  })
+}
+
+test "a new feature that goes before the tour reaches it drops out of her interests" {
+  with_game(() => {
+    ann = sign_up("ann")
+    turn = start_tour(ann)
+    _ = release(admin(), "2027-03-01", [`{"type":"merge","feature":"glider","into":"axe"}`])
+    resumed = resume(ann, turn)
+    expect resumed.json_at("tour.wants") == `["axe"]` and not resumed.contains("glider")
+  })
+}
+
+test "she can quit, and come back to the same step" {
+  with_game(() => {
+    ann = sign_up("ann")
+    turn = start_tour(ann)
+    path = "/tours/{turn.text_at("tour.id")}"
+    expect ann.post("{path}/quit", "").status() == 204
+    expect ann.get(path).text_at("status") == "quit"
+    expect resume(ann, turn).body == turn.body
+  })
+}

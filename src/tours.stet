@@ -8,15 +8,20 @@ pub const max_per_player = 20
 // an update came while she was reading.
 pub data Offer { id: Text, step: Step }
 
-// `offer` is none once she has finished.
-pub data Tour { last_release: Int, interests: Interests, offer: Offer?, active_at: Moment }
+pub data Tour {
+  last_release: Int,
+  interests: Interests,
+  offer: Offer?,  // This is none once she has finished.
+  active_at: Moment,
+  has_quit: Bool = false,
+}
 
 pub data Answered { step: Step, answer: Answer }
 
-pub type Status = active | finished
+pub type Status = active | quit | finished
 
 pub fn Tour.status(self) -> Status {
-  if @offer is none { :finished } else { :active }
+  if @offer is none { :finished } else if @has_quit { :quit } else { :active }
 }
 
 // Takes the step off offer, so that it can be answered only once.
