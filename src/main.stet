@@ -15,6 +15,7 @@ import ./accounts
 import ./feature_routes
 import ./lesson_routes
 import ./release_routes
+import ./report
 import ./state { database }
 import ./tour_routes
 
@@ -28,6 +29,7 @@ fn add_routes(edit router: http.Router<Text>) {
   feature_routes.add_routes(edit router)
   lesson_routes.add_routes(edit router)
   release_routes.add_routes(edit router)
+  report.add_routes(edit router)
   tour_routes.add_routes(edit router)
   router.health("/healthz", () => true)
 }

@@ -26,12 +26,12 @@ fn set_up_customer(name: Str) -> Customer {
   save_lesson(dee, "gliding", "glider", "basics")
   _ = player.get("/changes?last_release=1")
   _ = player.post("/tours", `{"last_played":"2026-02-01","wants":["glider"]}`)
-  tour = answer(player, start_tour(player)).text_at("tour.id")
+  tour = answer(player, start_tour(player), "tell_me_more").text_at("tour.id")
   _ = player.put("/tours/{tour}/interests", `{"owns":["sling"],"wants":["glider"]}`)
   Customer {
     people: [player],
     staff: [dee],
-    staff_only: ["/releases/*", "/lessons/*"],
+    staff_only: ["/releases/*", "/lessons/*", "/report"],
     leavers: [(spare, spare.new_request("POST", "/logout", ""))],
   }
 }

@@ -4,14 +4,17 @@ import server/saved_state { Tx }
 import server/store
 import ./access
 import ./catalog { Catalog }
-import ./tours { Answered, Tour }
+import ./tours { AnswerIndexes, Answered, Tour, TourIndexes }
 
 pub type State {
   pub catalog: Catalog = Catalog.new(),
-  pub tours: store.Table<(Text, Text), Private<Tour>> = store.Table(),  // by player and id
+
+  // By player and id.
+  pub tours: store.Table<(Text, Text), Private<Tour>, store.InMemory, TourIndexes> = store.Table(),
 
   // By player, tour and position. Each tour's are only added to, until it's deleted.
-  pub answers: store.Table<(Text, Text, Int), Private<Answered>> = store.Table(),
+  pub answers: store.Table<(Text, Text, Int), Private<Answered>, store.InMemory, AnswerIndexes> =
+    store.Table(),
 }
 
 pub State is store.Tables

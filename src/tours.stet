@@ -1,5 +1,7 @@
-// A tour as it's stored.
+// A tour as it's stored, and the indexes that let designers count tours without reading them.
 import error
+import server/private_rows { Private }
+import server/store
 import ./player { Answer, Interests, Step }
 
 pub const max_per_player = 20
@@ -31,4 +33,36 @@ pub fn Tour.take_step(edit self, offer_id: Str) -> Step {
 
   if @offer?.id == offer_id and @offer.take() is some(offer) { return offer.step }
   fail error.conflict("that isn't the tour's current step", code: "stale_step")
+}
+
+// What the report counts a step under. That's its lesson, or its feature if it has none.
+pub type Place = Text
+
+pub fn place(feature: Str, lesson: Str?) -> Place {
+  if lesson is some(id) { "lesson {id}" } else { "feature {feature}" }
+}
+
+pub data TourIndexes {
+  status: store.Index<Text>,
+  waiting: store.Index<(Place, Moment)>,
+  quit: store.Index<Place>,
+}
+
+pub TourIndexes is store.Indexes<(Text, Text), Private<Tour>> {
+  fn add_keys(edit self, _key: (Text, Text), stored: Private<Tour>) {
+    tour = stored.read_for_index(@status)
+    @status.add(tour.status().name)
+    offer = tour.offer else return
+    at = place(offer.step.feature, offer.step.lesson?.id)
+    if tour.has_quit { @quit.add(at) } else { @waiting.add((at, tour.active_at)) }
+  }
+}
+
+pub data AnswerIndexes { given: store.Index<(Place, Text)> }
+
+pub AnswerIndexes is store.Indexes<(Text, Text, Int), Private<Answered>> {
+  fn add_keys(edit self, _key: (Text, Text, Int), stored: Private<Answered>) {
+    Answered { step, answer } = stored.read_for_index(@given)
+    @given.add((place(step.feature, step.lesson?.id), answer.name))
+  }
 }

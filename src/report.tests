@@ -1,0 +1,55 @@
+import server/scenarios { Reply, day, wait }
+import ./scenes { admin, answer, resume, save_lesson, sign_up, start_tour, with_game }
+
+with scenarios
+
+// How many tours were started, finished, given up and are in progress.
+fn totals(reply: Reply) -> List<Int> {
+  ["started", "finished", "gave_up", "in_progress"].map(name => reply.int_at(name))
+}
+
+test "the report puts first the step where most players give up" {
+  with_game(() => {
+    save_lesson(admin(), "goodbye", "sling", "removed")
+    (ann, bo, cy) = (sign_up("ann"), sign_up("bo"), sign_up("cy"))
+    _ = answer(ann, answer(ann, answer(ann, start_tour(ann))))
+    quitter = answer(bo, start_tour(bo), "knew_it")
+    _ = bo.post("/tours/{quitter.text_at("tour.id")}/quit", "")
+    idler = answer(cy, start_tour(cy), "tell_me_more")
+
+    wait(day * 6)
+    expect totals(admin().get("/report")) == [3, 1, 1, 1]
+    expect totals(admin().get("/report?idle_days=5")) == [3, 1, 2, 0]
+
+    wait(day)
+    shown = admin().get("/report")
+    expect totals(shown) == [3, 1, 2, 0] and shown.int_at("steps.size") == 3
+    expect shown.json_at("steps.0")
+      == `{"feature":"sling","lesson":"goodbye","reached":3,`
+        + `"got_it":1,"knew_it":0,"tell_me_more":0,"gave_up":2,"in_progress":0}`
+    expect shown.json_at("steps.1")
+      == `{"feature":"bow","lesson":null,"reached":3,`
+        + `"got_it":1,"knew_it":1,"tell_me_more":1,"gave_up":0,"in_progress":0}`
+
+    // Those who come back haven't given up after all.
+    _ = resume(cy, idler)
+    _ = answer(bo, quitter)
+    expect totals(admin().get("/report")) == [3, 1, 0, 2]
+  })
+}
+
+test "a retired lesson stays in the report, and a deleted account leaves it" {
+  with_game(() => {
+    (dee, ann) = (admin(), sign_up("ann"))
+    save_lesson(dee, "goodbye", "sling", "removed")
+    _ = answer(ann, start_tour(ann))
+    _ = dee.delete("/lessons/goodbye")
+    expect totals(dee.get("/report")) == [1, 0, 0, 1]
+    expect ann.get("/report").status() == 403
+
+    expect ann.delete("/me").status() == 204
+    wait(1m)
+    expect dee.get("/report").body
+      == `{"started":0,"finished":0,"gave_up":0,"in_progress":0,"steps":[]}`
+  })
+}
