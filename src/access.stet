@@ -2,14 +2,24 @@
 // its player, even from designers, and handlers look inside one only through these functions.
 import error
 import server/http
+import server/members
 import server/private_rows { Private, Reader }
 import server/saved_state { Tx }
 import ./player { Player }
 import ./state { State }
 import ./tours { Tour }
 
+pub const player_role = 0
 pub const designer_role = 1
 pub const admin_role = 2
+
+// Only an admin appoints and dismisses designers. The permission doesn't cover other admins.
+pub fn permit_staffing(caller: http.Staff<Text>) -> members.Permission {
+  claim succeeds == (caller.role >= admin_role)
+
+  if caller.role < admin_role { fail error.forbidden(code: "admins_only") }
+  members.as_staff(caller)
+}
 
 // Who is asking. The field is private, so that handlers can't read a row themselves.
 pub check Viewer { reader: Reader }

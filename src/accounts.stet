@@ -1,12 +1,16 @@
-// Signing up, logging in and leaving.
+// Signing up, logging in and leaving, and who is a designer.
+import error
 import server/account
-import server/http { Anyone, NoLimit, Request, Response, SignedIn }
+import server/http { Anyone, NoLimit, Request, Response, SignedIn, Staff }
 import server/members
 import server/verbs { Verbs }
+import ./access
 import ./state { database, State }
 
 pub fn add_routes(edit router: http.Router<Text>) {
   router.write("POST /logout", log_out)
+  router.write("PUT /designers/:name", appoint)
+  router.write("DELETE /designers/:name", dismiss)
 
   // These hash a password, so they get a longer time limit.
   router.with(members.slow, group => {
@@ -35,4 +39,21 @@ fn log_out(caller: SignedIn<Text>, request: Request) -> Response {
 fn leave(caller: SignedIn<Text>, request: Request) -> Response {
   password = account.password_if_sent(request)
   members.delete_account(request, caller, password, database, password_grace: 600s)
+}
+
+fn appoint(caller: Staff<Text>, request: Request, name: Str) -> Response {
+  set_role(caller, request, name, access.designer_role)
+}
+
+fn dismiss(caller: Staff<Text>, request: Request, name: Str) -> Response {
+  set_role(caller, request, name, access.player_role)
+}
+
+fn set_role(caller: Staff<Text>, request: Request, name: Str, role: Int) -> Response {
+  permission = access.permit_staffing(caller)
+  database.write(request, caller, (_, tx) => {
+    member = error.found(tx.members.by_name(name))
+    members.set_role(edit tx, member.id, role, permission, database)
+    http.empty(204)
+  })
 }

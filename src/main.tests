@@ -31,7 +31,7 @@ fn set_up_customer(name: Str) -> Customer {
   Customer {
     people: [player],
     staff: [dee],
-    staff_only: ["/releases/*", "/lessons/*", "/report"],
+    staff_only: ["/releases/*", "/lessons/*", "/report", "/designers/*"],
     leavers: [(spare, spare.new_request("POST", "/logout", ""))],
   }
 }
