@@ -64,7 +64,7 @@ pub fn Catalog.release_before(self, day: time.Date) -> Size {
   @releases.all_by(it => it.date).before(day).count()
 }
 
-pub fn Catalog.is_live(self, id: Str) -> Bool {
+pub fn Catalog.is_live(self, id: Id) -> Bool {
   @latest.read(id, feature => feature.is_live()) == true
 }
 
@@ -72,7 +72,7 @@ pub fn Catalog.is_live(self, id: Str) -> Bool {
 pub fn Catalog.for_everyone(self) -> List<Id> { @latest.all_by(it => it.for_everyone).keys() }
 
 // Returns the feature as it was just after that release, or none if it wasn't in the game.
-pub fn Catalog.feature_at(self, id: Str, release: Int) -> Feature? {
+pub fn Catalog.feature_at(self, id: Id, release: Int) -> Feature? {
   claim if result is some(feature) { feature.is_live() }
 
   for row in @versions.all().under(id).through((id, release)).reversed().limit(1) {
@@ -85,7 +85,7 @@ pub fn Catalog.feature_at(self, id: Str, release: Int) -> Feature? {
 
 // Returns a feature that has been in the game at some time. If it was merged, its fate names the
 // feature that it's part of today, or is `:removed` if that has gone too.
-pub fn Catalog.today(self, id: Str) -> Feature {
+pub fn Catalog.today(self, id: Id) -> Feature {
   var feature = @latest.get(id) else panic("no feature is ever forgotten")
   if feature.fate is :merged(_) {
     feature.fate = if @heirs.get(id) is some(heir) { :merged(heir) } else { :removed }
@@ -145,7 +145,8 @@ pub fn Catalog.save_lesson(edit self, id: Id, lesson: Lesson) {
     }
   }
 
-  if graph.reachable(lesson.needs, needed => @lesson(needed).needs).any(needed => needed == id) {
+  // Nothing needs a new lesson yet, so only a rewrite can close a cycle.
+  if @lessons.has(id) and graph.reachable(lesson.needs, needed => @lesson(needed).needs).has(id) {
     fail conflict("needs", "would make the lesson its own prerequisite", "cycle")
   }
 
@@ -156,12 +157,12 @@ pub fn Catalog.save_lesson(edit self, id: Id, lesson: Lesson) {
   @lessons.put(id, lesson)
 }
 
-pub fn Catalog.retire_lesson(edit self, id: Str) {
+pub fn Catalog.retire_lesson(edit self, id: Id) {
   if not @lessons.update(id, lesson => { lesson.is_retired = true }) { fail error.not_found() }
 }
 
 // Returns a lesson that has been saved at some time.
-pub fn Catalog.lesson(self, id: Str) -> Lesson {
+pub fn Catalog.lesson(self, id: Id) -> Lesson {
   @lessons.get(id) else panic("no lesson is ever forgotten")
 }
 
@@ -170,7 +171,7 @@ pub fn Catalog.lessons_on(self, feature: Str) -> List<Id> {
   @lessons.all_by(it => it.feature).under(feature).keys()
 }
 
-fn Catalog.check_was_released(self, field: Str, feature: Str) {
+fn Catalog.check_was_released(self, field: Str, feature: Id) {
   if not @latest.has(feature) {
     fail conflict(field, "has never been in the game", "unknown_feature")
   }

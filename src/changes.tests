@@ -2,7 +2,7 @@ import ./edits { Edit }
 import ./samples { add, amount, game_with, merge, remove, rename, set }
 
 // What became of a feature, for a player who left when the game had a bow and an axe.
-fn change_to(id: Str, while_away: [Edit]) -> Change? {
+fn change_to(id: Id, while_away: [Edit]) -> Change? {
   game = game_with([add("bow"), add("axe")], while_away)
   between(game.feature_at(id, 1), game.today(id))
 }

@@ -35,7 +35,7 @@ pub fn Edit.feature(self) -> Id {
 }
 
 // Returns the feature after this edit. `current` is none if it isn't in the game.
-pub fn Edit.applied_to(self, take current: Feature?, is_live: fn(Str) -> Bool) -> Feature {
+pub fn Edit.applied_to(self, take current: Feature?, is_live: fn(Id) -> Bool) -> Feature {
   match (self, take current) {
     (:add(Add { name, values, for_everyone, .. }), none) => {
       Feature { name, values, for_everyone, fate: :live }

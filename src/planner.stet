@@ -1,6 +1,5 @@
 // Chooses a player's next step. Nothing is planned ahead and kept: each step is chosen afresh from
 // today's catalog, so an update or an answer takes effect at once.
-import graph
 import ./catalog { Catalog }
 import ./changes { Change }
 import ./features { Id }
@@ -13,13 +12,14 @@ pub fn plan(catalog: Catalog, player: Player) -> Plan {
 
   // Whatever she has been told has to stay true, even if she no longer follows it.
   subjects = guide.followed.union(Set.of(player.told.keys())).keys()
-  chosen = subjects.flat_map(feature => guide.lessons_for(feature))
-  lessons = graph.reachable(chosen, id => guide.missing_prerequisites(id))
+  is_due = guide.check_lessons(subjects.flat_map(feature => guide.candidates(feature)))
+  lessons = is_due.keys().filter(id => is_due[id])
 
   // A feature's first lesson carries its news, which otherwise takes a step of its own.
   taught = Set.of(lessons.map(id => catalog.lesson(id).feature))
   untaught = Set.of(subjects.filter(id => not taught.has(id) and guide.news(id) is not none))
-  Plan { next: guide.first_step(subjects, untaught), steps_left: lessons.size + untaught.size }
+  next = guide.first_step(subjects, untaught, is_due)
+  Plan { next, steps_left: lessons.size + untaught.size }
 }
 
 type Guide {
@@ -55,12 +55,12 @@ fn Guide.news(self, id: Id) -> Change? {
   changes.between(@player.knows(@catalog, id), @catalog.today(id))
 }
 
-// The lessons that she gets for a feature's own sake, and not as prerequisites.
-fn Guide.lessons_for(self, feature: Id) -> List<Id> {
+// The lessons that she'd get for a feature's own sake, and not as prerequisites, if they're due.
+fn Guide.candidates(self, feature: Id) -> List<Id> {
   is_deep = @player.pace(feature) is :deep
   @catalog.lessons_on(feature).filter(id => {
     is_asked_for = is_deep or (@followed.has(feature) and @catalog.lesson(id).topic is not :detail)
-    (is_asked_for or @player.finished.has(id)) and @is_due(id)
+    is_asked_for or @player.finished.has(id)
   })
 }
 
@@ -77,16 +77,24 @@ fn Guide.is_due(self, id: Id) -> Bool {
   lesson.topic.applies(today, change, wants_basics: pace is :deep or @wanted.has(lesson.feature))
 }
 
-// A prerequisite that isn't due is one that she knows, or one that has nothing to do with her.
-fn Guide.missing_prerequisites(self, id: Id) -> List<Id> {
-  @catalog.lesson(id).needs.filter(needed => @is_due(needed))
+// Works out once whether each of these lessons is due, and each prerequisite of those that are. A
+// prerequisite that isn't due is one that she knows, or one that has nothing to do with her.
+fn Guide.check_lessons(self, take waiting: List<Id>) -> Map<Id, Bool> {
+  var is_due = Map<Id, Bool>()
+  while waiting.pop() is some(id) {
+    if is_due.has(id) { continue }
+    is_due[id] = @is_due(id)
+    if is_due[id] { waiting.append(@catalog.lesson(id).needs) }
+  }
+
+  is_due
 }
 
-fn Guide.first_step(self, subjects: [Id], untaught: Set<Id>) -> Step? {
+fn Guide.first_step(self, subjects: [Id], untaught: Set<Id>, is_due: Map<Id, Bool>) -> Step? {
   for feature in subjects {
     if untaught.has(feature) { return @step(feature, none) }
-    if @lessons_for(feature).first() is some(goal) {
-      id = @first_toward(goal)
+    if @candidates(feature).first_where(id => is_due[id]) is some(goal) {
+      id = @first_toward(goal, is_due)
       return @step(@catalog.lesson(id).feature, id)
     }
   }
@@ -94,10 +102,13 @@ fn Guide.first_step(self, subjects: [Id], untaught: Set<Id>) -> Step? {
   none
 }
 
-// Follows a lesson's missing prerequisites down to one that has none. They never form a cycle.
-fn Guide.first_toward(self, goal: Id) -> Id {
+// Follows a lesson's due prerequisites down to one that has none. They never form a cycle.
+fn Guide.first_toward(self, goal: Id, is_due: Map<Id, Bool>) -> Id {
   var id = copy goal
-  while @missing_prerequisites(id).first() is some(needed) { id = needed }
+  while @catalog.lesson(id).needs.first_where(needed => is_due[needed]) is some(first) {
+    id = first
+  }
+
   id
 }
 

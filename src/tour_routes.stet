@@ -18,17 +18,16 @@ import ./tour_views { TourView, Turn }
 import ./tours { Answered, Offer, Status, Tour }
 
 pub fn add_routes(edit router: http.Router<Text>) {
-  router.read("GET /tours", list)
-  router.read("GET /tours/:id", show)
-  router.write("POST /tours/:id/answers", answer_step)
-  router.write("POST /tours/:id/resume", resume_tour)
-  router.write("POST /tours/:id/quit", quit)
-  router.write("DELETE /tours/:id", delete)
-
-  // There's room for the longest lists of interests.
-  router.with(http.Options { max_body: 200_000 }, group => {
+  // There's room for the longest lists of interests, and time to plan a tour of the largest game.
+  router.with(http.Options { max_body: 200_000, cpu: 1s }, group => {
+    group.read("GET /tours", list)
+    group.read("GET /tours/:id", show)
     group.write("POST /tours", begin)
+    group.write("POST /tours/:id/answers", answer_step)
+    group.write("POST /tours/:id/resume", resume_tour)
     group.write("PUT /tours/:id/interests", set_interests)
+    group.write("POST /tours/:id/quit", quit)
+    group.write("DELETE /tours/:id", delete)
   })
 }
 

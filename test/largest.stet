@@ -1,0 +1,99 @@
+// Takes the largest game that the limits allow through every route of the built server.
+import json { Json }
+import web
+import ./support/server
+
+const count = 5_000  // features, and lessons
+const batch = 200    // features in each release
+
+data TourState { id: Text, steps_left: Int }
+data Step { id: Text }
+data Turn is Json { tour: TourState, step: Step }
+data Report is Json { started: Int, gave_up: Int }
+
+fn long_id(number: Int) -> Text { number.zero_pad(64) }
+
+fn id_list(from: Int, to: Int) -> List<Text> { List.filled_by(to - from, i => long_id(from + i)) }
+
+// Adds every feature, or changes its every value.
+fn publish_all(api: web.Client, kind: Str, amount: Int) {
+  values = Map.of(id_list(0, 50), id => (id, amount))
+  for first in 0..count by batch {
+    changes = id_list(first, first + batch).map(id => {
+      var change = json.object().put("type", kind).put("feature", id).put("values", values)
+      if kind == "add" {
+        change = change.put("name", "n".repeat(120)).put("for_everyone", true)
+      }
+
+      change.finish()
+    })
+
+    body = `{"name":"Update","date":"2026-01-01","changes":[` + changes.join(",") + "]}"
+    _ = api.request("/releases", web.Request {
+      method: "POST",
+      body: :bytes("application/json", body),
+    })
+  }
+}
+
+// Each lesson needs the 20 after it, so that the first is at the top of the longest chain. It's
+// saved twice, since only a rewrite is searched for cycles.
+fn save_lessons(api: web.Client) {
+  for number in List.filled_by(count, i => count - 1 - i) + [0] {
+    links = id_list(number + 1, min(number + 21, count))
+    topic = json.object().put("type", "rebalanced").put("value", long_id(0)).put("to", 2)
+    lesson = json.object()
+      .put("feature", long_id(number))
+      .object("topic", topic)
+      .put("title", "t".repeat(120))
+      .put("body", "b".repeat(2_000))
+      .put("needs", links)
+      .put("mentions", links)
+    _ = api.request("/lessons/{long_id(number)}", web.Request {
+      method: "PUT",
+      body: :json(lesson.finish()),
+    })
+  }
+}
+
+fn timed<T: Owned, E>(name: Literal, work: fn() -> T fails E) -> T fails E {
+  start = Clock.monotonic()
+  result = work()
+  Log.line("{name}: {Clock.monotonic() - start}")
+  result
+}
+
+fn main() {
+  running = server.start()
+  api = server.log_in()
+  timed("adding", () => publish_all(api, "add", 1))
+  timed("rebalancing", () => publish_all(api, "rebalance", 2))
+  timed("lessons", () => save_lessons(api))
+
+  left = count / batch
+  interests = json.object().put("owns", id_list(0, 1_000)).put("wants", id_list(1_000, 2_000))
+  var turn = timed(
+    "starting",
+    () => api.post_json<Turn>("/tours", interests.put("last_release", left).finish()),
+  )
+  tour = copy turn.tour.id
+  for done in 0..5 {
+    if turn.tour.steps_left != count - done { panic("the tour has the wrong length") }
+    answer = json.object().put("step", turn.step.id).put("answer", "got_it").finish()
+    turn = timed("answering", () => api.post_json<Turn>("/tours/{tour}/answers", answer))
+  }
+
+  _ = timed("showing", () => api.get("/tours/{tour}"))
+  _ = timed("features", () => api.get("/features?limit=200"))
+  _ = timed("changes", () => api.get("/changes?limit=200&last_release={left}"))
+  _ = timed("no changes", () => api.get("/changes?limit=200&last_release={left * 2}"))
+  _ = timed("releases", () => api.get("/releases?limit=200"))
+  _ = timed("release", () => api.get("/releases/1"))
+  _ = timed("lesson list", () => api.get("/lessons?limit=200"))
+  _ = api.post("/tours/{tour}/quit", :empty)
+  if timed("report", () => api.get_json<Report>("/report")).gave_up != 1 {
+    panic("the report is wrong")
+  }
+
+  server.stop(running)
+}
