@@ -8,6 +8,13 @@ import ./player { Edition, Interests, Player, Step }
 pub data Plan { next: Step?, steps_left: Int }
 
 pub fn plan(catalog: Catalog, player: Player) -> Plan {
+  claim if result.next is some(step) { is_fit_for(step, catalog, player) }
+
+  // No lesson comes before a prerequisite that she still needs.
+  claim if result.next is some(step) and step.lesson is some(edition) {
+    every needed in catalog.lesson(edition.id).needs { not Guide(catalog, player).is_due(needed) }
+  }
+
   guide = Guide(catalog, player)
 
   // Whatever she has been told has to stay true, even if she no longer follows it.
@@ -20,6 +27,24 @@ pub fn plan(catalog: Catalog, player: Player) -> Plan {
   untaught = Set.of(subjects.filter(id => not taught.has(id) and guide.news(id) is not none))
   next = guide.first_step(subjects, untaught, is_due)
   Plan { next, steps_left: lessons.size + untaught.size }
+}
+
+// What every step owes its player. It names nothing that came and went, its news starts from what
+// she last knew, and its lesson isn't one that she has finished in the same words.
+spec fn is_fit_for(step: Step, catalog: Catalog, player: Player) -> Bool {
+  (known, today) = (player.knows(catalog, step.feature), catalog.today(step.feature))
+  (today.is_live() or known is not none)
+    and identical(step.change, changes.between(known, today))
+    and identical(step.told, changes.once_told(known, today))
+    and if step.lesson is some(edition) {
+      lesson = catalog.lesson(edition.id)
+      lesson.feature == step.feature
+        and edition.wording == lesson.wording()
+        and player.finished.get(edition.id) != edition.wording
+        and every other in lesson.mentions {
+          catalog.is_live(other) or player.knows(catalog, other) is not none
+        }
+    }
 }
 
 type Guide {
@@ -66,6 +91,8 @@ fn Guide.candidates(self, feature: Id) -> List<Id> {
 
 // Whether a lesson is true of her, and would teach her something.
 fn Guide.is_due(self, id: Id) -> Bool {
+  claim if result { @player.may_hear_of(@catalog, @catalog.lesson(id).feature) }
+
   lesson = @catalog.lesson(id)
   pace = @player.pace(lesson.feature)
   if pace is :brief or lesson.is_retired or @player.has_finished(id, lesson) { return false }
@@ -80,6 +107,8 @@ fn Guide.is_due(self, id: Id) -> Bool {
 // Works out once whether each of these lessons is due, and each prerequisite of those that are. A
 // prerequisite that isn't due is one that she knows, or one that has nothing to do with her.
 fn Guide.check_lessons(self, take waiting: List<Id>) -> Map<Id, Bool> {
+  claim every id, verdict in result { verdict == @is_due(id) }
+
   var is_due = Map<Id, Bool>()
   while waiting.pop() is some(id) {
     if is_due.has(id) { continue }
@@ -91,6 +120,13 @@ fn Guide.check_lessons(self, take waiting: List<Id>) -> Map<Id, Bool> {
 }
 
 fn Guide.first_step(self, subjects: [Id], untaught: Set<Id>, is_due: Map<Id, Bool>) -> Step? {
+  proved require every id, verdict in is_due { verdict == @is_due(id) }
+  proved require every id in untaught { @news(id) is not none }
+  claim if result is some(step) { is_fit_for(step, @catalog, @player) }
+  claim if result is some(step) and step.lesson is some(edition) {
+    every needed in @catalog.lesson(edition.id).needs { not @is_due(needed) }
+  }
+
   for feature in subjects {
     if untaught.has(feature) { return @step(feature, none) }
     if @candidates(feature).first_where(id => is_due[id]) is some(goal) {
@@ -104,6 +140,10 @@ fn Guide.first_step(self, subjects: [Id], untaught: Set<Id>, is_due: Map<Id, Boo
 
 // Follows a lesson's due prerequisites down to one that has none. They never form a cycle.
 fn Guide.first_toward(self, goal: Id, is_due: Map<Id, Bool>) -> Id {
+  proved require is_due.get(goal) == true
+  claim is_due.get(result) == true
+  claim every needed in @catalog.lesson(result).needs { is_due.get(needed) == false }
+
   var id = copy goal
   while @catalog.lesson(id).needs.first_where(needed => is_due[needed]) is some(first) {
     id = first

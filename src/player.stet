@@ -51,6 +51,20 @@ pub fn Player.has_finished(self, id: Id, lesson: Lesson) -> Bool {
 pub fn Player.pace(self, feature: Id) -> Pace { @paces.get(feature) else :usual }
 
 pub fn Player.record(edit self, step: Step, answer: Answer) {
+  // She has finished this step's lesson, and no other is forgotten.
+  claim every id: Id {
+    @finished.get(id)
+      == if step.lesson is some(edition) and edition.id == id {
+        some(edition.wording)
+      } else {
+        (old @finished).get(id)
+      }
+  }
+
+  claim every id: Id {
+    identical(@told.get(id), if id == step.feature { some(step.told) } else { (old @told).get(id) })
+  }
+
   @told[step.feature] = step.told
   if step.lesson is some(edition) { @finished[edition.id] = edition.wording }
   match answer {
