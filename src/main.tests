@@ -23,7 +23,14 @@ const one_of_each_change = [
 fn set_up_customer(name: Str) -> Customer {
   (player, spare, dee) = (sign_up(name), log_in(name), admin())
   _ = release(dee, "2027-01-01", one_of_each_change)
+  _ = dee.put("/designers/{name}", "")
+  _ = dee.delete("/designers/{name}")
   save_lesson(dee, "gliding", "glider", "basics")
+  _ = dee.put(
+    "/lessons/stunts",
+    `{"feature":"glider","topic":{"type":"detail"},"title":"Stunts",`
+      + `"body":"Roll.","needs":["gliding"],"mentions":["bow"]}`,
+  )
   _ = player.get("/changes?last_release=1")
   _ = player.post("/tours", `{"last_played":"2026-02-01","wants":["glider"]}`)
   tour = answer(player, start_tour(player), "tell_me_more").text_at("tour.id")
@@ -42,6 +49,7 @@ test "each route keeps players apart" {
 }
 
 test "no sequence of requests breaks a rule" (seed: request_search.Seed) {
+  set_time_limit(5m)
   request_search.run(with_game, seed, set_up_customer)
 }
 
