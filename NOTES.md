@@ -14,3 +14,21 @@
 5. Nobody else can read or change my tours. Designers see only counts.
 6. Only designers change the game's history and its lessons, and a published release never changes.
 7. An answer that was accepted is never lost or counted twice.
+
+## Other rules
+- A release on the day that she last played counts as missed. A day before the first release makes everything new to her.
+- A tour fixes which release she left at when it starts, so record the whole history before players arrive.
+- A release can't be dated in the future, or before the latest one. To correct one, publish another with the same date.
+- Values are numbers, and are compared exactly, so 1.5 and 1.50 are the same.
+- A feature that left and came back is compared with what she knew. What had been merged into it comes back with it.
+- A feature that was merged into one that has since been removed is shown as removed. One that has left goes by the name that she knew.
+- She can own or want only features that she knew or that are in the game today. Her interest passes to whatever one is merged into.
+- A tour takes what she has asked more about, then what's for everyone, then what she owns, then what she wants.
+- A prerequisite is skipped, along with its own prerequisites, if it doesn't apply to her, is retired, or is on a feature that she answered `knew_it` to.
+- A step counts as had once she answers it. Her answer applies to the step as she was sent it, even if an update has come since. If resuming or new interests have replaced that step, the answer gets 409 `stale_step`.
+- Once a tour has told her about a feature, it tells her of later changes to it, even after `knew_it`. Lessons on changes go only by the game that she left.
+- A lesson has changed if its title or body differs from when she last finished it. It then comes again, marked `revised`. The same words under another id are another lesson.
+- Each tour stands alone, so a new one may repeat what an older one taught.
+- Resuming, answering or changing interests takes back a quit. Resuming a finished tour brings whatever has changed since.
+- The report counts tours and answers, not people. A deleted tour or account drops out of it.
+- Limits: 5,000 features and 5,000 lessons, including those that have left or are retired; 50 values a feature; 5,000 changes and 2 MB a release; 2,000 bytes, 20 prerequisites and 20 mentions a lesson; 1,000 features in each of `owns` and `wants`; and 20 tours a player.
