@@ -28,12 +28,29 @@ fn publish_all(api: web.Client, kind: Str, amount: Int) {
       change.finish()
     })
 
-    body = `{"name":"Update","date":"2026-01-01","changes":[` + changes.join(",") + "]}"
-    _ = api.request("/releases", web.Request {
-      method: "POST",
-      body: :bytes("application/json", body),
-    })
+    publish(api, changes)
   }
+}
+
+fn publish(api: web.Client, changes: [Text]) {
+  body = `{"name":"Update","date":"2026-01-01","changes":[` + changes.join(",") + "]}"
+  _ = api.request("/releases", web.Request {
+    method: "POST",
+    body: :bytes("application/json", body),
+  })
+}
+
+// One release merges each feature into the next.
+fn merge_all(api: web.Client) {
+  changes = List.filled_by(count - 1, i => {
+    json.object()
+      .put("type", "merge")
+      .put("feature", long_id(i))
+      .put("into", long_id(i + 1))
+      .finish()
+  })
+
+  publish(api, changes)
 }
 
 // Each lesson needs the 20 after it, so that the first is at the top of the longest chain. It's
@@ -95,5 +112,8 @@ fn main() {
     panic("the report is wrong")
   }
 
+  timed("merging", () => merge_all(api))
+  turn = timed("resuming", () => api.post_json<Turn>("/tours/{tour}/resume", "\{}"))
+  if turn.tour.steps_left != count - 1 { panic("a merge is missing") }
   server.stop(running)
 }
