@@ -1,7 +1,7 @@
 // Tests of the whole server, which find each route by themselves.
 import server/access_test { Customer }
 import server/request_search
-import server/scenarios { anonymous, day, wait }
+import server/scenarios { anonymous, day, stored_rows, wait }
 import server/two_worlds
 import ./scenes {
   admin, answer, log_in, release, save_lesson, sign_up, start_tour, with_game, with_server,
@@ -43,9 +43,27 @@ fn set_up_customer(name: Str) -> Customer {
   }
 }
 
+// This notes that one case of `changes` never worked, which is `merge`. It makes up a release for
+// each case, whatever the set-up sends, and only tries the id of a new tour of its own as `into`.
+// The next test does for each case what it can't do for that one.
 test "each route keeps players apart" {
   set_time_limit(5m)
   access_test.run(with_game, set_up_customer, [:shared("/features"), :shared("/changes")])
+}
+
+test "each kind of change is refused to a player, and leaves her tour's rows alone" {
+  with_game(() => {
+    (dee, ann) = (admin(), sign_up("ann"))
+    _ = answer(ann, start_tour(ann))
+    hers = (stored_rows("tours"), stored_rows("answers"))
+    expect hers.0.size == 1 and hers.1.size == 1
+    for change in one_of_each_change {
+      expect release(anonymous(), "2027-01-01", [change]).status() == 401
+      expect release(ann, "2027-01-01", [change]).status() == 403
+      expect release(dee, "2027-01-01", [change]).status() == 201
+      expect (stored_rows("tours"), stored_rows("answers")) == hers
+    }
+  })
 }
 
 test "no sequence of requests breaks a rule" (seed: request_search.Seed) {
