@@ -1,0 +1,210 @@
+// Plays random histories and tours through the server's routes, against the model in mind.tests.
+// Unlike model.tests, this covers the step on offer, the progress that's rebuilt from saved
+// answers, and the JSON.
+import json { Json }
+import time
+import server/scenarios { Reply, TestClient, kill, power_loss, start }
+import ./edits { Edit }
+import ./features { Id, Name }
+import ./lessons { Body, Links, Topic }
+import ./mind { Mind }
+import ./player { Answer, Interests }
+import ./scenes { admin, sign_up, with_server }
+import ./tour_views { StepView, TourView, Turn }
+import ./world { World }
+
+with scenarios
+
+// What the model knows of one tour.
+type Visit {
+  player: TestClient,
+  id: Text,
+  last_release: Int,
+  mind: Mind,
+  on_offer: StepView? = none,
+  spent: List<Text> = [],  // The ids of the steps that were answered or replaced.
+  has_quit: Bool = false,
+}
+
+fn Visit.path(self, rest: Str = "") -> Text { "/tours/{@id}{rest}" }
+
+fn Visit.check_tour(self, world: World, tour: TourView) {
+  expect tour.id == @id and tour.last_release == @last_release
+  expect tour.status
+    == if @on_offer is none { :finished } else if @has_quit { :quit } else { :active }
+  @mind.check_tour(world, tour)
+}
+
+// Checks the reply to a write, whose step is then the one on offer.
+fn Visit.take_turn(edit self, world: World, reply: Reply) {
+  turn = json.decode<Turn>(reply.body)
+  if @on_offer is some(step) and turn.step?.id != step.id { @spent.push(step.id) }
+  expect not @spent.any(id => turn.step?.id == id)
+  @on_offer = turn.step
+  @has_quit = false
+  @mind.check_step(world, turn.step)
+  @check_tour(world, turn.tour)
+}
+
+fn answer_body(step: Str, answer: Answer) -> Text {
+  json.object().put("step", step).put("answer", answer.name).finish()
+}
+
+// She sometimes sends it twice, as she would if the first reply were lost.
+fn Visit.answer(edit self, edit world: World) {
+  step = copy @on_offer else return @resume(world)
+  answer = world.pick<Answer>([:got_it, :got_it, :knew_it, :tell_me_more])
+  device = @player.with_header("idempotency-key", step.id)
+  reply = device.post(@path("/answers"), answer_body(step.id, answer))
+  @mind.answer(step, answer)
+  @spent.push(step.id)
+  @take_turn(world, reply)
+  if world.one_in(4) {
+    expect device.post(@path("/answers"), answer_body(step.id, answer)).body == reply.body
+  }
+}
+
+fn Visit.answer_spent_step(self, edit world: World) {
+  if @spent.is_empty() { return }
+  refused = @player.post(@path("/answers"), answer_body(world.pick(@spent), :knew_it))
+  expect refused.status() == 409 and refused.text_at("error") == "stale_step"
+}
+
+// Opening the tour on a second device doesn't spoil the first.
+fn Visit.resume(edit self, world: World) {
+  reply = @player.post(@path("/resume"), "")
+  @take_turn(world, reply)
+  expect @player.post(@path("/resume"), "").body == reply.body
+}
+
+fn with_interests(take body: json.Writer, interests: Interests) -> Text {
+  body.put("owns", interests.owns).put("wants", interests.wants).finish()
+}
+
+fn Visit.change_interests(edit self, edit world: World) {
+  @mind.interests = @mind.draw_interests(edit world)
+  @take_turn(
+    world,
+    @player.put(@path("/interests"), with_interests(json.object(), @mind.interests)),
+  )
+}
+
+fn Visit.quit(edit self) {
+  expect @player.post(@path("/quit"), "").status() == 204
+  @has_quit = true
+}
+
+fn Visit.look(self, world: World) {
+  @check_tour(world, json.decode<TourView>(@player.get(@path()).body))
+}
+
+fn Visit.finish(edit self, edit world: World) {
+  @resume(world)
+  while @on_offer is not none { @answer(edit world) }
+  @mind.check_is_up_to_date(world)
+}
+
+type Scene {
+  world: World,
+  designer: TestClient,
+  players: List<TestClient>,
+  visits: List<Visit> = [],
+  release_days: List<Int> = [],
+}
+
+data NewRelease is Json { name: Text, date: time.Date, changes: List<Edit> }
+
+data NewLesson is Json {
+  feature: Id,
+  topic: Topic,
+  title: Name,
+  body: Body,
+  needs: Links,
+  mentions: Links,
+}
+
+fn date_of(days: Int) -> time.Date { time.date(Moment.epoch() + 24h * days) }
+
+// Several releases may share a day.
+fn Scene.publish(edit self) {
+  days = (@release_days.last() else 1) + @world.below(3)
+  @release_days.push(days)
+  release = NewRelease { name: "Update", date: date_of(days), changes: @world.release() }
+  expect @designer.post("/releases", json.encode(release)).int_at("number")
+    == @world.latest_release()
+}
+
+fn Scene.write_lesson(edit self) {
+  match @world.write_lesson() {
+    :save(id, lessons.Lesson { feature, topic, title, body, needs, mentions, .. }, is_valid) => {
+      new = json.encode(NewLesson { feature, topic, title, body, needs, mentions })
+      expect @designer.put("/lessons/{id}", new).status() == if is_valid { 200 } else { 409 }
+    }
+    :retire(id) => expect @designer.delete("/lessons/{id}").status() == 204
+  }
+}
+
+// She gives the day that she left, or the release.
+fn Scene.start_tour(edit self) {
+  days = @world.below((@release_days.last() else 0) + 2)
+  last_release = @release_days.count(released => released < days)
+  left = if @world.one_in(2) {
+    json.object().put("last_played", date_of(days))
+  } else {
+    json.object().put("last_release", last_release)
+  }
+
+  var mind = Mind(@world, last_release)
+  mind.interests = mind.draw_interests(edit @world)
+  player = @world.pick(@players)
+  reply = player.post("/tours", with_interests(left, mind.interests))
+  var visit = Visit { player, id: reply.text_at("tour.id"), last_release, mind }
+  visit.take_turn(@world, reply)
+  @visits.push(visit)
+}
+
+fn Scene.delete_tour(edit self, index: Int) {
+  visit = @visits.remove(index)
+  expect visit.player.delete(visit.path()).status() == 204
+  expect visit.player.post(visit.path("/resume"), "").status() == 404
+}
+
+fn Scene.crash(edit self) {
+  if @world.one_in(2) { kill() } else { power_loss() }
+  start([])
+}
+
+fn Scene.act(edit self) {
+  if @visits.is_empty() { return @start_tour() }
+  index = @world.below(@visits.size)
+  match @world.below(50) {
+    0..=19 => @visits[index].answer(edit @world)
+    20..=25 => @publish()
+    26..=32 => @write_lesson()
+    33..=35 => @visits[index].resume(@world)
+    36..=38 => @visits[index].change_interests(edit @world)
+    39..=41 => @visits[index].answer_spent_step(edit @world)
+    42..=44 => @visits[index].quit()
+    45..=47 => @start_tour()
+    48 => @delete_tour(index)
+    else => @crash()
+  }
+
+  if @visits.get(index) is some(visit) { visit.look(@world) }
+}
+
+test "through the server, every tour is true and loses no answer" (seed: u64) {
+  set_time_limit(120s)
+  with_server(() => {
+    var scene = Scene {
+      world: World(seed),
+      designer: admin(),
+      players: [sign_up("ann"), sign_up("bo")],
+    }
+
+    for _ in 0..10 { scene.publish() }
+    for _ in 0..14 { scene.write_lesson() }
+    for _ in 0..80 { scene.act() }
+    for edit visit in scene.visits { visit.finish(edit scene.world) }
+  })
+}
