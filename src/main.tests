@@ -79,6 +79,36 @@ test "no other player can tell that Ann has a tour" {
   })
 }
 
+// The axe ends up in the bow either way, but here it gets there by way of a rocket.
+const by_rocket = [
+  `{"type":"add","feature":"rocket","name":"Rocket","values":{"fuel":3},"for_everyone":true}`,
+  `{"type":"merge","feature":"axe","into":"rocket"}`,
+  `{"type":"merge","feature":"rocket","into":"bow"}`,
+]
+
+const directly = [`{"type":"merge","feature":"axe","into":"bow"}`]
+
+test "no reply or refusal tells a player that a feature came and went" {
+  set_time_limit(5m)
+  two_worlds.run(with_game, worlds => {
+    (dee, ann) = (admin(), sign_up("ann"))
+    var turn = start_tour(ann)
+    _ = worlds.secretly_either(
+      owner: dee,
+      outsiders: [ann, anonymous()],
+      () => release(dee, "2027-01-01", by_rocket),
+      () => release(dee, "2027-01-01", directly),
+    )
+
+    turn = answer(ann, turn)
+    expect turn.text_at("step.change.into") == "bow"
+    _ = ann.post("/tours", `{"last_release":4,"owns":["rocket"]}`)
+    _ = ann.put("/tours/{turn.text_at("tour.id")}/interests", `{"owns":[],"wants":["rocket"]}`)
+    worlds.also_get(List.filled_by(6, left => "/changes?limit=2&last_release={left}"))
+    worlds.also_get(["/features?limit=1"])
+  })
+}
+
 test "an old session needs the password to delete the account" {
   with_server(() => {
     ann = sign_up("ann")

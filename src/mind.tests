@@ -30,6 +30,11 @@ pub fn Mind.may_hear_of(self, world: World, id: Id) -> Bool {
   world.game.has(id) or @game_she_left.has(id) or @told_about.has(id)
 }
 
+// No part of a reply has the id, or any name, of a feature that she mustn't hear of.
+pub fn Mind.check_words(self, world: World, reply: Str) {
+  expect feature_ids.all(id => @may_hear_of(world, id) or not reply.lower_ascii().contains(id))
+}
+
 pub fn Mind.draw_interests(self, edit world: World) -> Interests {
   choices = feature_ids.filter(id => @may_hear_of(world, id))
   Interests { owns: world.some_of(choices), wants: world.some_of(choices) }

@@ -4,14 +4,15 @@
 import json { Json }
 import time
 import server/scenarios { Reply, TestClient, kill, power_loss, start }
+import ./change_views { ChangeView }
 import ./edits { Edit }
-import ./features { Id, Name }
+import ./features { Amount, Id, Name }
 import ./lessons { Body, Links, Topic }
 import ./mind { Mind }
 import ./player { Answer, Interests }
 import ./scenes { admin, sign_up, with_server }
 import ./tour_views { StepView, TourView, Turn }
-import ./world { World }
+import ./world { Item, World, feature_ids }
 
 with scenarios
 
@@ -37,6 +38,7 @@ fn Visit.check_tour(self, world: World, tour: TourView) {
 
 // Checks the reply to a write, whose step is then the one on offer.
 fn Visit.take_turn(edit self, world: World, reply: Reply) {
+  @mind.check_words(world, reply.body)
   turn = json.decode<Turn>(reply.body)
   if @on_offer is some(step) and turn.step?.id != step.id { @spent.push(step.id) }
   expect not @spent.any(id => turn.step?.id == id)
@@ -89,13 +91,31 @@ fn Visit.change_interests(edit self, edit world: World) {
   )
 }
 
+// A feature that she mustn't hear of is refused just as one that never existed is.
+fn Visit.pick_unknown(self, edit world: World) {
+  unknown = feature_ids.filter(id => not @mind.may_hear_of(world, id))
+  if unknown.is_empty() { return }
+  (interests, is_owned) = (@mind.draw_interests(edit world), world.one_in(2))
+  ids: List<Id> = [world.pick(unknown), "unheard-of"]
+  refusals = ids.map(id => {
+    var sent = copy interests
+    if is_owned { sent.owns = sent.owns + [id] } else { sent.wants = sent.wants + [id] }
+    @player.put(@path("/interests"), with_interests(json.object(), sent))
+  })
+
+  expect refusals[0].status() == 409 and refusals[0].body == refusals[1].body
+  @mind.check_words(world, refusals[0].body)
+}
+
 fn Visit.quit(edit self) {
   expect @player.post(@path("/quit"), "").status() == 204
   @has_quit = true
 }
 
 fn Visit.look(self, world: World) {
-  @check_tour(world, json.decode<TourView>(@player.get(@path()).body))
+  reply = @player.get(@path())
+  @mind.check_words(world, reply.body)
+  @check_tour(world, json.decode<TourView>(reply.body))
 }
 
 fn Visit.finish(edit self, edit world: World) {
@@ -169,6 +189,45 @@ fn Scene.delete_tour(edit self, index: Int) {
   expect visit.player.post(visit.path("/resume"), "").status() == 404
 }
 
+data Listed<T: Owned> { items: List<T>, next: Text? }
+Listed<T: Json> is Json
+
+// Reads every page of a list.
+fn Scene.list<T: Json + Owned>(edit self, path: Str, mind: Mind) -> List<T> {
+  var items = List<T>(), from = ""
+  loop {
+    reply = @players[0].get("{path}limit={1 + @world.below(4)}&from={from}")
+    mind.check_words(@world, reply.body)
+    page = json.decode<Listed<T>>(reply.body)
+    items.append(page.items)
+    from = page.next else return items
+  }
+}
+
+data ListedFeature is Json { id: Id, name: Name, values: Map<Id, Amount>, for_everyone: Bool }
+
+fn Scene.list_features(edit self) {
+  expected = feature_ids.filter_map(id => {
+    Item { name, values } = try @world.game.get(id)
+    ListedFeature { id, name, values, for_everyone: @world.for_everyone.has(id) }
+  })
+
+  expect @list<ListedFeature>("/features?", Mind(@world, 0)) == expected
+}
+
+data ListedChange is Json { feature: Id, name: Name, change: ChangeView }
+
+fn Scene.list_changes(edit self) {
+  last_release = @world.below(@world.history.size)
+  mind = Mind(@world, last_release)
+  expected = feature_ids.filter_map(id => {
+    change = try mind.news(@world, id)
+    ListedChange { feature: id, name: mind.name_of(@world, id), change }
+  })
+
+  expect @list<ListedChange>("/changes?last_release={last_release}&", mind) == expected
+}
+
 fn Scene.crash(edit self) {
   if @world.one_in(2) { kill() } else { power_loss() }
   start([])
@@ -177,7 +236,7 @@ fn Scene.crash(edit self) {
 fn Scene.act(edit self) {
   if @visits.is_empty() { return @start_tour() }
   index = @world.below(@visits.size)
-  match @world.below(50) {
+  match @world.below(58) {
     0..=19 => @visits[index].answer(edit @world)
     20..=25 => @publish()
     26..=32 => @write_lesson()
@@ -186,7 +245,10 @@ fn Scene.act(edit self) {
     39..=41 => @visits[index].answer_spent_step(edit @world)
     42..=44 => @visits[index].quit()
     45..=47 => @start_tour()
-    48 => @delete_tour(index)
+    48..=50 => @visits[index].pick_unknown(edit @world)
+    51..=54 => @list_changes()
+    55 => @list_features()
+    56 => @delete_tour(index)
     else => @crash()
   }
 
