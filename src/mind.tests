@@ -178,7 +178,7 @@ pub fn Mind.check_step(self, world: World, sent: StepView?) {
   expect not lesson.needs.any(needed => @still_needs(world, needed))
 }
 
-fn as_id(text: Str) -> Id { Id.of(text) else panic("a step has a bad id") }
+pub fn as_id(text: Str) -> Id { Id.of(text) else panic("a step has a bad id") }
 
 // She takes the step's word for what has changed, whatever has been published since it was sent.
 pub fn Mind.answer(edit self, step: StepView, answer: Answer) {

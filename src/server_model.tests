@@ -3,12 +3,12 @@
 // answers, and the JSON.
 import json { Json }
 import time
-import server/scenarios { Reply, TestClient, kill, power_loss, start }
+import server/scenarios { Reply, TestClient, day, kill, move_clock, power_loss, start }
 import ./change_views { ChangeView }
 import ./edits { Edit }
 import ./features { Amount, Id, Name }
 import ./lessons { Body, Links, Topic }
-import ./mind { Mind }
+import ./mind { Mind, as_id }
 import ./player { Answer, Interests }
 import ./scenes { admin, sign_up, with_server }
 import ./tour_views { StepView, TourView, Turn }
@@ -25,6 +25,8 @@ type Visit {
   on_offer: StepView? = none,
   spent: List<Text> = [],  // The ids of the steps that were answered or replaced.
   has_quit: Bool = false,
+  idle_days: Int = 0,
+  answers: List<(StepView, Answer)> = [],
 }
 
 fn Visit.path(self, rest: Str = "") -> Text { "/tours/{@id}{rest}" }
@@ -44,6 +46,7 @@ fn Visit.take_turn(edit self, world: World, reply: Reply) {
   expect not @spent.any(id => turn.step?.id == id)
   @on_offer = turn.step
   @has_quit = false
+  @idle_days = 0
   @mind.check_step(world, turn.step)
   @check_tour(world, turn.tour)
 }
@@ -59,6 +62,7 @@ fn Visit.answer(edit self, edit world: World) {
   device = @player.with_header("idempotency-key", step.id)
   reply = device.post(@path("/answers"), answer_body(step.id, answer))
   @mind.answer(step, answer)
+  @answers.push((step, answer))
   @spent.push(step.id)
   @take_turn(world, reply)
   if world.one_in(4) {
@@ -130,6 +134,7 @@ type Scene {
   players: List<TestClient>,
   visits: List<Visit> = [],
   release_days: List<Int> = [],
+  days_passed: Int = 0,
 }
 
 data NewRelease is Json { name: Text, date: time.Date, changes: List<Edit> }
@@ -228,6 +233,73 @@ fn Scene.list_changes(edit self) {
   expect @list<ListedChange>("/changes?last_release={last_release}&", mind) == expected
 }
 
+data Totals is Json {
+  started: Int,
+  finished: Int,
+  gave_up: Int,
+  in_progress: Int,
+  steps: List<Row>,
+}
+
+data Row {
+  feature: Text,
+  lesson: Text?,
+  reached: Int = 0,
+  got_it: Int = 0,
+  knew_it: Int = 0,
+  tell_me_more: Int = 0,
+  gave_up: Int = 0,
+  in_progress: Int = 0,
+}
+
+// A lesson's steps are counted under the feature that it's on today.
+fn Scene.count_step(self, edit rows: List<Row>, step: StepView, count: fn(edit Row)) {
+  lesson = step.lesson?.id
+  feature: Text = if lesson is some(id) { @world.lessons[as_id(id)].feature } else { step.feature }
+  index = rows.find_where(row => row.feature == feature and row.lesson == lesson) else rows.size
+  if index == rows.size { rows.push(Row { feature, lesson }) }
+  rows[index].reached += 1
+  count(edit rows[index])
+}
+
+fn Scene.check_report(edit self) {
+  patience = 1 + @world.below(3)
+  var rows = List<Row>(), gave_up = 0, in_progress = 0
+  for visit in @visits {
+    for (step, answer) in visit.answers {
+      @count_step(edit rows, step, row => match answer {
+        :got_it => row.got_it += 1
+        :knew_it => row.knew_it += 1
+        :tell_me_more => row.tell_me_more += 1
+      })
+    }
+
+    step = visit.on_offer else continue
+    if visit.has_quit or visit.idle_days >= patience {
+      gave_up += 1
+      @count_step(edit rows, step, row => row.gave_up += 1)
+    } else {
+      in_progress += 1
+      @count_step(edit rows, step, row => row.in_progress += 1)
+    }
+  }
+
+  report = json.decode<Totals>(@designer.get("/report?idle_days={patience}").body)
+  expect report.started == @visits.size
+  expect report.finished == @visits.count(visit => visit.on_offer is none)
+  expect report.gave_up == gave_up and report.in_progress == in_progress
+  expect report.steps.size == rows.size and rows.all(row => report.steps.has(row))
+  expect report.steps.map(row => (-row.gave_up, -row.reached)).is_sorted()
+}
+
+// This stops short of the 30 days for which a session lasts.
+fn Scene.pass_a_day(edit self) {
+  if @days_passed == 25 { return }
+  @days_passed += 1
+  move_clock(day)
+  for edit visit in @visits { visit.idle_days += 1 }
+}
+
 fn Scene.crash(edit self) {
   if @world.one_in(2) { kill() } else { power_loss() }
   start([])
@@ -236,7 +308,7 @@ fn Scene.crash(edit self) {
 fn Scene.act(edit self) {
   if @visits.is_empty() { return @start_tour() }
   index = @world.below(@visits.size)
-  match @world.below(58) {
+  match @world.below(68) {
     0..=19 => @visits[index].answer(edit @world)
     20..=25 => @publish()
     26..=32 => @write_lesson()
@@ -248,7 +320,9 @@ fn Scene.act(edit self) {
     48..=50 => @visits[index].pick_unknown(edit @world)
     51..=54 => @list_changes()
     55 => @list_features()
-    56 => @delete_tour(index)
+    56..=59 => @pass_a_day()
+    60..=65 => @check_report()
+    66 => @delete_tour(index)
     else => @crash()
   }
 
@@ -266,7 +340,8 @@ test "through the server, every tour is true and loses no answer" (seed: u64) {
 
     for _ in 0..10 { scene.publish() }
     for _ in 0..14 { scene.write_lesson() }
-    for _ in 0..80 { scene.act() }
+    for _ in 0..100 { scene.act() }
     for edit visit in scene.visits { visit.finish(edit scene.world) }
+    scene.check_report()
   })
 }
