@@ -21,6 +21,14 @@ pub fn permit_staffing(caller: http.Staff<Text>) -> members.Permission {
   members.as_staff(caller)
 }
 
+// A staff route has already tested the caller's role. This tests the one that the change is made
+// with, which is what `State.rules` goes by.
+pub fn permit_designing(tx: Tx) {
+  claim succeeds == (tx.role >= designer_role)
+
+  if tx.role < designer_role { fail error.forbidden() }
+}
+
 // Who is asking. The field is private, so that handlers can't read a row themselves.
 pub check Viewer { reader: Reader }
 

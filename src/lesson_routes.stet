@@ -3,6 +3,7 @@ import error
 import json { Json }
 import server/http { Request, Response, Staff }
 import server/verbs { Verbs }
+import ./access
 import ./features { Id, Name }
 import ./lessons { Body, Lesson, Links, Topic }
 import ./paging { Page, Wanted }
@@ -55,14 +56,16 @@ data NewLesson is Json {
 fn save(caller: Staff<Text>, request: Request, id: Id, new: NewLesson) -> Response {
   NewLesson { feature, topic, title, body, needs, mentions } = new
   lesson = Lesson { feature, topic, title, body, needs, mentions }
-  database.write(request, caller, (state, _) => {
+  database.write(request, caller, (state, tx) => {
+    access.permit_designing(tx)
     state.catalog.save_lesson(id, lesson)
     http.json_of(200, view(id, lesson))
   })
 }
 
 fn retire(caller: Staff<Text>, request: Request, id: Id) -> Response {
-  database.write(request, caller, (state, _) => {
+  database.write(request, caller, (state, tx) => {
+    access.permit_designing(tx)
     state.catalog.retire_lesson(id)
     http.empty(204)
   })

@@ -5,6 +5,7 @@ import json { Json }
 import time
 import server/http { Created, Reply, Request, Response, Staff }
 import server/verbs { Verbs }
+import ./access
 import ./catalog { Release }
 import ./dates
 import ./edits { Edit }
@@ -44,6 +45,8 @@ fn show(_: Staff<Text>, request: Request, number: Int) -> ReleaseView {
 
 fn publish(caller: Staff<Text>, request: Request, new: NewRelease) -> Response {
   database.write(request, caller, (state, tx) => {
+    access.permit_designing(tx)
+
     // A mistyped year would otherwise block every later release.
     dates.check_has_begun("date", new.date, tx.now)
     number = state.catalog.publish(Release { name: new.name, date: new.date, changes: new.changes })

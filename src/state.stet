@@ -32,43 +32,64 @@ pub fn State.remove_member(edit self, edit tx: Tx, _member_id: Str) {
 pub State is saved_state.Stored {
   keeps_members = true
 
+  // Each rule guards every write. One with a `proved require` is also proved for every route.
   fn rules(before: State, after: State, edit tx: Tx) {
     // A new table won't compile until it's listed here.
     State { catalog, tours: _, answers: _ } = after
-    catalog_rules(before.catalog, catalog, edit tx)
-    tour_rules(before, after, edit tx)
+
+    kept_only_designers = tx.keeps_rule(
+      "only designers change the catalog",
+      is_untouched(before.catalog, catalog) or tx.role >= access.designer_role,
+    )
+    proved require kept_only_designers
+
+    kept_history =
+      tx.keeps_rule("a published release never changes", keeps_history(before.catalog, catalog))
+    proved require kept_history
+
+    kept_only_own =
+      tx.keeps_rule("a player changes only her own tours", changes_only(tx.user_id, before, after))
+    proved require kept_only_own
+
+    kept_answers =
+      tx.keeps_rule("an answer lasts just as long as its tour", keeps_answers(before, after))
+    proved require kept_answers
+
+    // A request may break this one, and then gets 409 with the message.
+    tx.guard_rule(
+      "a player has at most 20 tours",
+      after.tours.count_under(tx.user_id) <= tours.max_per_player,
+      message: "You have too many tours. Delete one first.",
+    )
   }
 }
 
-fn catalog_rules(before: Catalog, after: Catalog, edit tx: Tx) {
+inline fn is_untouched(before: Catalog, after: Catalog) -> Bool {
   Catalog { releases, versions, latest, heirs, lessons } = after
-
-  is_untouched = releases.all_changes(before.releases, (_, _, _) => false)
+  releases.all_changes(before.releases, (_, _, _) => false)
     and versions.all_changes(before.versions, (_, _, _) => false)
     and latest.all_changes(before.latest, (_, _, _) => false)
     and heirs.all_changes(before.heirs, (_, _, _) => false)
     and lessons.all_changes(before.lessons, (_, _, _) => false)
-  tx.guard_rule(
-    "only designers change the catalog",
-    is_untouched or tx.role >= access.designer_role,
-  )
+}
 
-  history_is_fixed = releases.all_old_rows(before.releases, _ => false)
-    and versions.all_changes(
+inline fn keeps_history(before: Catalog, after: Catalog) -> Bool {
+  after.releases.all_old_rows(before.releases, _ => false)
+    and after.versions.all_changes(
       before.versions,
       ((_, release), _, _) => release > before.latest_release(),
     )
-  tx.guard_rule("a published release never changes", history_is_fixed)
 }
 
-fn tour_rules(before: State, after: State, edit tx: Tx) {
-  only_own = after.tours.all_changes(before.tours, ((player, _), _, _) => player == tx.user_id)
-    and after.tours.all_new_values(before.tours, row => row.owner, id => id == tx.user_id)
-    and after.answers.all_changes(before.answers, ((player, _, _), _, _) => player == tx.user_id)
-    and after.answers.all_new_values(before.answers, row => row.owner, id => id == tx.user_id)
-  tx.guard_rule("a player changes only her own tours", only_own)
+inline fn changes_only(user_id: Str, before: State, after: State) -> Bool {
+  after.tours.all_changes(before.tours, ((player, _), _, _) => player == user_id)
+    and after.tours.all_new_values(before.tours, row => row.owner, id => id == user_id)
+    and after.answers.all_changes(before.answers, ((player, _, _), _, _) => player == user_id)
+    and after.answers.all_new_values(before.answers, row => row.owner, id => id == user_id)
+}
 
-  answers_are_kept = after.answers.all_changes(before.answers, ((player, tour, _), was, now) => {
+inline fn keeps_answers(before: State, after: State) -> Bool {
+  are_kept = after.answers.all_changes(before.answers, ((player, tour, _), was, now) => {
     if after.tours.has((player, tour)) { was is none } else { now is none }
   })
 
@@ -76,12 +97,5 @@ fn tour_rules(before: State, after: State, edit tx: Tx) {
     now is not none or after.answers.count_under(key) == 0
   })
 
-  tx.guard_rule("an answer lasts just as long as its tour", answers_are_kept and none_left_behind)
-
-  // A request may break this one, and then gets 409 with the message.
-  tx.guard_rule(
-    "a player has at most 20 tours",
-    after.tours.count_under(tx.user_id) <= tours.max_per_player,
-    message: "You have too many tours. Delete one first.",
-  )
+  are_kept and none_left_behind
 }
