@@ -2,9 +2,9 @@
 import server/private_rows { Private }
 import server/saved_state { Tx }
 import server/store
-import ./access
+import ./access { Viewer }
 import ./catalog { Catalog }
-import ./tours { AnswerIndexes, Answered, Tour, TourIndexes }
+import ./tours { AnswerIndexes, Answered, Offer, Tour, TourIndexes }
 
 pub type State {
   pub catalog: Catalog = Catalog.new(),
@@ -55,6 +55,19 @@ pub State is saved_state.Stored {
       tx.keeps_rule("an answer lasts just as long as its tour", keeps_answers(before, after))
     proved require kept_answers
 
+    viewer = access.writer_for(tx)
+    kept_order = tx.keeps_rule(
+      "an answer is to the step on offer, and follows the others",
+      answers_follow_offers(viewer, before, after),
+    )
+    proved require kept_order
+
+    // A proof doesn't know that `tx.new_id()` never repeats.
+    tx.guard_rule(
+      "an answered step is no longer on offer",
+      answers_end_offers(viewer, before, after),
+    )
+
     // A request may break this one, and then gets 409 with the message.
     tx.guard_rule(
       "a player has at most 20 tours",
@@ -98,4 +111,24 @@ inline fn keeps_answers(before: State, after: State) -> Bool {
   })
 
   are_kept and none_left_behind
+}
+
+// Only one position follows the others, so a change adds at most one answer to a tour.
+inline fn answers_follow_offers(viewer: Viewer, before: State, after: State) -> Bool {
+  after.answers.all_changes(before.answers, ((player, tour, position), _, now) => {
+    stored = now else return true
+    offer = before.offer(viewer, tour) else return false
+    viewer.read(stored)?.step == offer.step
+      and position == before.answers.count_under((player, tour))
+  })
+}
+
+inline fn answers_end_offers(viewer: Viewer, before: State, after: State) -> Bool {
+  after.answers.all_changes(before.answers, ((_, tour, _), _, now) => {
+    now is none or after.offer(viewer, tour)?.id != before.offer(viewer, tour)?.id
+  })
+}
+
+fn State.offer(self, viewer: Viewer, tour: Str) -> Offer? {
+  (try viewer.read(try @tours.get((viewer.id(), tour)))).offer
 }

@@ -1,42 +1,48 @@
 // These tests break each rule in `State.rules` on purpose. The routes never do, so nothing else
 // would notice if a rule were weakened or removed.
+import ./features { Id }
 import ./player { Answer, Interests, Step }
 import ./samples { add, game_with, lesson, publish }
 
-// Returns whether the rules let a member make this edit to a State that has one release, and one
-// tour of Ann's.
-fn is_allowed(user_id: Str, role: Int, make_edit: fn(edit State)) -> Bool {
+// Returns the first rule that a member would break by making this edit. The State has one release,
+// and one tour of Ann's, which has one answer and a step on offer.
+fn rule_broken(user_id: Str, role: Int, make_edit: fn(edit State)) -> Text? {
   var before = State { catalog: game_with([add("bow")]) }
   add_tour(edit before, "ann", 0)
+  add_answer(edit before, "ann", "0", :got_it)
   var after = copy before, tx = saved_state.fake_tx(user_id, Moment.epoch(), role)
   make_edit(edit after)
   saved_state.run_rules(before, after, edit tx)
-  tx.broken_rule is none
+  tx.broken_rule.map(rule => "{rule.text()}")
 }
 
-fn empty_tour() -> Tour {
+fn step_on(feature: Id) -> Step {
+  Step { feature, told: game_with([add(feature)]).today(feature), change: :added, lesson: none }
+}
+
+fn tour_offering(offer_id: Str) -> Tour {
   Tour {
     last_release: 0,
     interests: Interests { owns: [], wants: [] },
-    offer: none,
+    offer: Offer { id: offer_id, step: step_on("bow") },
     active_at: Moment.epoch(),
   }
 }
 
-fn add_tour(edit state: State, player: Str, number: Int) {
-  state.tours.put((player, "{number}"), Private(player, empty_tour()))
-  add_answer(edit state, player, "{number}", :got_it)
+fn add_tour(edit state: State, player: Str, number: Int, offer_id: Str = "first") {
+  state.tours.put((player, "{number}"), Private(player, tour_offering(offer_id)))
 }
 
-fn add_answer(edit state: State, player: Str, tour: Str, answer: Answer) {
-  step = Step {
-    feature: "bow",
-    told: game_with([add("bow")]).today("bow"),
-    change: :added,
-    lesson: none,
-  }
-
-  state.answers.put((player, tour, 0), Private(player, Answered { step, answer }))
+fn add_answer(
+  edit state: State,
+  player: Str,
+  tour: Str,
+  answer: Answer,
+  position: Int = 0,
+  feature: Id = "bow",
+) {
+  answered = Answered { step: step_on(feature), answer }
+  state.answers.put((player, tour, position), Private(player, answered))
 }
 
 fn delete_tour(edit state: State) {
@@ -45,44 +51,72 @@ fn delete_tour(edit state: State) {
 }
 
 test "only designers change the catalog" {
-  expect is_allowed("dee", access.designer_role, state => publish(edit state.catalog, [add("axe")]))
-  expect not is_allowed("ann", 0, state => publish(edit state.catalog, [add("axe")]))
-  expect not is_allowed("ann", 0, state => state.catalog.save_lesson("a", lesson("bow", :basics)))
+  rule = "only designers change the catalog"
+  expect rule_broken("dee", access.designer_role, state => publish(edit state.catalog, [
+    add("axe"),
+  ])) is none
+  expect rule_broken("ann", 0, state => publish(edit state.catalog, [add("axe")])) == rule
+  expect rule_broken("ann", 0, state => state.catalog.save_lesson("a", lesson("bow", :basics)))
+    == rule
 }
 
 test "a published release never changes" {
-  expect not is_allowed("dee", access.admin_role, state => { state.catalog = Catalog.new() })
-  expect not is_allowed("dee", access.admin_role, state => {
-    state.catalog = game_with([add("axe")])
-  })
+  rule = "a published release never changes"
+  expect rule_broken("dee", access.admin_role, state => { state.catalog = Catalog.new() }) == rule
+  expect rule_broken("dee", access.admin_role, state => { state.catalog = game_with([add("axe")]) })
+    == rule
 }
 
 test "a player changes only her own tours" {
-  expect is_allowed("ann", 0, delete_tour)
-  expect not is_allowed("dee", access.admin_role, delete_tour)
-  expect not is_allowed("bo", 0, state => add_tour(edit state, "ann", 1))
-  expect not is_allowed(
-    "bo",
-    0,
-    state => state.tours.put(("bo", "0"), Private("ann", empty_tour())),
-  )
+  rule = "a player changes only her own tours"
+  expect rule_broken("ann", 0, delete_tour) is none
+  expect rule_broken("dee", access.admin_role, delete_tour) == rule
+  expect rule_broken("bo", 0, state => add_tour(edit state, "ann", 1)) == rule
+  expect rule_broken("bo", 0, state => add_answer(edit state, "ann", "0", :got_it, 1)) == rule
+  hers = Private("ann", tour_offering("first"))
+  expect rule_broken("bo", 0, state => state.tours.put(("bo", "0"), hers)) == rule
 }
 
 test "an answer lasts just as long as its tour" {
-  expect not is_allowed("ann", 0, state => add_answer(edit state, "ann", "0", :knew_it))
-  expect not is_allowed("ann", 0, state => add_answer(edit state, "ann", "1", :got_it))
-  expect not is_allowed("ann", 0, state => state.answers.remove(("ann", "0", 0)))
-  expect not is_allowed("ann", 0, state => state.tours.remove(("ann", "0")))
+  rule = "an answer lasts just as long as its tour"
+  expect rule_broken("ann", 0, state => add_answer(edit state, "ann", "0", :knew_it)) == rule
+  expect rule_broken("ann", 0, state => add_answer(edit state, "ann", "1", :got_it)) == rule
+  expect rule_broken("ann", 0, state => state.answers.remove(("ann", "0", 0))) == rule
+  expect rule_broken("ann", 0, state => state.tours.remove(("ann", "0"))) == rule
+}
+
+// Ann saves answers at these positions, about this feature, and then has this step on offer.
+fn rule_broken_by_answers(positions: [Int], feature: Id, next_offer_id: Str) -> Text? {
+  rule_broken("ann", 0, state => {
+    for position in positions {
+      add_answer(edit state, "ann", "0", :got_it, position, feature)
+    }
+
+    add_tour(edit state, "ann", 0, next_offer_id)
+  })
+}
+
+test rule_broken_by_answers {
+  [1], "bow", "second"    => none
+  [1], "axe", "second"    => "an answer is to the step on offer, and follows the others"
+  [2], "bow", "second"    => "an answer is to the step on offer, and follows the others"
+  [1, 2], "bow", "second" => "an answer is to the step on offer, and follows the others"
+  [1], "bow", "first"     => "an answered step is no longer on offer"
 }
 
 test "a player has at most 20 tours" {
-  expect is_allowed("ann", 0, state => for i in 1..20 { add_tour(edit state, "ann", i) })
-  expect not is_allowed("ann", 0, state => for i in 1..21 { add_tour(edit state, "ann", i) })
+  expect rule_broken("ann", 0, state => for i in 1..20 { add_tour(edit state, "ann", i) }) is none
+  expect rule_broken("ann", 0, state => for i in 1..21 { add_tour(edit state, "ann", i) })
+    == "You have too many tours. Delete one first."
 }
 
 test "a removed member's tours are deleted, and nobody else's are" {
   var state = State {}, tx = saved_state.fake_tx("ann", Moment.epoch())
-  for player in ["ann", "bo"] { add_tour(edit state, player, 0) }
+  for player in ["ann", "bo"] {
+    add_tour(edit state, player, 0)
+    add_answer(edit state, player, "0", :got_it)
+  }
+
   state.remove_member(edit tx, "ann")
   expect state.tours.all().keys() == [("bo", "0")]
   expect state.answers.all().keys() == [("bo", "0", 0)]
