@@ -65,8 +65,12 @@ pub fn Catalog.release_before(self, day: time.Date) -> Size {
 }
 
 pub fn Catalog.is_live(self, id: Id) -> Bool {
+  claim result == @has_live(id)
+
   @latest.read(id, feature => feature.is_live()) == true
 }
+
+pub spec fn Catalog.has_live(self, id: Id) -> Bool { @latest.row(id)?.fate is some(:live) }
 
 // This includes those that have left the game.
 pub fn Catalog.for_everyone(self) -> List<Id> { @latest.all_by(it => it.for_everyone).keys() }
@@ -75,17 +79,50 @@ pub fn Catalog.for_everyone(self) -> List<Id> { @latest.all_by(it => it.for_ever
 pub fn Catalog.feature_at(self, id: Id, release: Int) -> Feature? {
   claim if result is some(feature) { feature.is_live() }
 
+  // It's as the last release to touch it by then left it.
+  claim every at: Int {
+    if @last_touched(id, release, at) and @versions.row((id, at)) is some(version) {
+      identical(result, if version.fate is :live { some(version) } else { none })
+    }
+  }
+
+  claim if result is not none {
+    any at: Int { @last_touched(id, release, at) }
+  }
+
   for row in @versions.all().under(id).through((id, release)).reversed().limit(1) {
+    prove row.key().0 == id
+    prove @last_touched(id, release, row.key().1)
     feature = row.value()
-    if feature.is_live() { return feature }
+    prove identical(@versions.row((id, row.key().1)), some(feature))
+    prove every at: Int {
+      if @last_touched(id, release, at) { at == row.key().1 }
+    }
+
+    return if feature.is_live() { feature } else { none }
   }
 
   none
 }
 
+// Whether `at` is the last release, up to and including `release`, that touched the feature.
+pub spec fn Catalog.last_touched(self, id: Id, release: Int, at: Int) -> Bool {
+  at <= release and @versions.row((id, at)) is not none and every later: Int {
+    if at < later <= release { @versions.row((id, later)) is none }
+  }
+}
+
 // Returns a feature that has been in the game at some time. If it was merged, its fate names the
 // feature that it's part of today, or is `:removed` if that has gone too.
 pub fn Catalog.today(self, id: Id) -> Feature {
+  claim @latest.row(id) is some(last)
+    and identical(result, Feature { ..last, fate: result.fate })
+    and match result.fate {
+      :live => last.fate is :live
+      :merged(heir) => last.fate is :merged(_) and @heirs.row(id) == heir
+      :removed => last.fate is :removed or (last.fate is :merged(_) and @heirs.row(id) is none)
+    }
+
   var feature = @latest.get(id) else panic("no feature is ever forgotten")
   if feature.fate is :merged(_) {
     feature.fate = if @heirs.get(id) is some(heir) { :merged(heir) } else { :removed }

@@ -35,6 +35,14 @@ pub fn between(known: Feature?, today: Feature) -> Change? {
       and if today.fate is :merged(heir) { result == :merged(heir) }
   }
 
+  // Whatever she knew, the news is true of today.
+  claim match result {
+    none => true
+    some(:added | :altered(_)) => today.is_live()
+    some(:merged(heir)) => today.fate == :merged(heir)
+    some(:removed) => today.fate is :removed
+  }
+
   before = known else return if today.is_live() { :added } else { none }
   match (before.fate, today.fate) {
     (:live, :live) => alteration(before, today).map(found => Change.altered(found))
@@ -102,6 +110,12 @@ fn shifts(known: Values, today: Values) -> Map<Id, Shift> {
 // Returns what she knows once she has been told. A feature that has left the game keeps the name
 // that she knew it by, since any later one came and went.
 pub fn once_told(known: Feature?, today: Feature) -> Feature {
+  claim result.fate == today.fate
+  claim if today.is_live() { identical(result, today) }
+  claim if known is some(was) and not today.is_live() {
+    result.name == was.name and identical(result.values, was.values)
+  }
+
   if known is some(before) and not today.is_live() {
     Feature { ..before, fate: today.fate }
   } else {
