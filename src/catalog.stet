@@ -57,6 +57,26 @@ pub Catalog is store.Tables
 
 pub fn Catalog.new() -> Catalog { Catalog {} }
 
+// `State.rules` proves that every change keeps this true.
+pub spec fn Catalog.is_consistent(self) -> Bool { @has_right_heirs() }
+
+// A merged feature's heir is the one that it went into, or if that has left too, that one's heir.
+// No other feature has an heir, and every heir is in the game.
+pub spec fn Catalog.has_right_heirs(self) -> Bool {
+  every id: Id {
+    (if @heirs.row(id) is some(heir) { @has_live(heir) })
+      and if @merged_into(id) is some(into) {
+        @heirs.row(id) == if @has_live(into) { some(into) } else { @heirs.row(into) }
+      } else {
+        @heirs.row(id) is none
+      }
+  }
+}
+
+pub spec fn Catalog.merged_into(self, id: Id) -> Id? {
+  if @latest.row(id)?.fate is some(:merged(into)) { into } else { none }
+}
+
 pub fn Catalog.latest_release(self) -> Size { @releases.size() }
 
 // The last release from before that day. She may have stopped playing before one on the day itself.
@@ -123,6 +143,8 @@ pub fn Catalog.today(self, id: Id) -> Feature {
       :removed => last.fate is :removed or (last.fate is :merged(_) and @heirs.row(id) is none)
     }
 
+  claim if @is_consistent() and result.fate is :merged(heir) { @has_live(heir) }
+
   var feature = @latest.get(id) else panic("no feature is ever forgotten")
   if feature.fate is :merged(_) {
     feature.fate = if @heirs.get(id) is some(heir) { :merged(heir) } else { :removed }
@@ -133,6 +155,8 @@ pub fn Catalog.today(self, id: Id) -> Feature {
 
 // Adds the next release, and returns its number. If it fails, the store undoes what it has done.
 pub fn Catalog.publish(edit self, release: Release) -> Int {
+  claim if succeeds and (old self).is_consistent() { @is_consistent() }
+
   if @releases.get(@latest_release()) is some(previous) and release.date < previous.date {
     fail conflict("date", "is before the latest release", "out_of_order")
   }
@@ -159,16 +183,76 @@ fn Catalog.apply(edit self, change: Edit, release: Int) {
 
 // Follows every chain of merges once, so that a tour never has to.
 fn Catalog.find_heirs(edit self) {
+  claim @has_right_heirs()
+
+  absorbed = @absorbed()
+  @heirs.clear()
+  for heir, _ in absorbed {
+    invariant @has_heirs_so_far()
+    invariant every id: Id {
+      if @merged_into(id) is some(into) and @has_live(into) and not _rest.has(into) {
+        @heirs.row(id) is not none
+      }
+    }
+
+    if @is_live(heir) { @bequeath(@parts_of(heir, absorbed), heir) }
+  }
+}
+
+// Each heir that has been recorded is right, and has been passed all the way down its chains.
+spec fn Catalog.has_heirs_so_far(self) -> Bool {
+  every id: Id {
+    match @merged_into(id) {
+      none => @heirs.row(id) is none
+      some(into) => if @heirs.row(id) is some(heir) {
+        @has_live(heir) and (into == heir or @heirs.row(into) == heir)
+      } else {
+        @heirs.row(into) is none
+      }
+    }
+  }
+}
+
+// The features that were merged straight into each one.
+fn Catalog.absorbed(self) -> Map<Id, List<Id>> {
+  claim @lists_merges(result)
+
   var absorbed = Map<Id, List<Id>>()
   for row in @latest.all() {
+    invariant every into: Id, id: Id {
+      lists(absorbed, into, id) == (@merged_into(id) == into and _rest.rows_left().get(id) is none)
+    }
+
     if row.value().fate is :merged(into) { absorbed.get_or_insert(into, []).push(row.key()) }
   }
 
-  @heirs.clear()
-  for heir, parts in absorbed {
-    if not @is_live(heir) { continue }
-    for part in graph.reachable(parts, id => absorbed.get(id) else []) { @heirs.put(part, heir) }
+  absorbed
+}
+
+spec fn lists(absorbed: Map<Id, List<Id>>, into: Id, id: Id) -> Bool {
+  absorbed.get(into) is some(parts) and parts.has(id)
+}
+
+spec fn Catalog.lists_merges(self, absorbed: Map<Id, List<Id>>) -> Bool {
+  every into: Id, id: Id { lists(absorbed, into, id) == (@merged_into(id) == into) }
+}
+
+// The features that were merged into this one, however many merges away.
+fn Catalog.parts_of(self, heir: Id, absorbed: Map<Id, List<Id>>) -> Set<Id> {
+  proved require @lists_merges(absorbed)
+  claim every id: Id {
+    result.has(id) == (@merged_into(id) is some(into) and (into == heir or result.has(into)))
   }
+
+  graph.reachable(absorbed.get(heir) else [], id => absorbed.get(id) else [])
+}
+
+fn Catalog.bequeath(edit self, parts: Set<Id>, heir: Id) {
+  claim every id: Id {
+    @heirs.row(id) == if parts.has(id) { some(heir) } else { (old @heirs).row(id) }
+  }
+
+  for part in parts { @heirs.put(part, heir) }
 }
 
 // Adds a lesson, or replaces the one that has this id.

@@ -47,6 +47,11 @@ pub State is saved_state.Stored {
       tx.keeps_rule("a published release never changes", keeps_history(before.catalog, catalog))
     proved require kept_history
 
+    // This one is only proved, since testing it would read the whole catalog.
+    if not tx.skips_proof {
+      proved require if before.catalog.is_consistent() { catalog.is_consistent() }
+    }
+
     kept_only_own =
       tx.keeps_rule("a player changes only her own tours", changes_only(tx.user_id, before, after))
     proved require kept_only_own
@@ -76,6 +81,8 @@ pub State is saved_state.Stored {
     )
   }
 }
+
+pub proof fn new_catalog_is_consistent() { claim State {}.catalog.is_consistent() }
 
 inline fn is_untouched(before: Catalog, after: Catalog) -> Bool {
   Catalog { releases, versions, latest, heirs, lessons } = after
