@@ -58,7 +58,26 @@ pub Catalog is store.Tables
 pub fn Catalog.new() -> Catalog { Catalog {} }
 
 // `State.rules` proves that every change keeps this true.
-pub spec fn Catalog.is_consistent(self) -> Bool { @has_right_heirs() }
+pub spec fn Catalog.is_consistent(self) -> Bool {
+  @has_versions_through(@latest_release()) and @has_right_heirs()
+}
+
+// No version is from after this release, and `latest` has each feature's last one.
+pub spec fn Catalog.has_versions_through(self, release: Int) -> Bool {
+  (every id: Id, at: Int {
+    if at > release { @versions.row((id, at)) is none }
+  })
+    and (every id: Id, at: Int {
+      if @versions.row((id, at)) is not none { @latest.row(id) is not none }
+    })
+    and every id: Id {
+      if @latest.row(id) is not none {
+        any at: Int {
+          @last_touched(id, release, at) and identical(@versions.row((id, at)), @latest.row(id))
+        }
+      }
+    }
+}
 
 // A merged feature's heir is the one that it went into, or if that has left too, that one's heir.
 // No other feature has an heir, and every heir is in the game.
@@ -108,6 +127,11 @@ pub fn Catalog.feature_at(self, id: Id, release: Int) -> Feature? {
 
   claim if result is not none {
     any at: Int { @last_touched(id, release, at) }
+  }
+
+  // The game that the latest release left is today's.
+  claim if @is_consistent() and release == @latest_release() {
+    identical(result, if @has_live(id) { @latest.row(id) } else { none })
   }
 
   for row in @versions.all().under(id).through((id, release)).reversed().limit(1) {
@@ -162,7 +186,10 @@ pub fn Catalog.publish(edit self, release: Release) -> Int {
   }
 
   number = @latest_release() + 1
+  spec was_consistent = @is_consistent()
   for index, change in release.changes {
+    invariant if was_consistent { @has_versions_through(number) }
+
     @apply(change, number) catch refusal {
       fail conflict("changes[{index}].feature", "{refusal.reason}", "{refusal}")
     }
@@ -174,6 +201,8 @@ pub fn Catalog.publish(edit self, release: Release) -> Int {
 }
 
 fn Catalog.apply(edit self, change: Edit, release: Int) {
+  claim if (old self).has_versions_through(release) { @has_versions_through(release) }
+
   id = change.feature()
   feature = change.applied_to(@feature_at(id, release), other => @is_live(other))
   if not @latest.has(id) and @latest.size() >= max_features { fail Refusal.too_many_features }
