@@ -3,10 +3,11 @@ import json { Json }
 import time
 import server/http { Request, SignedIn }
 import server/verbs { Verbs }
+import ./catalog { Catalog }
 import ./change_views { ChangeView }
 import ./changes
 import ./dates
-import ./features { Values }
+import ./features { Id, Values }
 import ./paging { Page, Wanted }
 import ./state { database }
 
@@ -15,26 +16,36 @@ pub fn add_routes(edit router: http.Router<Text>) {
   router.read("GET /changes", list_changes)
 }
 
-data FeatureView is Json { id: Text, name: Text, values: Values, for_everyone: Bool }
+data FeatureView is Json { id: Id, name: Text, values: Values, for_everyone: Bool }
 
 fn list(_: SignedIn<Text>, request: Request, wanted: Wanted) -> Page<FeatureView> {
-  database.read(request, state => {
-    page = state.catalog.latest.all().page(wanted.from, wanted.limit, (id, feature) => {
-      if not feature.is_live() { return none }
-      FeatureView {
-        id,
-        name: feature.name,
-        values: feature.values,
-        for_everyone: feature.for_everyone,
-      }
-    })
+  database.read(request, state => features_page(state.catalog, wanted))
+}
 
-    Page.of(page)
+fn features_page(catalog: Catalog, wanted: Wanted) -> Page<FeatureView> {
+  // Each is in the game, and is shown as it is today.
+  claim every item in result.items {
+    catalog.latest.row(item.id) is some(feature)
+      and feature.fate is :live
+      and item.name == feature.name
+      and identical(item.values, feature.values)
+  }
+
+  page = catalog.latest.all().page(wanted.from, wanted.limit, (id, feature) => {
+    if not feature.is_live() { return none }
+    FeatureView {
+      id,
+      name: feature.name,
+      values: feature.values,
+      for_everyone: feature.for_everyone,
+    }
   })
+
+  Page.of(page)
 }
 
 data Since is http.Query { last_played: time.Date?, last_release: Int? }
-data ChangedFeature is Json { feature: Text, name: Text, change: ChangeView }
+data ChangedFeature is Json { feature: Id, name: Text, change: ChangeView }
 
 fn list_changes(
   _: SignedIn<Text>,
@@ -44,19 +55,38 @@ fn list_changes(
 ) -> Page<ChangedFeature> {
   now = Clock.now()
   database.read(request, state => {
-    catalog = state.catalog
-    release = dates.last_release(catalog, since.last_played, since.last_release, now)
-    page = catalog.latest.all().page(wanted.from, wanted.limit, (id, _) => {
-      (known, today) = (catalog.feature_at(id, release), catalog.today(id))
-      change = try changes.between(known, today)
-      told = changes.once_told(known, today)
-      ChangedFeature {
-        feature: id,
-        name: told.name,
-        change: change_views.view(catalog, told, change),
-      }
-    })
-
-    Page.of(page)
+    release = dates.last_release(state.catalog, since.last_played, since.last_release, now)
+    changes_page(state.catalog, release, wanted)
   })
+}
+
+fn changes_page(catalog: Catalog, release: Int, wanted: Wanted) -> Page<ChangedFeature> {
+  claim every item in result.items { is_news_since(release, item, catalog) }
+
+  Page.of(
+    catalog.latest.all()
+      .page(wanted.from, wanted.limit, (id, _) => changed_feature(catalog, release, id))
+  )
+}
+
+fn changed_feature(catalog: Catalog, release: Int, id: Id) -> ChangedFeature? {
+  claim if result is some(item) { item.feature == id and is_news_since(release, item, catalog) }
+  claim (result is none)
+    == (changes.between(catalog.feature_at(id, release), catalog.today(id)) is none)
+
+  (known, today) = (catalog.feature_at(id, release), catalog.today(id))
+  change = try changes.between(known, today)
+  told = changes.once_told(known, today)
+  ChangedFeature { feature: id, name: told.name, change: change_views.view(catalog, told, change) }
+}
+
+// It names nothing that came and went since that release, and shows the net change.
+spec fn is_news_since(release: Int, item: ChangedFeature, catalog: Catalog) -> Bool {
+  (known, today) = (catalog.feature_at(item.feature, release), catalog.today(item.feature))
+  (if catalog.has_live(item.feature) { item.name == today.name } else { known?.name == item.name })
+    and (if catalog.is_consistent() and item.change is :merged(merged) {
+      catalog.has_live(merged.into)
+    })
+    and changes.between(known, today) is some(change)
+    and change_views.shows(item.change, catalog, today, change)
 }

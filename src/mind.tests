@@ -55,7 +55,7 @@ pub fn Mind.news(self, world: World, id: Id) -> ChangeView? {
 }
 
 fn difference(believed: Item, item: Item) -> Altered {
-  var values = Map<Text, ShiftView>()
+  var values = Map<Id, ShiftView>()
   for value in believed.values.keys() + item.values.keys() {
     (from, to) = (believed.values.get(value), item.values.get(value))
     if from != to { values[value] = ShiftView { from, to } }
@@ -203,13 +203,13 @@ fn Mind.believe(edit self, id: Id, name: Name, change: ChangeView) {
     :altered(altered) => {
       var values = copy before?.values else panic("she didn't know the feature")
       for value, shift in altered.values {
-        expect values.swap_remove(as_id(value)) == shift.from and shift.from != shift.to
-        if shift.to is some(amount) { values[as_id(value)] = amount }
+        expect values.swap_remove(value) == shift.from and shift.from != shift.to
+        if shift.to is some(amount) { values[value] = amount }
       }
 
       @believes[id] = Item { name, values }
     }
-    :merged(merged) => @believes_gone[id] = Departure { name, heir: as_id(merged.into) }
+    :merged(merged) => @believes_gone[id] = Departure { name, heir: merged.into }
     :removed => @believes_gone[id] = Departure { name, heir: none }
   }
 }
