@@ -59,6 +59,7 @@ pub fn Catalog.new() -> Catalog { Catalog {} }
 
 // `State.rules` proves that every change keeps this true.
 pub spec fn Catalog.is_consistent(self) -> Bool {
+  opaque
   @has_versions_through(@latest_release()) and @has_right_heirs()
 }
 
@@ -147,6 +148,12 @@ pub fn Catalog.feature_at(self, id: Id, release: Int) -> Feature? {
   }
 
   none
+}
+
+pub spec fn Catalog.had_live(self, id: Id, release: Int) -> Bool {
+  any at: Int {
+    @last_touched(id, release, at) and @versions.row((id, at))?.fate is some(:live)
+  }
 }
 
 // Whether `at` is the last release, up to and including `release`, that touched the feature.

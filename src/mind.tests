@@ -16,7 +16,7 @@ pub type Mind {
   believes: Game,
   believes_gone: Map<Id, Departure> = Map(),
   told_about: Set<Id> = Set(),
-  last_read: Map<Text, (Text, Text)> = Map(),  // Each lesson's title and body.
+  last_read: Map<Id, (Text, Text)> = Map(),  // Each lesson's title and body.
   waved_away: Set<Id> = Set(),
   asked_about: Set<Id> = Set(),
   pub interests: Interests = Interests { owns: [], wants: [] },
@@ -130,7 +130,7 @@ fn Mind.owe(self, world: World, id: Id, edit owed: Set<Id>) {
 }
 
 // A step's feature, and its lesson if it has one.
-type Stop = (Text, Text?)
+type Stop = (Id, Id?)
 
 // The steps that she's owed on these features. News has a step of its own if no lesson carries it.
 fn Mind.steps_owed(self, world: World, features: [Id]) -> List<Stop> {
@@ -165,24 +165,22 @@ pub fn Mind.check_step(self, world: World, sent: StepView?) {
   step = sent else return
   expect owed[0].has((step.feature, step.lesson?.id))
 
-  id = as_id(step.feature)
+  id = step.feature
   expect @may_hear_of(world, id)
   expect step.name == @name_of(world, id) and step.change == @news(world, id)
   expect step.change is not none or step.lesson is not none
 
   shown = step.lesson else return
-  lesson = world.lessons[as_id(shown.id)]
+  lesson = world.lessons[shown.id]
   expect (shown.title, shown.body) == (lesson.title, lesson.body)
   expect @last_read.get(shown.id) != (shown.title, shown.body)
   expect shown.revised == @last_read.has(shown.id)
   expect not lesson.needs.any(needed => @still_needs(world, needed))
 }
 
-pub fn as_id(text: Str) -> Id { Id.of(text) else panic("a step has a bad id") }
-
 // She takes the step's word for what has changed, whatever has been published since it was sent.
 pub fn Mind.answer(edit self, step: StepView, answer: Answer) {
-  id = as_id(step.feature)
+  id = step.feature
   @told_about.add(id)
   if step.change is some(change) {
     @believe(id, Name.of(step.name) else panic("a step has a bad name"), change)

@@ -9,6 +9,9 @@ pub data Plan { next: Step?, steps_left: Int }
 
 pub fn plan(catalog: Catalog, player: Player) -> Plan {
   claim if result.next is some(step) { is_fit_for(step, catalog, player) }
+  claim if result.next is some(step) and catalog.is_consistent() {
+    names_nothing_missed(step, catalog, player)
+  }
 
   // No lesson comes before a prerequisite that she still needs.
   claim if result.next is some(step) and step.lesson is some(edition) {
@@ -31,7 +34,7 @@ pub fn plan(catalog: Catalog, player: Player) -> Plan {
 
 // What every step owes its player. It names nothing that came and went, its news starts from what
 // she last knew, and its lesson isn't one that she has finished in the same words.
-spec fn is_fit_for(step: Step, catalog: Catalog, player: Player) -> Bool {
+pub spec fn is_fit_for(step: Step, catalog: Catalog, player: Player) -> Bool {
   (known, today) = (player.knows(catalog, step.feature), catalog.today(step.feature))
   (today.is_live() or known is not none)
     and identical(step.change, changes.between(known, today))
@@ -39,12 +42,29 @@ spec fn is_fit_for(step: Step, catalog: Catalog, player: Player) -> Bool {
     and if step.lesson is some(edition) {
       lesson = catalog.lesson(edition.id)
       lesson.feature == step.feature
+        and not lesson.is_retired
         and edition.wording == lesson.wording()
         and player.finished.get(edition.id) != edition.wording
         and every other in lesson.mentions {
           catalog.is_live(other) or player.knows(catalog, other) is not none
         }
     }
+}
+
+// She has missed neither its feature nor one that its lesson mentions, and a merge leads into
+// today's game. This reads the tables itself, so that it shares no lookup with the code.
+pub spec fn names_nothing_missed(step: Step, catalog: Catalog, player: Player) -> Bool {
+  opaque
+  not player.has_missed(catalog, step.feature)
+    and (if step.change is some(:merged(heir)) { catalog.has_live(heir) })
+    and if step.lesson is some(edition) { is_safe_lesson(edition.id, catalog, player) }
+}
+
+pub spec fn is_safe_lesson(id: Id, catalog: Catalog, player: Player) -> Bool {
+  catalog.lessons.row(id) is some(lesson)
+    and not player.has_missed(catalog, lesson.feature)
+    and (if lesson.topic is :merged(merged) { catalog.has_live(merged.into) })
+    and every other in lesson.mentions { not player.has_missed(catalog, other) }
 }
 
 type Guide {
@@ -92,6 +112,7 @@ fn Guide.candidates(self, feature: Id) -> List<Id> {
 // Whether a lesson is true of her, and would teach her something.
 fn Guide.is_due(self, id: Id) -> Bool {
   claim if result { @player.may_hear_of(@catalog, @catalog.lesson(id).feature) }
+  claim if result and @catalog.is_consistent() { is_safe_lesson(id, @catalog, @player) }
 
   lesson = @catalog.lesson(id)
   pace = @player.pace(lesson.feature)
@@ -123,6 +144,10 @@ fn Guide.first_step(self, subjects: [Id], untaught: Set<Id>, is_due: Map<Id, Boo
   proved require every id, verdict in is_due { verdict == @is_due(id) }
   proved require every id in untaught { @news(id) is not none }
   claim if result is some(step) { is_fit_for(step, @catalog, @player) }
+  claim if result is some(step) and @catalog.is_consistent() {
+    names_nothing_missed(step, @catalog, @player)
+  }
+
   claim if result is some(step) and step.lesson is some(edition) {
     every needed in @catalog.lesson(edition.id).needs { not @is_due(needed) }
   }

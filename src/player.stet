@@ -36,12 +36,26 @@ pub fn Player.new(last_release: Int, take interests: Interests) -> Player {
 
 // Returns the feature as she last knew it, or none if she has never heard of it.
 pub fn Player.knows(self, catalog: Catalog, id: Id) -> Feature? {
+  claim (result is not none) == @has_heard_of(catalog, id)
+  claim if @told.get(id) is some(feature) { identical(result, some(feature)) }
+
   @told.get(id) else catalog.feature_at(id, @last_release)
 }
 
 // This is false of a feature that came and went without her.
 pub fn Player.may_hear_of(self, catalog: Catalog, id: Id) -> Bool {
+  claim result == not @has_missed(catalog, id)
+
   catalog.is_live(id) or @knows(catalog, id) is not none
+}
+
+pub spec fn Player.has_heard_of(self, catalog: Catalog, id: Id) -> Bool {
+  catalog.had_live(id, @last_release) or @told.has(id)
+}
+
+// It isn't in the game today, it wasn't when she left, and this tour hasn't told her of it.
+pub spec fn Player.has_missed(self, catalog: Catalog, id: Id) -> Bool {
+  not catalog.has_live(id) and not @has_heard_of(catalog, id)
 }
 
 pub fn Player.has_finished(self, id: Id, lesson: Lesson) -> Bool {

@@ -8,7 +8,7 @@ import ./change_views { ChangeView }
 import ./edits { Edit }
 import ./features { Amount, Id, Name }
 import ./lessons { Body, Links, Topic }
-import ./mind { Mind, as_id }
+import ./mind { Mind }
 import ./player { Answer, Interests }
 import ./scenes { admin, sign_up, with_server }
 import ./tour_views { StepView, TourView, Turn }
@@ -242,8 +242,8 @@ data Totals is Json {
 }
 
 data Row {
-  feature: Text,
-  lesson: Text?,
+  feature: Id,
+  lesson: Id?,
   reached: Int = 0,
   got_it: Int = 0,
   knew_it: Int = 0,
@@ -255,7 +255,7 @@ data Row {
 // A lesson's steps are counted under the feature that it's on today.
 fn Scene.count_step(self, edit rows: List<Row>, step: StepView, count: fn(edit Row)) {
   lesson = step.lesson?.id
-  feature: Text = if lesson is some(id) { @world.lessons[as_id(id)].feature } else { step.feature }
+  feature = if lesson is some(id) { @world.lessons[id].feature } else { step.feature }
   index = rows.find_where(row => row.feature == feature and row.lesson == lesson) else rows.size
   if index == rows.size { rows.push(Row { feature, lesson }) }
   rows[index].reached += 1

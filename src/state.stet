@@ -124,9 +124,10 @@ inline fn keeps_answers(before: State, after: State) -> Bool {
 inline fn answers_follow_offers(viewer: Viewer, before: State, after: State) -> Bool {
   after.answers.all_changes(before.answers, ((player, tour, position), _, now) => {
     stored = now else return true
-    offer = before.offer(viewer, tour) else return false
-    viewer.read(stored)?.step == offer.step
-      and position == before.answers.count_under((player, tour))
+    position == before.answers.count_under((player, tour))
+      and before.offer(viewer, tour) is some(offer)
+      and viewer.read(stored) is some(answered)
+      and answered.is_to(offer)
   })
 }
 

@@ -142,21 +142,34 @@ fn check_interests(catalog: Catalog, player: Player) {
 
 // A feature that came and went is refused in the same words as one that never existed.
 fn check_picks(catalog: Catalog, player: Player, field: Str, picks: [Id]) {
+  claim match picks.find_where(id => not player.may_hear_of(catalog, id)) {
+    none => succeeds
+    some(index) => fails refusal and identical(refusal, unknown_pick(field, index))
+  }
+
   index = picks.find_where(id => not player.may_hear_of(catalog, id)) else return
+  fail unknown_pick(field, index)
+}
+
+// This isn't given the feature or the game, so it can't say anything about them.
+fn unknown_pick(field: Str, index: Int) -> error.Error {
   refusal =
     error.conflict("isn't in the game that you knew, or in today's", code: "unknown_feature")
-  fail error.with_field(refusal, "{field}[{index}]")
+  error.with_field(refusal, "{field}[{index}]")
 }
 
 // Plans her next step, and saves the tour with that step on offer.
 fn offer_next(edit state: State, edit tx: Tx, id: Str, take tour: Tour, player: Player) -> Turn {
+  claim identical(state, State { ..old state, tours: state.tours })
+  claim state.tours.differs_only_at(old state.tours, (tx.user_id, id))
+  claim state.tours.row((tx.user_id, id))?.owner == tx.user_id and tx.user_id == old tx.user_id
+
   plan = planner.plan(state.catalog, player)
 
   // The same step keeps its id, so that opening the tour on a second device doesn't spoil the
   // first.
-  if tour.offer?.step != plan.next {
-    tour.offer = plan.next.map(step => Offer { id: tx.new_id(), step })
-  }
+  kept_id = if tour.offer?.step == plan.next { copy tour.offer?.id } else { none }
+  tour.offer = plan.next.map(step => Offer { id: kept_id else tx.new_id(), step })
 
   tour.active_at = tx.now
   tour.has_quit = false

@@ -3,7 +3,8 @@ import json { Json }
 import ./catalog { Catalog }
 import ./change_views { ChangeView }
 import ./features { Id }
-import ./player { Player }
+import ./planner
+import ./player { Player, Step }
 import ./tours { Offer, Status, Tour }
 
 pub data TourView is Json {
@@ -15,8 +16,8 @@ pub data TourView is Json {
   steps_left: Int,
 }
 
-pub data LessonView { id: Text, title: Text, body: Text, revised: Bool }
-pub data StepView { id: Text, feature: Text, name: Text, change: ChangeView?, lesson: LessonView? }
+pub data LessonView { id: Id, title: Text, body: Text, revised: Bool }
+pub data StepView { id: Text, feature: Id, name: Text, change: ChangeView?, lesson: LessonView? }
 pub StepView is Json { writes_null = true }
 
 // The reply to each write. `step` is null once she has finished.
@@ -30,6 +31,8 @@ pub fn tour_view(
   tour: Tour,
   steps_left: Int,
 ) -> TourView {
+  claim if catalog.is_consistent() { has_only_known_picks(result, catalog, player) }
+
   TourView {
     id,
     status: tour.status(),
@@ -40,9 +43,19 @@ pub fn tour_view(
   }
 }
 
+pub spec fn has_only_known_picks(view: TourView, catalog: Catalog, player: Player) -> Bool {
+  opaque
+  (every id in view.owns { not player.has_missed(catalog, id) })
+    and every id in view.wants { not player.has_missed(catalog, id) }
+}
+
 // A new feature that she picked may have gone before the tour got to it. Its heir, if it has one,
 // takes its place, so that she can always send these back as her interests.
 fn current_picks(catalog: Catalog, player: Player, picks: [Id]) -> List<Id> {
+  claim if catalog.is_consistent() {
+    every id in result { not player.has_missed(catalog, id) }
+  }
+
   current = picks.filter_map(id => {
     if player.may_hear_of(catalog, id) { id } else { catalog.heirs.get(id) }
   })
@@ -50,8 +63,15 @@ fn current_picks(catalog: Catalog, player: Player, picks: [Id]) -> List<Id> {
   Set.of(current).keys()
 }
 
-// The offer has to have been planned from this catalog, since the lesson's words are read from it.
 pub fn step_view(catalog: Catalog, player: Player, offer: Offer) -> StepView {
+  // So no route can send a step that was planned before an update, or for someone else.
+  proved require planner.is_fit_for(offer.step, catalog, player)
+  proved require if catalog.is_consistent() {
+    planner.names_nothing_missed(offer.step, catalog, player)
+  }
+
+  claim result.id == offer.id and shows(result, offer.step, catalog)
+
   step = offer.step
   StepView {
     id: offer.id,
@@ -64,4 +84,22 @@ pub fn step_view(catalog: Catalog, player: Player, offer: Offer) -> StepView {
       LessonView { id: edition.id, title: lesson.title, body: lesson.body, revised }
     }),
   }
+}
+
+// What she's sent is the step, so what's saved with her answer is what she read.
+pub spec fn shows(view: StepView, step: Step, catalog: Catalog) -> Bool {
+  opaque
+  view.feature == step.feature
+    and view.name == step.told.name
+    and match (view.change, step.change) {
+      (some(shown), some(change)) => change_views.shows(shown, catalog, step.told, change)
+      else => view.change is none and step.change is none
+    }
+    and match (view.lesson, step.lesson) {
+      (some(shown), some(edition)) => shown.id == edition.id
+        and catalog.lessons.row(edition.id) is some(lesson)
+        and shown.title == lesson.title
+        and shown.body == lesson.body
+      else => view.lesson is none and step.lesson is none
+    }
 }

@@ -20,6 +20,12 @@ pub data Tour {
 
 pub data Answered { step: Step, answer: Answer }
 
+pub fn Answered.is_to(self, offer: Offer) -> Bool {
+  claim if identical(@step, offer.step) { result }
+
+  @step == offer.step
+}
+
 pub type Status = active | quit | finished
 
 pub fn Tour.status(self) -> Status {
@@ -30,6 +36,7 @@ pub fn Tour.status(self) -> Status {
 pub fn Tour.take_step(edit self, offer_id: Str) -> Step {
   claim succeeds == (old @offer is some(offer) and offer.id == offer_id)
   claim if succeeds { @offer is none }
+  claim if succeeds and old @offer is some(offer) { identical(result, offer.step) }
 
   if @offer?.id == offer_id and @offer.take() is some(offer) { return offer.step }
   fail error.conflict("that isn't the tour's current step", code: "stale_step")
