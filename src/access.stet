@@ -6,6 +6,7 @@ import server/members
 import server/private_rows { Private, Reader }
 import server/saved_state { Tx }
 import ./player { Player }
+import ./progress
 import ./state { State }
 import ./tours { Tour }
 
@@ -62,9 +63,14 @@ pub fn tour(state: State, viewer: Viewer, id: Str) -> Tour {
 
 // Works out what a tour knows about its player, from her answers so far.
 pub fn player(state: State, viewer: Viewer, id: Str, tour: Tour) -> Player {
+  claim progress.is_of(result, state, viewer, id, tour)
+
   var found = Player(tour.last_release, tour.interests)
-  for row in state.answers.all().under((viewer.id(), id)) {
-    answered = viewer.read(row.value()) else panic("the answers under her id are hers")
+  for position in 0..state.answers.count_under((viewer.id(), id)) {
+    invariant progress.has_replayed(found, state, viewer, id, position)
+
+    stored = state.answers.get((viewer.id(), id, position)) else panic("her answers have no gaps")
+    answered = viewer.read(stored) else panic("the answers under her id are hers")
     found.record(answered.step, answered.answer)
   }
 

@@ -18,11 +18,15 @@ import ./release_routes
 import ./report
 import ./state { database }
 import ./tour_routes
+import ./tour_views
 
 // A saved tour can only be read for its player, once she has signed in or in a change that's made
 // for her. That takes this claim and the three in src/access.stet. It doesn't hide keys, counts or
 // what's in an index.
 claim never uses private_rows.read_as except [access.viewer_for, access.writer_for]
+
+// So every step that's sent has the claims of `offer_next`, which tie it to her saved answers.
+claim never uses tour_views.step_view except [tour_routes.offer_next]
 
 fn add_routes(edit router: http.Router<Text>) {
   accounts.add_routes(edit router)

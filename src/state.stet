@@ -137,6 +137,7 @@ inline fn answers_end_offers(viewer: Viewer, before: State, after: State) -> Boo
   })
 }
 
-fn State.offer(self, viewer: Viewer, tour: Str) -> Offer? {
+// The step that one of her tours has on offer.
+pub fn State.offer(self, viewer: Viewer, tour: Str) -> Offer? {
   (try viewer.read(try @tours.get((viewer.id(), tour)))).offer
 }

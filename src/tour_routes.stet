@@ -13,6 +13,7 @@ import ./features { Id }
 import ./paging { Page, Wanted }
 import ./planner
 import ./player { Answer, Interests, Picks, Player }
+import ./progress
 import ./state { database, State }
 import ./tour_views { TourView, Turn }
 import ./tours { Answered, Offer, Status, Tour }
@@ -72,10 +73,10 @@ fn begin(caller: SignedIn<Text>, request: Request, new: NewTour) -> Response {
   database.write(request, caller, (state, tx) => {
     last_release = dates.last_release(state.catalog, new.last_played, new.last_release, tx.now)
     interests = Interests { owns: new.owns, wants: new.wants }
-    player = Player(last_release, interests)
-    check_interests(state.catalog, player)
     tour = Tour { last_release, interests, offer: none, active_at: tx.now }
     id = tx.new_id()
+    player = access.player(state, access.writer_for(tx), id, tour)
+    check_interests(state.catalog, player)
     Created(offer_next(edit state, edit tx, id, tour, player)).respond()
   })
 }
@@ -160,6 +161,23 @@ fn unknown_pick(field: Str, index: Int) -> error.Error {
 
 // Plans her next step, and saves the tour with that step on offer.
 fn offer_next(edit state: State, edit tx: Tx, id: Str, take tour: Tour, player: Player) -> Turn {
+  spec viewer = access.writer_for(old tx)
+  proved require progress.is_of(player, state, viewer, id, tour)
+
+  // The step that she's sent is the one that's saved for her to answer.
+  claim match (result.step, state.offer(viewer, id)) {
+    (some(sent), some(offer)) =>
+      sent.id == offer.id and tour_views.shows(sent, offer.step, state.catalog)
+    (sent, offer) => sent is none and offer is none
+  }
+
+  // Its lesson isn't in the words of the last one with that id that she answered.
+  claim if result.step?.lesson is some(sent) {
+    progress.last_read(sent.id, old state, viewer, id, progress.count(old state, viewer, id))
+      != state.catalog.lesson(sent.id).wording()
+  }
+
+  // It changes only that tour of hers.
   claim identical(state, State { ..old state, tours: state.tours })
   claim state.tours.differs_only_at(old state.tours, (tx.user_id, id))
   claim state.tours.row((tx.user_id, id))?.owner == tx.user_id and tx.user_id == old tx.user_id

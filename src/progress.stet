@@ -1,0 +1,53 @@
+// What a tour's saved answers say that its player knows. Only claims use this.
+import ./access { Viewer }
+import ./features { Feature, Id }
+import ./lessons { Wording }
+import ./player { Player, Step }
+import ./state { State }
+import ./tours { Tour }
+
+// She knows what all of the tour's answered steps told her, and nothing else.
+pub spec fn is_of(player: Player, state: State, viewer: Viewer, id: Str, tour: Tour) -> Bool {
+  opaque
+  player.last_release == tour.last_release
+    and player.interests == tour.interests
+    and has_replayed(player, state, viewer, id, count(state, viewer, id))
+}
+
+pub spec fn count(state: State, viewer: Viewer, id: Str) -> Int {
+  state.answers.count_in(:under((viewer.id(), id)))
+}
+
+pub spec fn has_replayed(player: Player, state: State, viewer: Viewer, id: Str, end: Int) -> Bool {
+  (every lesson: Id {
+    player.finished.get(lesson) == last_read(lesson, state, viewer, id, end)
+  })
+    and every feature: Id {
+      identical(player.told.get(feature), last_told(feature, state, viewer, id, end))
+    }
+}
+
+// The lesson's words in the last step that had it, of those before `end`.
+pub spec fn last_read(lesson: Id, state: State, viewer: Viewer, id: Str, end: Int) -> Wording? {
+  if end <= 0 { return none }
+  if step_at(state, viewer, id, end - 1)?.lesson is some(edition) and edition.id == lesson {
+    return edition.wording
+  }
+
+  last_read(lesson, state, viewer, id, end - 1)
+}
+
+// The feature as the last step on it left it, of those before `end`.
+pub spec fn last_told(feature: Id, state: State, viewer: Viewer, id: Str, end: Int) -> Feature? {
+  if end <= 0 { return none }
+  if step_at(state, viewer, id, end - 1) is some(step) and step.feature == feature {
+    return step.told
+  }
+
+  last_told(feature, state, viewer, id, end - 1)
+}
+
+spec fn step_at(state: State, viewer: Viewer, id: Str, position: Int) -> Step? {
+  if not 0 <= position <= Int.max_value() { return none }
+  viewer.read(try state.answers.row((viewer.id(), id, position)))?.step
+}
