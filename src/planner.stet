@@ -18,17 +18,39 @@ pub fn plan(catalog: Catalog, player: Player) -> Plan {
     every needed in catalog.lesson(edition.id).needs { not Guide(catalog, player).is_due(needed) }
   }
 
-  guide = Guide(catalog, player)
+  // It doesn't end while she's wrong about a feature that she picked or has been told of.
+  claim if result.next is none {
+    every id: Id {
+      if player.interests.owns.has(id) or player.interests.wants.has(id) or player.told.has(id) {
+        changes.between(player.knows(catalog, id), catalog.today(id)) is none
+      }
+    }
+  }
 
-  // Whatever she has been told has to stay true, even if she no longer follows it.
-  subjects = guide.followed.union(Set.of(player.told.keys())).keys()
-  is_due = guide.check_lessons(subjects.flat_map(feature => guide.candidates(feature)))
+  guide = Guide(catalog, player)
+  subjects = guide.subjects()
+  goals = subjects.flat_map(feature => guide.candidates(feature))
+  spec all_goals = goals
+  is_due = guide.check_lessons(goals)
   lessons = is_due.keys().filter(id => is_due[id])
 
   // A feature's first lesson carries its news, which otherwise takes a step of its own.
   taught = Set.of(lessons.map(id => catalog.lesson(id).feature))
   untaught = Set.of(subjects.filter(id => not taught.has(id) and guide.news(id) is not none))
   next = guide.first_step(subjects, untaught, is_due)
+  prove if next is none {
+    every id in all_goals { is_due.get(id) == false }
+  }
+
+  prove if next is none {
+    every _, verdict in is_due { not verdict }
+  }
+
+  prove if next is none { lessons.is_empty() }
+  prove if next is none {
+    every id in subjects { guide.news(id) is none }
+  }
+
   Plan { next, steps_left: lessons.size + untaught.size }
 }
 
@@ -75,6 +97,9 @@ type Guide {
 }
 
 fn Guide.new(catalog: Catalog, player: Player) -> Guide {
+  claim every id in player.interests.owns { result.followed.has(id) }
+  claim every id in player.interests.wants { result.followed.has(id) }
+
   Interests { owns, wants } = player.interests
   for_everyone = catalog.for_everyone().filter(id => player.may_hear_of(catalog, id))
 
@@ -86,6 +111,8 @@ fn Guide.new(catalog: Catalog, player: Player) -> Guide {
 
 // An interest in a feature passes to the one that it was merged into.
 fn with_heirs(catalog: Catalog, ids: [Id]) -> Set<Id> {
+  claim every id in ids { result.has(id) }
+
   var found = Set<Id>()
   for id in ids {
     found.add(id)
@@ -93,6 +120,15 @@ fn with_heirs(catalog: Catalog, ids: [Id]) -> Set<Id> {
   }
 
   found
+}
+
+// Whatever she has been told has to stay true, even if she no longer follows it.
+fn Guide.subjects(self) -> List<Id> {
+  claim every id: Id {
+    result.has(id) == (@followed.has(id) or @player.told.has(id))
+  }
+
+  @followed.union(Set.of(@player.told.keys())).keys()
 }
 
 // What she doesn't yet know about a feature.
@@ -130,8 +166,16 @@ fn Guide.is_due(self, id: Id) -> Bool {
 fn Guide.check_lessons(self, take waiting: List<Id>) -> Map<Id, Bool> {
   claim every id, verdict in result { verdict == @is_due(id) }
 
+  // A prerequisite is only looked at for a lesson that's due.
+  claim (every _, verdict in result { not verdict })
+    or any id in old waiting { result.get(id) == true }
+
   var is_due = Map<Id, Bool>()
   while waiting.pop() is some(id) {
+    invariant (any goal in old waiting { is_due.get(goal) == true })
+      or ((every goal in waiting { (old waiting).has(goal) })
+        and every _, verdict in is_due { not verdict })
+
     if is_due.has(id) { continue }
     is_due[id] = @is_due(id)
     if is_due[id] { waiting.append(@catalog.lesson(id).needs) }
@@ -150,6 +194,12 @@ fn Guide.first_step(self, subjects: [Id], untaught: Set<Id>, is_due: Map<Id, Boo
 
   claim if result is some(step) and step.lesson is some(edition) {
     every needed in @catalog.lesson(edition.id).needs { not @is_due(needed) }
+  }
+
+  claim if result is none {
+    every feature in subjects {
+      not untaught.has(feature) and every id in @candidates(feature) { is_due.get(id) == false }
+    }
   }
 
   for feature in subjects {
