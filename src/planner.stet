@@ -47,9 +47,6 @@ pub fn plan(catalog: Catalog, player: Player) -> Plan {
   }
 
   prove if next is none { lessons.is_empty() }
-  prove if next is none {
-    every id in subjects { guide.news(id) is none }
-  }
 
   Plan { next, steps_left: lessons.size + untaught.size }
 }
