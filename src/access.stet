@@ -50,7 +50,7 @@ pub fn Viewer.id(self) -> Str { @reader.owner }
 
 // Returns none if the row is someone else's.
 pub fn Viewer.read<T: Copy + Owned>(self, stored: Private<T>) -> T? {
-  claim if result is not none { stored.owner == @reader.owner }
+  claim (result is not none) == (stored.owner == @reader.owner)
 
   stored.read(@reader)
 }

@@ -187,6 +187,9 @@ pub fn Catalog.today(self, id: Id) -> Feature {
 // Adds the next release, and returns its number. If it fails, the store undoes what it has done.
 pub fn Catalog.publish(edit self, release: Release) -> Int {
   claim if succeeds and (old self).is_consistent() { @is_consistent() }
+  claim if succeeds {
+    result == (old self).latest_release() + 1 and identical(@releases.row(result), some(release))
+  }
 
   if @releases.get(@latest_release()) is some(previous) and release.date < previous.date {
     fail conflict("date", "is before the latest release", "out_of_order")

@@ -86,6 +86,19 @@ pub spec fn is_safe_lesson(id: Id, catalog: Catalog, player: Player) -> Bool {
     and every other in lesson.mentions { not player.has_missed(catalog, other) }
 }
 
+// The lesson teaches the basics of a feature that's new since she left. She has neither had it nor
+// waved it away, and nothing withholds it.
+spec fn lacks_basics(id: Id, catalog: Catalog, player: Player) -> Bool {
+  catalog.lessons.row(id) is some(lesson)
+    and lesson.topic is :basics
+    and catalog.has_live(lesson.feature)
+    and not catalog.had_live(lesson.feature, player.last_release)
+    and not player.finished.has(id)
+    and player.paces.get(lesson.feature) is not some(:brief)
+    and not lesson.is_retired
+    and every other in lesson.mentions { not player.has_missed(catalog, other) }
+}
+
 type Guide {
   catalog: read Catalog,
   player: read Player,
@@ -146,6 +159,9 @@ fn Guide.candidates(self, feature: Id) -> List<Id> {
 fn Guide.is_due(self, id: Id) -> Bool {
   claim if result { @player.may_hear_of(@catalog, @catalog.lesson(id).feature) }
   claim if result and @catalog.is_consistent() { is_safe_lesson(id, @catalog, @player) }
+
+  // The claim on prerequisites goes by this function, and would say nothing if none were ever due.
+  claim if lacks_basics(id, @catalog, @player) { result }
 
   lesson = @catalog.lesson(id)
   pace = @player.pace(lesson.feature)
