@@ -79,6 +79,22 @@ test "no other player can tell that Ann has a tour" {
   })
 }
 
+// Both tours are on the same step, so the report's counts are the same.
+test "a designer can't tell what Ann owns and wants, or when she left" {
+  set_time_limit(5m)
+  two_worlds.run(with_game, worlds => {
+    (dee, ann, bo) = (admin(), sign_up("ann"), sign_up("bo"))
+    turn = worlds.secretly_either(
+      owner: ann,
+      outsiders: [dee, bo],
+      () => start_tour(ann),
+      () => ann.post("/tours", `{"last_release":2,"owns":["bow"]}`),
+    )
+
+    _ = dee.get("/tours/{turn.text_at("tour.id")}")
+  })
+}
+
 // The axe ends up in the bow either way, but here it gets there by way of a rocket.
 const by_rocket = [
   `{"type":"add","feature":"rocket","name":"Rocket","values":{"fuel":3},"for_everyone":true}`,
