@@ -21,6 +21,7 @@
 - A release can't be dated in the future, or before the latest one. To correct one, publish another with the same date.
 - Values are numbers, and are compared exactly, so 1.5 and 1.50 are the same.
 - A feature that left and came back is compared with what she knew. What had been merged into it comes back with it.
+- Whether a feature is for everyone goes by the last time that it was added.
 - A feature that was merged into one that has since been removed is shown as removed. One that has left goes by the name that she knew.
 - She can own or want only features that she knew or that are in the game today. Her interest passes to whatever one is merged into.
 - A tour takes what she has asked more about, then what's for everyone, then what she owns, then what she wants.
@@ -30,5 +31,5 @@
 - A lesson has changed if its title or body differs from when she last finished it. It then comes again, marked `revised`. The same words under another id are another lesson.
 - Each tour stands alone, so a new one may repeat what an older one taught.
 - Resuming, answering or changing interests takes back a quit. Resuming a finished tour brings whatever has changed since.
-- The report counts tours and answers, not people. A deleted tour or account drops out of it.
+- The report counts tours and answers, not people. A deleted tour or account drops out of it. A lesson's row names the feature that it's on today.
 - Limits: 5,000 features and 5,000 lessons, including those that have left or are retired; 50 values a feature; 5,000 changes and 2 MB a release; 2,000 bytes, 20 prerequisites and 20 mentions a lesson; 1,000 features in each of `owns` and `wants`; and 20 tours a player.

@@ -94,16 +94,46 @@ NOTES.md has the finer rules and the limits.
 
 ## What's proved, and what's tested
 
-Proved, of every step that the planner returns:
-- It's about a feature that's in the game today or that she knew, and so is each feature in its lesson's `mentions`.
-- If she knew the feature and it's still there, the step has each value that differs exactly once, from what she last knew to today's, and no value that's the same. A change that she has been told isn't news again.
-- Its lesson isn't one that she last finished with the same hash of its title and body.
-- None of its lesson's prerequisites is still due to her. Which lessons are due is only tested.
+The numbers are those of the rules in NOTES.md.
 
-Also proved: the contents of a tour can be read only for its own player. The report's counts come from indexes, which that doesn't cover.
+### Proved
 
-Those proofs take as given what she knew and what the game is today. Looking both up, following merges, rebuilding her progress from saved answers and writing the JSON are only tested. So is that a tour leaves nothing out and ends. Most of that is tested by playing random histories, with updates in mid-tour, against a model of what the player believes.
+**Nothing that came and went is named (1).**
+- A step's feature, each feature in its lesson's `mentions`, and each in a tour's `owns` and `wants` is in the game today, was there when she left, or is one that this tour has told her of.
+- `GET /changes` lists only features that are in the game today or were there when she left, and `GET /features` only those that are in it today.
+- The feature that a merge names is in the game today. One that has left goes by the name that she knew.
+- The refusal of something in `owns` or `wants` says where it is in the list, and is the same whatever feature it is.
 
-Checked on every write: only designers change the game and its lessons, a published release never changes, a player changes only her own tours, and an answer lasts just as long as its tour.
+**A changed value is shown once (2).**
+- If she knew a feature and it's still there, a step or an item of `GET /changes` has each value that differs exactly once, from what she last knew to today's, and no value that's the same. A change that she has been told isn't news again.
+- What she last knew is what her last answered step on that feature said. If there's none, it's the feature as the last release to touch it before she left had left it.
+- Today's game is the one that the latest release left. A merged feature is part of the one that it went into, or if that has left too, of whatever that one is part of.
+- A tour doesn't end while there's news of a feature that she owns, wants or has been told of.
 
-Tested only: crashes, disk faults and answers that race, the report, `GET /changes`, and who may call each route. The largest game that the limits allow takes about 0.1 s to plan a step, during which other writes wait.
+**No lesson is repeated (3).** A step's lesson never has the same hash of its title and body as when she last answered it in that tour. Every route that sends a step plans it from all of the tour's saved answers, and saves that same step for her to answer.
+
+**Prerequisites come first (4).** None of a lesson's prerequisites is still due to her. The basics of a feature that's new to her are due if she hasn't had them, unless she answered `knew_it`, or the lesson is retired or mentions something that she mustn't hear of. When any other lesson is due is only tested.
+
+**No route can save a change that breaks these (5, 6 and 7).** Each is also checked on every write.
+- A player changes only her own tours and answers.
+- Only designers change the game and its lessons, and a published release never changes.
+- A saved answer is never changed, and goes only when its tour does.
+- A change adds at most one answer to a tour, and that's to the step that was on offer.
+
+**A tour's contents can be read only for its own player (5).** The report's counts come from indexes, which that doesn't cover.
+
+### Where the proofs stop
+- They're about the records that a reply is made from, and the calls that return. They don't cover writing the JSON, sign-in, or a panic, and they take the store's word for what its tables do.
+- They start from the saved history. That each kind of change in a release does what it says, and which release a date stands for, are only tested.
+- What they say of merges and of today's game holds of a new server, and after every change that it makes. Nothing checks it in data that came from anywhere else.
+- They don't read a lesson's prose.
+
+### Checked on every write, and not proved
+An answered step is no longer on offer, so it can't be answered twice (7). A player has at most 20 tours.
+
+### Only tested
+- **Against a model,** on random histories with updates in mid-tour: just which steps she's owed, their order, `steps_left`, and that a tour ends. The same model is played through the server's routes, with retries, crashes and days passing. That also checks that the two lists leave nothing out, that no reply has the id of a feature that she mustn't hear of, and the report's counts.
+- **By playing a scene in two worlds:** that no reply or refusal lets a player tell that a feature came and went, or that someone else has a tour, or lets a designer tell what's in one.
+- **By simulation and examples:** disk faults, answers that race, the limits, and who may call each route.
+
+The largest game that the limits allow takes 0.1 to 0.3 s to plan a step, during which other writes wait.
