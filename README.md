@@ -124,7 +124,7 @@ The numbers are those of the rules in NOTES.md.
 
 ### Where the proofs stop
 - They're about the records that a reply is made from, and the calls that return. They don't cover writing the JSON, sign-in, or a panic, and they take the store's word for what its tables do.
-- They start from the saved history. That each kind of change in a release does what it says, and which release a date stands for, are only tested.
+- They start from the saved history. That each kind of change in a release does what it says, which release a date stands for, and that a tour keeps the release and the interests that she gave, are only tested.
 - What they say of merges and of today's game holds of a new server, and after every change that it makes. Nothing checks it in data that came from anywhere else.
 - They don't read a lesson's prose.
 

@@ -38,6 +38,7 @@ pub fn Player.new(last_release: Int, take interests: Interests) -> Player {
 pub fn Player.knows(self, catalog: Catalog, id: Id) -> Feature? {
   claim (result is not none) == @has_heard_of(catalog, id)
   claim if @told.get(id) is some(feature) { identical(result, some(feature)) }
+  claim if not @told.has(id) { identical(result, catalog.feature_at(id, @last_release)) }
 
   @told.get(id) else catalog.feature_at(id, @last_release)
 }

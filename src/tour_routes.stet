@@ -164,7 +164,8 @@ fn offer_next(edit state: State, edit tx: Tx, id: Str, take tour: Tour, player: 
   spec viewer = access.writer_for(old tx)
   proved require progress.is_of(player, state, viewer, id, tour)
 
-  // The step that she's sent is the one that's saved for her to answer.
+  // The planner's step is saved for her to answer, and is the one that she's sent.
+  claim identical(state.offer(viewer, id)?.step, planner.plan(old state.catalog, player).next)
   claim match (result.step, state.offer(viewer, id)) {
     (some(sent), some(offer)) =>
       sent.id == offer.id and tour_views.shows(sent, offer.step, state.catalog)
