@@ -108,6 +108,16 @@ test "prerequisites come first, apart from those that she knows or that came and
   expect tour(game, returning([], ["wand"])) == ["fueling", "mixing", "casting"]
 }
 
+test "news keeps its place in the tour, even if a later lesson's prerequisite carries it" {
+  var game = game_with(
+    [add("bow"), add("walk", for_everyone: true)],
+    [set("bow", "power", 1), set("walk", "power", 1), add("wand")],
+  )
+  game.save_lesson("sprinting", lesson("walk", :detail))
+  game.save_lesson("casting", lesson("wand", :basics, ["sprinting"]))
+  expect tour(game, returning(["bow"], ["wand"])) == ["sprinting", "BOW", "casting"]
+}
+
 test "a lesson that names a feature that came and went is withheld" {
   var game = game_with([], [add("jet"), add("wand"), remove("jet")])
   game.save_lesson("casting", Lesson { ..lesson("wand", :basics), mentions: ["jet"] })
