@@ -132,13 +132,19 @@ fn Mind.owe(self, world: World, id: Id, edit owed: Set<Id>) {
 // A step's feature, and its lesson if it has one.
 type Stop = (Id, Id?)
 
-// The steps that she's owed on these features. News has a step of its own if no lesson carries it.
+// The steps that she's owed on these features. Each one's news is among them, whatever carries it:
+// a lesson of its own, or else one that's owed as a prerequisite, or else a step with no lesson.
 fn Mind.steps_owed(self, world: World, features: [Id]) -> List<Stop> {
-  taught = @lessons_owed(world, @subjects(world)).map(id => world.lessons[id].feature)
-  untaught = Set.of(features).filter(id => @news(world, id) is not none and not taught.has(id))
-  var stops = List<Stop>()
-  for id in untaught { stops.push((id, none)) }
-  for id in @lessons_owed(world, features) { stops.push((world.lessons[id].feature, id)) }
+  whole_tour = @lessons_owed(world, @subjects(world))
+  var stops = List<Stop>(), owed = @lessons_owed(world, features)
+  for id in Set.of(features) {
+    if @news(world, id) is none or not @lessons_owed(world, [id]).is_empty() { continue }
+    carriers = whole_tour.filter(lesson => world.lessons[lesson].feature == id)
+    if carriers.is_empty() { stops.push((id, none)) }
+    for lesson in carriers { @owe(world, lesson, edit owed) }
+  }
+
+  for id in owed { stops.push((world.lessons[id].feature, id)) }
   stops
 }
 
