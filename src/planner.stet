@@ -217,13 +217,23 @@ fn Guide.first_step(self, subjects: [Id], untaught: Set<Id>, is_due: Map<Id, Boo
 
   for feature in subjects {
     if untaught.has(feature) { return @step(feature, none) }
-    if @candidates(feature).first_where(id => is_due[id]) is some(goal) {
+    own_lesson = @candidates(feature).first_where(id => is_due[id])
+    if (own_lesson else @carrier(feature, is_due)) is some(goal) {
       id = @first_toward(goal, is_due)
       return @step(@catalog.lesson(id).feature, id)
     }
   }
 
   none
+}
+
+// The first of the tour's lessons on a feature that has news. If that's only there as a
+// prerequisite of something later, it comes early, so that the news doesn't wait for it.
+fn Guide.carrier(self, feature: Id, is_due: Map<Id, Bool>) -> Id? {
+  claim if result is some(id) { is_due.get(id) == true }
+
+  if @news(feature) is none { return none }
+  @catalog.lessons_on(feature).first_where(id => is_due.get(id) == true)
 }
 
 // Follows a lesson's due prerequisites down to one that has none. They never form a cycle.
