@@ -1,5 +1,5 @@
 import server/scenarios { anonymous, kill, start }
-import ./scenes { admin, sign_up, with_game, with_server }
+import ./scenes { admin, release, sign_up, with_game, with_server }
 
 with scenarios
 
@@ -40,6 +40,14 @@ test "a release with one bad change saves none of them, and says which it was" {
     expect refused.status() == 409 and refused.text_at("error") == "not_in_game"
     expect refused.text_at("field") == "changes[1].feature"
     expect dee.post("/releases", start_of_body + "]}").int_at("number") == 1
+  })
+}
+
+test "a merge into a feature that has left is refused for its `into`" {
+  with_game(() => {
+    refused = release(admin(), "2027-01-01", [`{"type":"merge","feature":"bow","into":"jetpack"}`])
+    expect refused.text_at("error") == "bad_merge"
+    expect refused.text_at("field") == "changes[0].into"
   })
 }
 
