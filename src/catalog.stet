@@ -201,7 +201,7 @@ pub fn Catalog.publish(edit self, release: Release) -> Int {
     invariant if was_consistent { @has_versions_through(number) }
 
     @apply(change, number) catch refusal {
-      fail conflict("changes[{index}].feature", "{refusal.reason}", "{refusal}")
+      fail conflict("changes[{index}].{refusal.field}", "{refusal.reason}", "{refusal}")
     }
   }
 

@@ -16,12 +16,13 @@ pub data Rebalance { feature: Id, values: Map<Id, Amount?> }
 pub data Merge { feature: Id, into: Id }
 pub data Remove { feature: Id }
 
-pub table Refusal   | reason: Literal {
-  already_in_game   | "is already in the game"
-  not_in_game       | "isn't in the game"
-  bad_merge         | "can only be merged into another feature that's in the game"
-  too_many_values   | "would have too many values"
-  too_many_features | "would be one feature too many"
+// `field` is the part of the edit that's at fault.
+pub table Refusal   | field: Literal | reason: Literal {
+  already_in_game   | "feature"      | "is already in the game"
+  not_in_game       | "feature"      | "isn't in the game"
+  bad_merge         | "into"         | "must be another feature that's in the game"
+  too_many_values   | "values"       | "would give the feature too many values"
+  too_many_features | "feature"      | "would be one feature too many"
 }
 
 pub fn Edit.feature(self) -> Id {
