@@ -16,3 +16,13 @@ test "only the admin appoints and dismisses designers" with scenarios {
     expect release(ann, "2026-01-01", []).status() == 403
   })
 }
+
+test "the admin is told why a member who goes by an email address can't be appointed"
+    with scenarios {
+  with_server(() => {
+    ann = sign_up("ann@studio.example")
+    refused = admin().put("/designers/ann@studio.example", "")
+    expect refused.status() == 409 and refused.text_at("error") == "unconfirmed_address"
+    expect ann.get("/report").status() == 403
+  })
+}
