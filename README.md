@@ -62,7 +62,7 @@ Bodies are JSON. Every route but `/join`, `/login` and `/healthz` needs `Authori
 | Designer | `PUT /lessons/:id`, `DELETE /lessons/:id` | Saves or retires a lesson |
 | Designer | `GET /lessons`, `GET /lessons/:id` | Reads the lessons |
 | Designer | `GET /report?idle_days=7` | Counts each step's answers and who gave up there, worst first |
-| Admin | `PUT /designers/:name`, `DELETE /designers/:name` | Appoints or dismisses a designer |
+| Admin | `PUT /designers/:name`, `DELETE /designers/:name` | Appoints or dismisses a designer, who can't have joined by an email address |
 
 **A release** has a `name`, a `date` and `changes`, which apply in order, and all or not at all. Each names a `feature` by an id that never changes.
 

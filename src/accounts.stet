@@ -52,8 +52,18 @@ fn dismiss(caller: Staff<Text>, request: Request, name: Str) -> Response {
 fn set_role(caller: Staff<Text>, request: Request, name: Str, role: Int) -> Response {
   permission = access.permit_staffing(caller)
   database.write(request, caller, (_, tx) => {
-    member = error.found(tx.members.by_name(name))
+    member = tx.members.by_name(name) else fail unknown_member(name)
     members.set_role(edit tx, member.id, role, permission, database)
     http.empty(204)
   })
+}
+
+// Anyone can join under anyone's email address, so the library finds a member by one only once it's
+// confirmed, and this server confirms none. An address is any name with an @ after its start.
+fn unknown_member(name: Str) -> error.Error {
+  if not name.trim_prefix("@").has('@') { return error.not_found() }
+  error.conflict(
+    "an email address can't be confirmed here, so a designer has to join by a name with no @",
+    code: "unconfirmed_address",
+  )
 }
