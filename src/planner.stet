@@ -94,7 +94,7 @@ spec fn lacks_basics(id: Id, catalog: Catalog, player: Player) -> Bool {
     and catalog.has_live(lesson.feature)
     and not catalog.had_live(lesson.feature, player.last_release)
     and not player.finished.has(id)
-    and player.paces.get(lesson.feature) is not some(:brief)
+    and not player.has_waved_away(lesson.feature)
     and not lesson.is_retired
     and every other in lesson.mentions { not player.has_missed(catalog, other) }
 }

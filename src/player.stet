@@ -65,6 +65,8 @@ pub fn Player.has_finished(self, id: Id, lesson: Lesson) -> Bool {
 
 pub fn Player.pace(self, feature: Id) -> Pace { @paces.get(feature) else :usual }
 
+pub spec fn Player.has_waved_away(self, feature: Id) -> Bool { @paces.get(feature) is some(:brief) }
+
 pub fn Player.record(edit self, step: Step, answer: Answer) {
   // She has finished this step's lesson, and no other is forgotten.
   claim every id: Id {
@@ -78,6 +80,16 @@ pub fn Player.record(edit self, step: Step, answer: Answer) {
 
   claim every id: Id {
     identical(@told.get(id), if id == step.feature { some(step.told) } else { (old @told).get(id) })
+  }
+
+  // Only `knew_it` waves a feature away, and only `tell_me_more` takes that back.
+  claim every id: Id {
+    @has_waved_away(id)
+      == if id == step.feature and answer is not :got_it {
+        answer is :knew_it
+      } else {
+        (old self).has_waved_away(id)
+      }
   }
 
   @told[step.feature] = step.told

@@ -2,9 +2,9 @@
 import ./access { Viewer }
 import ./features { Feature, Id }
 import ./lessons { Wording }
-import ./player { Player, Step }
+import ./player { Player }
 import ./state { State }
-import ./tours { Tour }
+import ./tours { Answered, Tour }
 
 // She knows what all of the tour's answered steps told her, and nothing else.
 pub spec fn is_of(player: Player, state: State, viewer: Viewer, id: Str, tour: Tour) -> Bool {
@@ -25,12 +25,16 @@ pub spec fn has_replayed(player: Player, state: State, viewer: Viewer, id: Str, 
     and every feature: Id {
       identical(player.told.get(feature), last_told(feature, state, viewer, id, end))
     }
+    and every feature: Id {
+      player.has_waved_away(feature) == said_she_knew(feature, state, viewer, id, end)
+    }
 }
 
 // The lesson's words in the last step that had it, of those before `end`.
 pub spec fn last_read(lesson: Id, state: State, viewer: Viewer, id: Str, end: Int) -> Wording? {
   if end <= 0 { return none }
-  if step_at(state, viewer, id, end - 1)?.lesson is some(edition) and edition.id == lesson {
+  if answered_at(state, viewer, id, end - 1)?.step.lesson is some(edition)
+      and edition.id == lesson {
     return edition.wording
   }
 
@@ -40,14 +44,26 @@ pub spec fn last_read(lesson: Id, state: State, viewer: Viewer, id: Str, end: In
 // The feature as the last step on it left it, of those before `end`.
 pub spec fn last_told(feature: Id, state: State, viewer: Viewer, id: Str, end: Int) -> Feature? {
   if end <= 0 { return none }
-  if step_at(state, viewer, id, end - 1) is some(step) and step.feature == feature {
+  if answered_at(state, viewer, id, end - 1)?.step is some(step) and step.feature == feature {
     return step.told
   }
 
   last_told(feature, state, viewer, id, end - 1)
 }
 
-spec fn step_at(state: State, viewer: Viewer, id: Str, position: Int) -> Step? {
+// Whether she answered `knew_it` on the feature before `end`, and hasn't asked for more since.
+pub spec fn said_she_knew(feature: Id, state: State, viewer: Viewer, id: Str, end: Int) -> Bool {
+  if end <= 0 { return false }
+  if answered_at(state, viewer, id, end - 1) is some(answered)
+      and answered.step.feature == feature
+      and answered.answer is not :got_it {
+    return answered.answer is :knew_it
+  }
+
+  said_she_knew(feature, state, viewer, id, end - 1)
+}
+
+spec fn answered_at(state: State, viewer: Viewer, id: Str, position: Int) -> Answered? {
   if not 0 <= position <= Int.max_value() { return none }
-  viewer.read(try state.answers.row((viewer.id(), id, position)))?.step
+  viewer.read(try state.answers.row((viewer.id(), id, position)))
 }
