@@ -3,7 +3,14 @@
 ## Open questions about the spec
 - **What are "her answers"?** Here she says how each step went: `got_it`, `knew_it` or `tell_me_more`. There are no quizzes.
 - **Can a lesson's own words mention a feature that came and went?** The service doesn't read prose. A designer lists the other features that a lesson names, and the lesson is withheld from a player who mustn't hear of one. A name that isn't listed gets through.
-- **When has a player given up?** When she says so, or when she leaves a step unanswered for a week.
+- **Should a lesson wait for a prerequisite that's withheld like that?** It doesn't, so she can get it without the basics that it builds on. The other choice is to withhold both.
+- **Should a lesson on a change say what it changed from?** It names only the outcome. If damage goes 10, 12, 15, 12, she's shown one change, but gets both the lesson on the rise to 12 and the one on the fall, unless a designer has retired one. An optional `from` would pick the right one.
+- **How is a mistake in the history corrected?** Only by another release, dated no earlier than the latest. If 15 was recorded as 150, a player who left after that is told that it fell from 150, unless the correction is dated before she left and was published before her tour began. The other choice is to let designers amend releases, which rule 6 forbids.
+- **Should `tell_me_more` on a merge teach the feature that it went into?** It adds nothing. She gets those basics by wanting that feature.
+- **When has a player given up?** When she says so, or when a step has waited a week since she last answered, resumed or changed her interests. So if a client resumes at every launch, a player who keeps ignoring the step never counts.
+- **May the report show small counts?** It does. A designer who knows that just one player is on a tour can see from it which features she's shown, and how she answers. The other choice is to hide rows below some count.
+- **May a designer go by an email address?** No, since nothing here confirms that it's hers. Allowing it would let a stranger who joined by a colleague's address be appointed.
+- **May deleting an account hold up other writes?** Its tours go in one change, which takes seconds at the limits. Doing it in batches needs the store's `Operator`, which can also add an admin, so it isn't used.
 - **Is there more than one game?** One server has one game.
 
 ## Rules that must always hold
@@ -18,18 +25,19 @@
 ## Other rules
 - A release on the day that she last played counts as missed. A day before the first release makes everything new to her.
 - A tour fixes which release she left at when it starts, so record the whole history before players arrive.
-- A release can't be dated in the future, or before the latest one. To correct one, publish another with the same date.
+- A release can't be dated in the future, or before the latest one. To correct the latest, publish another with the same date.
 - Values are numbers, and are compared exactly, so 1.5 and 1.50 are the same.
 - A feature that left and came back is compared with what she knew. What had been merged into it comes back with it.
 - Whether a feature is for everyone goes by the last time that it was added.
 - A feature that was merged into one that has since been removed is shown as removed. One that has left goes by the name that she knew.
 - She can own or want only features that she knew or that are in the game today. Her interest passes to whatever one is merged into.
-- A tour takes what she has asked more about, then what's for everyone, then what she owns, then what she wants.
-- A prerequisite is skipped, along with its own prerequisites, if it doesn't apply to her, is retired, or is on a feature that she answered `knew_it` to.
+- A tour takes what she has asked more about, then what's for everyone, then what she owns, then what she wants. A prerequisite comes early if a lesson needs it, or if it carries its feature's news.
+- A prerequisite is skipped, along with its own prerequisites, if it doesn't apply to her, is retired or withheld, or is on a feature that she answered `knew_it` to.
 - A step counts as had once she answers it. Her answer applies to the step as she was sent it, even if an update has come since. If resuming or new interests have replaced that step, the answer gets 409 `stale_step`.
 - Once a tour has told her about a feature, it tells her of later changes to it, even after `knew_it`. Lessons on changes go only by the game that she left.
 - A lesson has changed if its title or body differs from when she last finished it. It then comes again, marked `revised`. The same words under another id are another lesson.
 - Each tour stands alone, so a new one may repeat what an older one taught.
 - Resuming, answering or changing interests takes back a quit. Resuming a finished tour brings whatever has changed since.
+- The admin can delete her own account. To add another, start the server with a new `ADMIN_NAME`.
 - The report counts tours and answers, not people. A deleted tour or account drops out of it. A lesson's row names the feature that it's on today.
 - Limits: 5,000 features and 5,000 lessons, including those that have left or are retired; 50 values a feature; 5,000 changes and 2 MB a release; 2,000 bytes, 20 prerequisites and 20 mentions a lesson; 1,000 features in each of `owns` and `wants`; and 20 tours a player.

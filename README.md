@@ -44,7 +44,7 @@ api /report | jq
 
 ## Routes
 
-Bodies are JSON. Every route but `/join`, `/login` and `/healthz` needs `Authorization: Bearer TOKEN`. A failure is `{"error", "message"}`, with `"field"` if one is at fault. A list is `{"items", "next"}`, and takes `?limit=` and `?from=NEXT`. A write to the game or to a tour can be retried safely under the same `idempotency-key` header.
+Bodies are JSON. Every route but `/join`, `/login` and `/healthz` needs `Authorization: Bearer TOKEN`. A failure is `{"error", "message"}`, with `"field"` if one is at fault. A list is `{"items", "next"}`, and takes `?limit=` and `?from=NEXT`. A write to the game or to a tour can be retried safely for a day under the same `idempotency-key` header.
 
 | Who | Route | What it does |
 |-|-|-|
@@ -80,7 +80,7 @@ Bodies are JSON. Every route but `/join`, `/login` and `/healthz` needs `Authori
 |-|-|-|
 | `basics` | | The feature is new to her, or she wants to try it, or she asks for more |
 | `renamed` | `to` | The name differs from when she left, and is this today |
-| `rebalanced` | `value`, `to` | The value differs from when she left, and is this today |
+| `rebalanced` | `value`, `to` | The value differs from when she left, and is this today. With no `to`, it has been dropped |
 | `merged` | `into` | She knew the feature, and it's part of that one today |
 | `removed` | | She knew the feature, and it's gone |
 | `detail` | | She asks for more, or another lesson needs it |
@@ -112,7 +112,7 @@ The numbers are those of the rules in NOTES.md.
 
 **No lesson is repeated (3).** A step's lesson never has the same hash of its title and body as when she last answered it in that tour. Every route that sends a step plans it from all of the tour's saved answers, and saves that same step for her to answer.
 
-**Prerequisites come first (4).** None of a lesson's prerequisites is still due to her. The basics of a feature that's new to her are due if she hasn't had them, unless she answered `knew_it`, or the lesson is retired or mentions something that she mustn't hear of. When any other lesson is due is only tested.
+**Prerequisites come first (4).** None of a lesson's prerequisites is still due to her. The basics of a feature that's new to her are due if she hasn't had them, unless she answered `knew_it` on that feature and hasn't asked for more since, or the lesson is retired or mentions something that she mustn't hear of. When any other lesson is due is only tested.
 
 **No route can save a change that breaks these (5, 6 and 7).** Each is also checked on every write.
 - A player changes only her own tours and answers.
@@ -124,7 +124,7 @@ The numbers are those of the rules in NOTES.md.
 
 ### Where the proofs stop
 - They're about the records that a reply is made from, and the calls that return. They don't cover writing the JSON, sign-in, or a panic, and they take the store's word for what its tables do.
-- They start from the saved history. That each kind of change in a release does what it says, which release a date stands for, and that a tour keeps the release and the interests that she gave, are only tested.
+- They start from the saved history. That each kind of change in a release does what it says, which release a date stands for, and that a tour keeps the release, the interests and the answers that she gave, are only tested. So is how a lesson's hash is worked out.
 - What they say of merges and of today's game holds of a new server, and after every change that it makes. Nothing checks it in data that came from anywhere else.
 - They don't read a lesson's prose.
 
@@ -134,6 +134,6 @@ An answered step is no longer on offer, so it can't be answered twice (7). A pla
 ### Only tested
 - **Against a model,** on random histories with updates in mid-tour: just which steps she's owed, their order, `steps_left`, and that a tour ends. The same model is played through the server's routes, with retries, crashes and days passing. That also checks that the two lists leave nothing out, that no reply has the id of a feature that she mustn't hear of, and the report's counts.
 - **By playing a scene in two worlds:** that no reply or refusal lets a player tell that a feature came and went, or that someone else has a tour, or lets a designer tell what's in one.
-- **By simulation and examples:** disk faults, answers that race, the limits, and who may call each route.
+- **By simulation and examples:** disk faults, answers that race, the limits, which field a refusal names, and who may call each route.
 
-The largest game that the limits allow takes 0.1 to 0.3 s to plan a step, during which other writes wait.
+The largest game that the limits allow takes 0.1 to 0.3 s to plan a step, during which other writes wait. They wait 2 to 4 s while an account with 20 tours of 10,000 steps is deleted.
