@@ -1,5 +1,5 @@
 import server/scenarios
-import ./scenes { admin, sign_up, with_game }
+import ./scenes { admin, put_damage_lesson, sign_up, with_game, with_winding_game }
 
 with scenarios
 
@@ -29,5 +29,26 @@ test "a player can't read or write the lessons" {
       ann.delete("/lessons/ouch"),
     ]
     expect replies.all(reply => reply.status() == 403)
+  })
+}
+
+test "a direction is up or down, and leads to a number" {
+  with_winding_game(() => {
+    dee = admin()
+    for outcome in [
+      `"to":12,"direction":"sideways"`,
+      `"to":12,"direction":"Up"`,
+      `"to":12,"direction":1`,
+      `"direction":"up"`,
+      `"to":null,"direction":"down"`,
+    ] {
+      refused = put_damage_lesson(dee, "hits", outcome)
+      expect refused.status() == 400 and refused.text_at("field") == "topic.direction"
+    }
+
+    expect dee.get("/lessons/hits").status() == 404
+    expect put_damage_lesson(dee, "hits", `"to":12,"direction":"up"`).status() == 200
+    expect dee.get("/lessons/hits").json_at("topic")
+      == `{"type":"rebalanced","value":"damage","to":12,"direction":"up"}`
   })
 }

@@ -58,6 +58,47 @@ const season_3 = [
   `{"type":"rebalance","feature":"axe","values":{"damage":20.0}}`,
 ]
 
+// A server with four releases. The bow's damage goes 10, 12, 15, 12, the jetpack is renamed before
+// it goes, and the sling ends up in the bow.
+pub fn with_winding_game(scene: fn()) {
+  with_server(() => {
+    dee = admin()
+    for changes in winding_history { expect release(dee, "2026-01-01", changes).status() == 201 }
+    scene()
+  })
+}
+
+const winding_history: List<List<Text>> = [
+  [
+    `{"type":"add","feature":"bow","name":"Bow","values":{"damage":10}}`,
+    `{"type":"add","feature":"sling","name":"Sling"}`,
+  ],
+  [
+    `{"type":"add","feature":"jetpack","name":"Jetpack"}`,
+    `{"type":"rebalance","feature":"bow","values":{"damage":12}}`,
+  ],
+  [
+    `{"type":"rename","feature":"jetpack","name":"Rocket Pack"}`,
+    `{"type":"rebalance","feature":"bow","values":{"damage":15}}`,
+  ],
+  [
+    `{"type":"remove","feature":"jetpack"}`,
+    `{"type":"add","feature":"glider","name":"Glider"}`,
+    `{"type":"add","feature":"firebow","name":"Fire Bow"}`,
+    `{"type":"merge","feature":"sling","into":"bow"}`,
+    `{"type":"rebalance","feature":"bow","values":{"damage":12}}`,
+  ],
+]
+
+// Tries to save a lesson on the bow's damage. `outcome` is the rest of its topic's JSON.
+pub fn put_damage_lesson(designer: TestClient, id: Str, outcome: Str) -> Reply {
+  topic = `{"type":"rebalanced","value":"damage",` + outcome + "}"
+  designer.put(
+    "/lessons/{id}",
+    `{"feature":"bow","title":"Hits","body":"Aim.","topic":` + topic + "}",
+  )
+}
+
 // Saves a lesson whose title is its id.
 pub fn save_lesson(designer: TestClient, id: Str, feature: Str, topic: Str, body: Str = "Try it.") {
   lesson = json.object().put("feature", feature).object("topic", json.object().put("type", topic))

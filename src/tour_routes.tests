@@ -1,6 +1,9 @@
 import tasks
 import server/scenarios { kill, start }
-import ./scenes { admin, answer, release, resume, save_lesson, sign_up, start_tour, with_game }
+import ./scenes {
+  admin, answer, put_damage_lesson, release, resume, save_lesson, sign_up, start_tour, with_game,
+  with_winding_game,
+}
 
 with scenarios
 
@@ -163,5 +166,25 @@ test "she can quit, and come back to the same step" {
     expect ann.post("{path}/quit", "").status() == 204
     expect ann.get(path).text_at("status") == "quit"
     expect resume(ann, turn).body == turn.body
+  })
+}
+
+test "she gets the lesson on the way that a value went for her" {
+  with_winding_game(() => {
+    (dee, ann) = (admin(), sign_up("ann"))
+    expect put_damage_lesson(dee, "harder", `"to":12,"direction":"up"`).status() == 200
+    expect put_damage_lesson(dee, "softer", `"to":12,"direction":"down"`).status() == 200
+
+    rose = ann.post("/tours", `{"last_release":1,"owns":["bow"]}`)
+    expect rose.json_at("step.change.values") == `{"damage":{"from":10,"to":12}}`
+    expect rose.text_at("step.lesson.id") == "harder" and rose.int_at("tour.steps_left") == 1
+    expect answer(ann, rose).json_at("step") == "null"
+
+    fell = ann.post("/tours", `{"last_release":3,"owns":["bow"]}`)
+    expect fell.json_at("step.change.values") == `{"damage":{"from":15,"to":12}}`
+    expect fell.text_at("step.lesson.id") == "softer" and fell.int_at("tour.steps_left") == 1
+    expect answer(ann, fell).json_at("step") == "null"
+
+    expect ann.post("/tours", `{"last_release":2,"owns":["bow"]}`).json_at("step") == "null"
   })
 }
