@@ -17,7 +17,11 @@ pub type Topic =
 pub Topic is Json { tag = :member("type") }
 
 pub data Renamed { to: Name }
-pub data Rebalanced { value: Id, to: Amount? }  // `to` is none if the value was dropped.
+
+// `to` is none if the value was dropped. With no `direction`, it may have got there either way.
+pub data Rebalanced { value: Id, to: Amount?, direction: Direction? = none }
+pub type Direction = up | down
+
 pub data Merged { into: Id }
 
 // Whether a lesson on this topic suits a player for whom the feature has changed in this way.

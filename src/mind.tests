@@ -2,8 +2,8 @@
 // NOTES.md. She believes only what the steps say, and it calls none of the code that compares or
 // plans.
 import ./change_views { Added, Altered, ChangeView, Merged, ShiftView }
-import ./features { Id, Name }
-import ./lessons { Lesson }
+import ./features { Amount, Id, Name }
+import ./lessons { Direction, Lesson }
 import ./player { Answer, Interests }
 import ./tour_views { StepView, TourView }
 import ./world { Game, Item, World, feature_ids }
@@ -83,9 +83,19 @@ fn Mind.applies(self, world: World, lesson: Lesson) -> Bool {
       and now is some(item)
       and was.values.get(rebalanced.value) != rebalanced.to
       and item.values.get(rebalanced.value) == rebalanced.to
+      and went(rebalanced.direction, was.values.get(rebalanced.value), rebalanced.to)
     :merged(merged) => then is not none and now is none and world.successor(id) == merged.into
     :removed => then is not none and world.successor(id) is none
     :detail => now is not none
+  }
+}
+
+fn went(direction: Direction?, then: Amount?, now: Amount?) -> Bool {
+  match (direction, then, now) {
+    (none, _, _) => true
+    (some(:up), some(from), some(to)) => to.number > from.number
+    (some(:down), some(from), some(to)) => to.number < from.number
+    else => false
   }
 }
 

@@ -13,6 +13,8 @@ pub fn plan(catalog: Catalog, player: Player) -> Plan {
     names_nothing_missed(step, catalog, player)
   }
 
+  claim if result.next?.lesson is some(edition) { went_its_way(edition.id, catalog, player) }
+
   // No lesson comes before a prerequisite that she still needs.
   claim if result.next is some(step) and step.lesson is some(edition) {
     every needed in catalog.lesson(edition.id).needs { not Guide(catalog, player).is_due(needed) }
@@ -84,6 +86,18 @@ pub spec fn is_safe_lesson(id: Id, catalog: Catalog, player: Player) -> Bool {
     and not player.has_missed(catalog, lesson.feature)
     and (if lesson.topic is :merged(merged) { catalog.has_live(merged.into) })
     and every other in lesson.mentions { not player.has_missed(catalog, other) }
+}
+
+// If the lesson is about a rise, its value is higher than when she left, and if a fall, lower.
+spec fn went_its_way(id: Id, catalog: Catalog, player: Player) -> Bool {
+  catalog.lessons.row(id) is some(lesson)
+    and if lesson.topic is :rebalanced(topic) and topic.direction is some(direction) {
+      catalog.feature_at(lesson.feature, player.last_release) is some(then)
+        and catalog.latest.row(lesson.feature) is some(now)
+        and then.values.get(topic.value) is some(from)
+        and now.values.get(topic.value) is some(to)
+        and if direction is :up { to.number > from.number } else { to.number < from.number }
+    }
 }
 
 // The lesson teaches the basics of a feature that's new since she left. She has neither had it nor

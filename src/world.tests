@@ -3,7 +3,7 @@
 import random
 import ./edits { Add, Edit, Rebalance }
 import ./features { Amount, Id, Name }
-import ./lessons { Lesson, Topic }
+import ./lessons { Direction, Lesson, Topic }
 import ./samples
 
 // There are few of everything, so that changes often collide and cancel. No feature's id is part of
@@ -138,13 +138,14 @@ fn World.topic_for(edit self, id: Id) -> Topic {
     if @successor(id) is some(heir) { into = heir }
   }
 
+  direction = if to is none { none } else { @pick<Direction?>([none, :up, :down]) }
   @pick<Topic>([
     :basics,
     :basics,
     :detail,
     :removed,
     :renamed(lessons.Renamed { to: name }),
-    :rebalanced(lessons.Rebalanced { value, to }),
+    :rebalanced(lessons.Rebalanced { value, to, direction }),
     :merged(lessons.Merged { into }),
   ])
 }
