@@ -4,7 +4,7 @@
 - **What are "her answers"?** Here she says how each step went: `got_it`, `knew_it` or `tell_me_more`. There are no quizzes.
 - **Can a lesson's own words mention a feature that came and went?** The service doesn't read prose. A designer lists the other features that a lesson names, and the lesson is withheld from a player who mustn't hear of one. A name that isn't listed gets through.
 - **Should a lesson wait for a prerequisite that's withheld like that?** It doesn't, so she can get it without the basics that it builds on. The other choice is to withhold both.
-- **Should a lesson on a change say what it changed from?** It names only the outcome. If damage goes 10, 12, 15, 12, she's shown one change, but gets both the lesson on the rise to 12 and the one on the fall, unless a designer has retired one. An optional `from` would pick the right one.
+- **Which way did a value go, if it changes again during her tour?** The way that it has gone since she left. If she left at 10, was told of 15, and it then becomes 12, her step shows 15 to 12 and has the lesson on the rise to 12. The other choice is to give her neither lesson.
 - **How is a mistake in the history corrected?** Only by another release, dated no earlier than the latest. If 15 was recorded as 150, a player who left after that is told that it fell from 150, unless the correction is dated before she left and was published before her tour began. The other choice is to let designers amend releases, which rule 6 forbids.
 - **Should `tell_me_more` on a merge teach the feature that it went into?** It adds nothing. She gets those basics by wanting that feature.
 - **When has a player given up?** When she says so, or when a step has waited a week since she last answered, resumed or changed her interests. So if a client resumes at every launch, a player who keeps ignoring the step never counts.
@@ -21,6 +21,7 @@
 5. Nobody else can read or change my tours. Designers see only counts.
 6. Only designers change the game's history and its lessons, and a published release never changes.
 7. An answer that was accepted is never lost or counted twice.
+8. A lesson about a rise never reaches me if the value fell since I left, nor the other way round.
 
 ## Other rules
 - A release on the day that she last played counts as missed. A day before the first release makes everything new to her.

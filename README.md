@@ -80,7 +80,7 @@ Bodies are JSON. Every route but `/join`, `/login` and `/healthz` needs `Authori
 |-|-|-|
 | `basics` | | The feature is new to her, or she wants to try it, or she asks for more |
 | `renamed` | `to` | The name differs from when she left, and is this today |
-| `rebalanced` | `value`, `to` | The value differs from when she left, and is this today. With no `to`, it has been dropped |
+| `rebalanced` | `value`, `to`, `direction` | The value differs from when she left, and is this today. With no `to`, it has been dropped. An optional `direction`, `up` or `down`, needs a `to`, and asks that it's now higher or lower than when she left. A value that didn't exist then has gone neither way |
 | `merged` | `into` | She knew the feature, and it's part of that one today |
 | `removed` | | She knew the feature, and it's gone |
 | `detail` | | She asks for more, or another lesson needs it |
@@ -113,6 +113,8 @@ The numbers are those of the rules in NOTES.md.
 **No lesson is repeated (3).** A step's lesson never has the same hash of its title and body as when she last answered it in that tour. Every route that sends a step plans it from all of the tour's saved answers, and saves that same step for her to answer.
 
 **Prerequisites come first (4).** None of a lesson's prerequisites is still due to her. The basics of a feature that's new to her are due if she hasn't had them, unless she answered `knew_it` on that feature and hasn't asked for more since, or the lesson is retired or mentions something that she mustn't hear of. When any other lesson is due is only tested.
+
+**A lesson on a rise or a fall is true for her (8).** If a step's lesson has a `direction`, its value existed when she left, and is higher today for `up`, or lower for `down`.
 
 **No route can save a change that breaks these (5, 6 and 7).** Each is also checked on every write.
 - A player changes only her own tours and answers.

@@ -55,6 +55,10 @@ data NewLesson is Json {
 
 fn save(caller: Staff<Text>, request: Request, id: Id, new: NewLesson) -> Response {
   NewLesson { feature, topic, title, body, needs, mentions } = new
+  if topic is :rebalanced(change) and change.direction is not none and change.to is none {
+    fail error.with_field(error.bad_request("needs a `to`"), "topic.direction")
+  }
+
   lesson = Lesson { feature, topic, title, body, needs, mentions }
   database.write(request, caller, (state, tx) => {
     access.permit_designing(tx)

@@ -1,7 +1,7 @@
 // A short lesson, and what it's about.
 import json { Json }
 import sha256
-import ./changes { Change }
+import ./changes { Change, Shift }
 import ./features { Amount, Feature, Id, Name }
 
 // A lesson about a change names its outcome. So when the value, the name or the merge changes
@@ -33,12 +33,20 @@ pub fn Topic.applies(self, today: Feature, change: Change?, wants_basics: Bool) 
       altered.renamed_from is not none and renamed.to == today.name
     }
     (:rebalanced(rebalanced), some(:altered(altered))) => {
-      altered.values.get(rebalanced.value) is some(shift) and shift.to == rebalanced.to
+      altered.values.get(rebalanced.value) is some(shift)
+        and shift.to == rebalanced.to
+        and (rebalanced.direction is none or rebalanced.direction == direction_of(shift))
     }
     (:merged(merged), some(:merged(heir))) => merged.into == heir
     (:removed, some(:removed)) => true
     (:renamed(_) | :rebalanced(_) | :merged(_) | :removed, _) => false
   }
+}
+
+// A value that's new, or was dropped, has gone neither way.
+fn direction_of(shift: Shift) -> Direction? {
+  (from, to) = (try shift.from, try shift.to)
+  if to.number > from.number { :up } else if to.number < from.number { :down } else { none }
 }
 
 // A feature's lessons go from its basics, through its changes, to its details.

@@ -4,7 +4,8 @@ import server/request_search
 import server/scenarios { anonymous, day, stored_rows, wait }
 import server/two_worlds
 import ./scenes {
-  admin, answer, log_in, release, save_lesson, sign_up, start_tour, with_game, with_server,
+  admin, answer, log_in, put_damage_lesson, release, save_lesson, sign_up, start_tour, with_game,
+  with_server,
 }
 
 with scenarios
@@ -31,6 +32,7 @@ fn set_up_customer(name: Str) -> Customer {
     `{"feature":"glider","topic":{"type":"detail"},"title":"Stunts",`
       + `"body":"Roll.","needs":["gliding"],"mentions":["bow"]}`,
   )
+  _ = put_damage_lesson(dee, "harder", `"to":15.5,"direction":"up"`)
   _ = player.get("/changes?last_release=1")
   _ = player.post("/tours", `{"last_played":"2026-02-01","wants":["glider"]}`)
   tour = answer(player, start_tour(player), "tell_me_more").text_at("tour.id")

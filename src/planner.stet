@@ -173,6 +173,7 @@ fn Guide.candidates(self, feature: Id) -> List<Id> {
 fn Guide.is_due(self, id: Id) -> Bool {
   claim if result { @player.may_hear_of(@catalog, @catalog.lesson(id).feature) }
   claim if result and @catalog.is_consistent() { is_safe_lesson(id, @catalog, @player) }
+  claim if result { went_its_way(id, @catalog, @player) }
 
   // The claim on prerequisites goes by this function, and would say nothing if none were ever due.
   claim if lacks_basics(id, @catalog, @player) { result }
@@ -220,7 +221,8 @@ fn Guide.first_step(self, subjects: [Id], untaught: Set<Id>, is_due: Map<Id, Boo
   }
 
   claim if result is some(step) and step.lesson is some(edition) {
-    every needed in @catalog.lesson(edition.id).needs { not @is_due(needed) }
+    @is_due(edition.id)
+      and every needed in @catalog.lesson(edition.id).needs { not @is_due(needed) }
   }
 
   claim if result is none {

@@ -1,4 +1,4 @@
-import ./lessons { Lesson, Topic }
+import ./lessons { Direction, Lesson, Topic }
 import ./player { Answer, Interests, Picks }
 import ./samples { add, amount, game_with, lesson, merge, publish, remove, rename, set }
 
@@ -71,8 +71,34 @@ test "a new feature that's removed during the tour is mentioned only if she had 
   expect finish(game, edit ann) == ["NET"]
 }
 
-fn power_is(to: Int) -> Topic {
-  :rebalanced(lessons.Rebalanced { value: "power", to: amount(to) })
+fn power_is(to: Int, direction: Direction? = none) -> Topic {
+  :rebalanced(lessons.Rebalanced { value: "power", to: amount(to), direction })
+}
+
+// The bow's power is 12, and was this when she left.
+fn lessons_since_power_was(power: Int?) -> List<Text> {
+  var game = game_with([add("bow"), set("bow", "power", power)], [set("bow", "power", 12)])
+  game.save_lesson("either", lesson("bow", power_is(12)))
+  game.save_lesson("harder", lesson("bow", power_is(12, :up)))
+  game.save_lesson("softer", lesson("bow", power_is(12, :down)))
+  tour(game, returning(["bow"]))
+}
+
+test lessons_since_power_was {
+  10   => ["either", "harder"]
+  -15  => ["either", "harder"]
+  15   => ["either", "softer"]
+  12   => []
+  none => ["either"]
+}
+
+test "a lesson's direction goes by the game that she left, whatever the tour has told her" {
+  var game = game_with([add("bow")], [set("bow", "power", 15)]), ann = returning(["bow"])
+  game.save_lesson("harder", lesson("bow", power_is(12, :up)))
+  game.save_lesson("softer", lesson("bow", power_is(12, :down)))
+  expect finish(game, edit ann) == ["BOW"]
+  publish(edit game, [set("bow", "power", 12)])
+  expect tour(game, ann) == ["harder"]
 }
 
 test "only the lessons on a change's final outcome are offered" {

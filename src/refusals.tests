@@ -34,6 +34,13 @@ const samples: List<Sample> = [
     body: `{"feature":"sling","topic":*,"title":"T","body":"B"}`,
     prefix: "topic.",
   },
+  Sample {
+    method: "PUT",
+    path: "/lessons/archery",
+    part: `{"type":"rebalanced","value":"damage","to":12,"direction":"up"}`,
+    body: `{"feature":"bow","topic":*,"title":"T","body":"B"}`,
+    prefix: "topic.",
+  },
   Sample { method: "POST", path: "/tours", part: `{"last_release":1,"owns":[],"wants":[]}` },
   Sample { method: "POST", path: "/tours", part: `{"last_played":"2026-02-01"}` },
 ]
