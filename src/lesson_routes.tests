@@ -1,4 +1,5 @@
-import server/scenarios
+import json
+import server/scenarios { Reply }
 import ./scenes { admin, put_damage_lesson, sign_up, with_game, with_winding_game }
 
 with scenarios
@@ -50,5 +51,43 @@ test "a direction is up or down, and leads to a number" {
     expect put_damage_lesson(dee, "hits", `"to":12,"direction":"up"`).status() == 200
     expect dee.get("/lessons/hits").json_at("topic")
       == `{"type":"rebalanced","value":"damage","to":12,"direction":"up"}`
+  })
+}
+
+fn put_basics(feature: Str, title: Str, body: Str, mentions: List<Text> = []) -> Reply {
+  lesson =
+    json.object().put("feature", feature).object("topic", json.object().put("type", "basics"))
+  admin().put(
+    "/lessons/new",
+    lesson.put("title", title).put("body", body).put("mentions", mentions).finish(),
+  )
+}
+
+fn blames(reply: Reply, field: Str, feature: Str) -> Bool {
+  reply.status() == 409
+    and reply.text_at("error") == "unlisted_mention"
+    and reply.text_at("field") == field
+    and reply.text_at("message").contains(feature)
+}
+
+test "a lesson that names a feature, by any name that it has had, must list it" {
+  with_winding_game(() => {
+    body = "Replaces the Jetpack."
+    expect blames(put_basics("glider", "Gliding", body), "body", "jetpack")
+    expect blames(put_basics("glider", "After the rocket pack", body), "title", "jetpack")
+    expect admin().get("/lessons/new").status() == 404
+
+    expect put_basics("glider", "Gliding", body, ["jetpack"]).status() == 200
+    expect put_basics("glider", "After the rocket pack", body, ["jetpack"]).status() == 200
+    expect put_basics("glider", "Gliding", "Mind your elbow.").status() == 200
+  })
+}
+
+test "a name doesn't count where it's part of a listed feature's name" {
+  with_winding_game(() => {
+    expect put_basics("firebow", "Burning", "The Fire Bow burns.").status() == 200
+    body = "The Fire Bow outranges the Bow."
+    expect blames(put_basics("firebow", "Burning", body), "body", "bow")
+    expect put_basics("firebow", "Burning", body, ["bow"]).status() == 200
   })
 }
