@@ -4,6 +4,7 @@ import random
 import ./edits { Add, Edit, Rebalance }
 import ./features { Amount, Id, Name }
 import ./lessons { Direction, Lesson, Topic }
+import ./naming { Naming }
 import ./samples
 
 // There are few of everything, so that changes often collide and cancel. No feature's id is part of
@@ -23,6 +24,7 @@ pub type World {
   pub readonly lessons: Map<Id, Lesson> = Map(),
   merged_into: Map<Id, Id> = Map(),
   ever_added: Set<Id> = Set(),
+  namings: List<Naming> = [],
 }
 
 pub fn World.new(seed: u64) -> World { World { rng: random.new(seed) } }
@@ -65,6 +67,7 @@ fn World.change_game(edit self) -> Edit {
   } else if roll <= 4 {
     name = @name_for(id)
     @game[id].name = name
+    @namings.push(Naming { feature: id, name })
     samples.rename(id, name)
   } else {
     @rebalance(id)
@@ -84,6 +87,7 @@ fn World.add(edit self, id: Id) -> Edit {
   if for_everyone { @for_everyone.add(id) } else { _ = @for_everyone.swap_remove(id) }
   _ = @merged_into.swap_remove(id)
   @ever_added.add(id)
+  @namings.push(Naming { feature: id, name: item.name })
   @game[id] = item
   :add(Add { feature: id, name: item.name, values: item.values, for_everyone })
 }
@@ -116,7 +120,11 @@ pub fn World.write_lesson(edit self) -> Writing {
   if @one_in(3) { lesson.title = @pick<Name>(["Title", "Other title"]) }
   if @one_in(3) { lesson.body = @pick<lessons.Body>(["Body", "Other words"]) }
 
-  is_valid = @ever_added.has_all(Set.of(named_by(lesson))) and not @leads_to(lesson.needs, id)
+  listed = listed_by(lesson)
+  is_valid = @ever_added.has_all(Set.of(listed))
+    and not @leads_to(lesson.needs, id)
+    and naming.unlisted_in(lesson.title, @namings, listed).is_empty()
+    and naming.unlisted_in(lesson.body, @namings, listed).is_empty()
   if is_valid { @lessons[id] = lesson }
   :save(id, lesson, is_valid)
 }
@@ -126,6 +134,14 @@ fn World.new_lesson(edit self) -> Lesson {
   topic = @topic_for(feature)
   var lesson = samples.lesson(feature, topic, @lessons.keys().filter(_ => @one_in(3)))
   if @one_in(4) { lesson.mentions = [@pick(feature_ids)] }
+
+  // A designer who names another feature sometimes forgets to list it.
+  if not @namings.is_empty() and @one_in(5) {
+    other = @pick(@namings)
+    lesson.body = "Unlike {other.name}."
+    if @one_in(2) { lesson.mentions = [other.feature] }
+  }
+
   lesson
 }
 
@@ -150,10 +166,10 @@ fn World.topic_for(edit self, id: Id) -> Topic {
   ])
 }
 
-fn named_by(lesson: Lesson) -> List<Id> {
-  var named: List<Id> = [lesson.feature]
-  if lesson.topic is :merged(merged) { named.push(merged.into) }
-  named + lesson.mentions
+fn listed_by(lesson: Lesson) -> List<Id> {
+  var listed: List<Id> = [lesson.feature]
+  if lesson.topic is :merged(merged) { listed.push(merged.into) }
+  listed + lesson.mentions
 }
 
 fn World.leads_to(self, needs: [Id], goal: Id) -> Bool {
