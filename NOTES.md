@@ -2,7 +2,6 @@
 
 ## Open questions about the spec
 - **What are "her answers"?** Here she says how each step went: `got_it`, `knew_it` or `tell_me_more`. There are no quizzes.
-- **Can a lesson's own words mention a feature that came and went?** The service doesn't read prose. A designer lists the other features that a lesson names, and the lesson is withheld from a player who mustn't hear of one. A name that isn't listed gets through.
 - **Should a lesson wait for a prerequisite that's withheld like that?** It doesn't, so she can get it without the basics that it builds on. The other choice is to withhold both.
 - **Which way did a value go, if it changes again during her tour?** The way that it has gone since she left. If she left at 10, was told of 15, and it then becomes 12, her step shows 15 to 12 and has the lesson on the rise to 12. The other choice is to give her neither lesson.
 - **How is a mistake in the history corrected?** Only by another release, dated no earlier than the latest. If 15 was recorded as 150, a player who left after that is told that it fell from 150, unless the correction is dated before she left and was published before her tour began. The other choice is to let designers amend releases, which rule 6 forbids.
@@ -36,6 +35,7 @@
 - A prerequisite is skipped, along with its own prerequisites, if it doesn't apply to her, is retired or withheld, or is on a feature that she answered `knew_it` to.
 - A step counts as had once she answers it. Her answer applies to the step as she was sent it, even if an update has come since. If resuming or new interests have replaced that step, the answer gets 409 `stale_step`.
 - Once a tour has told her about a feature, it tells her of later changes to it, even after `knew_it`. Lessons on changes go only by the game that she left.
+- A feature's past names include one that it had for only part of a release. A lesson is refused for an unlisted name only if nothing else is wrong with it, and the title is blamed before the body.
 - A lesson has changed if its title or body differs from when she last finished it. It then comes again, marked `revised`. The same words under another id are another lesson.
 - Each tour stands alone, so a new one may repeat what an older one taught.
 - Resuming, answering or changing interests takes back a quit. Resuming a finished tour brings whatever has changed since.

@@ -74,7 +74,9 @@ Bodies are JSON. Every route but `/join`, `/login` and `/healthz` needs `Authori
 | `merge` | `into` |
 | `remove` | |
 
-**A lesson** has a `feature`, a `topic`, a `title` and a `body`. It may list its prerequisites in `needs`, and the other features that its words name in `mentions`.
+**A lesson** has a `feature`, a `topic`, a `title` and a `body`. It may list its prerequisites in `needs`. It has to list the other features that its words name in `mentions`, and is withheld from a player for whom one of those came and went.
+
+Saving it gets 409 `unlisted_mention` if its title or body has a present or past name of a feature, gone or not, that isn't its own, its topic's `into`, or in `mentions`. The message gives that feature's id. A name matches whatever its ASCII case, with no ASCII letter or digit next to it, unless it's all or part of a listed feature's name there. Only saving checks this, so **plurals, nicknames and names given later get through,** as do lessons that were saved before there was this check.
 
 | The topic's `type` | Other fields | It's offered if |
 |-|-|-|
@@ -128,13 +130,14 @@ The numbers are those of the rules in NOTES.md.
 - They're about the records that a reply is made from, and the calls that return. They don't cover writing the JSON, sign-in, or a panic, and they take the store's word for what its tables do.
 - They start from the saved history. That each kind of change in a release does what it says, which release a date stands for, and that a tour keeps the release, the interests and the answers that she gave, are only tested. So is how a lesson's hash is worked out.
 - What they say of merges and of today's game holds of a new server, and after every change that it makes. Nothing checks it in data that came from anywhere else.
-- They don't read a lesson's prose.
+- They don't read a lesson's prose, and go by its `mentions`.
 
 ### Checked on every write, and not proved
 An answered step is no longer on offer, so it can't be answered twice (7). A player has at most 20 tours.
 
 ### Only tested
 - **Against a model,** on random histories with updates in mid-tour: just which steps she's owed, their order, `steps_left`, and that a tour ends. The same model is played through the server's routes, with retries, crashes and days passing. That also checks that the two lists leave nothing out, that no reply has the id of a feature that she mustn't hear of, and the report's counts.
+- **Against a plain search,** on random names that overlap: which lessons are refused for naming a feature that they don't list.
 - **By playing a scene in two worlds:** that no reply or refusal lets a player tell that a feature came and went, or that someone else has a tour, or lets a designer tell what's in one.
 - **By simulation and examples:** disk faults, answers that race, the limits, which field a refusal names, and who may call each route.
 

@@ -6,6 +6,7 @@ import server/store
 import ./edits { Edit, Refusal }
 import ./features { Feature, Id, Name }
 import ./lessons { Lesson }
+import ./prose
 
 // These count the features that have left the game, and the lessons that are retired.
 pub const max_features = 5_000
@@ -13,10 +14,16 @@ pub const max_lessons = 5_000
 
 pub data Release { name: Name, date: time.Date, changes: List<Edit> }
 
-data ReleaseIndexes { date: store.Index<time.Date> }
+// `names` has each name that a release gave, in lower case, and the feature that got it.
+data ReleaseIndexes { date: store.Index<time.Date>, names: store.Index<(Text, Id)> }
 
 ReleaseIndexes is store.Indexes<Int, Release> {
-  fn add_keys(edit self, _number: Int, release: Release) { @date.add(release.date) }
+  fn add_keys(edit self, _number: Int, release: Release) {
+    @date.add(release.date)
+    for change in release.changes {
+      if change.new_name() is some(name) { @names.add((name.lower_ascii(), change.feature())) }
+    }
+  }
 }
 
 data FeatureIndexes { for_everyone: store.Index<Text> }
@@ -314,7 +321,28 @@ pub fn Catalog.save_lesson(edit self, id: Id, lesson: Lesson) {
     fail error.conflict("there are too many lessons", code: "too_many_lessons")
   }
 
+  listed = lesson.listed()
+  @check_names_are_listed("title", lesson.title, listed)
+  @check_names_are_listed("body", lesson.body, listed)
   @lessons.put(id, lesson)
+}
+
+fn Catalog.check_names_are_listed(self, field: Str, text: Str, listed: [Id]) {
+  feature = prose.unlisted_in(text, listed, name => @ever_named(name, listed)) else return
+
+  // An id is safe in a log, and only a designer gets this reply.
+  reason = error.any_text("names {feature}, which isn't in `mentions`")
+  fail conflict(field, reason, "unlisted_mention")
+}
+
+// Returns a feature that has had this name, which is in lower case. A preferred one comes first.
+fn Catalog.ever_named(self, name: Str, preferred: [Id]) -> Id? {
+  for row in @releases.all_by(it => it.names).under(name).limit(1) {
+    return preferred.first_where(id => @releases.count_by(it => it.names, (name, id)) > 0)
+      else row.walk_key().1
+  }
+
+  none
 }
 
 pub fn Catalog.retire_lesson(edit self, id: Id) {

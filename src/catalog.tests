@@ -49,14 +49,21 @@ fn lesson_refusal(id: Id, new: Lesson) -> Text? {
   none
 }
 
+fn naming_sling(needs: lessons.Links = []) -> Lesson {
+  Lesson { ..lesson("bow", :basics, needs), title: "Sling" }
+}
+
 test lesson_refusal {
-  "d", lesson("sling", :removed, ["a", "c"])                   => none
-  "d", lesson("wand", :basics)                                 => "unknown_feature"
+  "d", lesson("sling", :removed, ["a", "c"]) => none
+  "d", lesson("wand", :basics)               => "unknown_feature"
   "d", lesson("bow", :merged(lessons.Merged { into: "wand" })) => "unknown_feature"
   "d", Lesson { ..lesson("bow", :basics), mentions: ["wand"] } => "unknown_feature"
-  "d", lesson("bow", :basics, ["e"])                           => "unknown_lesson"
-  "a", lesson("bow", :basics, ["a"])                           => "cycle"
-  "a", lesson("bow", :basics, ["c"])                           => "cycle"
+  "d", lesson("bow", :basics, ["e"])         => "unknown_lesson"
+  "a", lesson("bow", :basics, ["a"])         => "cycle"
+  "a", lesson("bow", :basics, ["c"])         => "cycle"
+  "d", naming_sling()                        => "unlisted_mention"
+  "d", naming_sling(["e"])                   => "unknown_lesson"
+  "a", naming_sling(["c"])                   => "cycle"
 }
 
 test "there are at most 5,000 lessons, and those can still be rewritten" {
@@ -64,4 +71,18 @@ test "there are at most 5,000 lessons, and those can still be rewritten" {
   for i in 0..5_000 { game.save_lesson("l{i}", lesson("bow", :basics)) }
   expect game.save_lesson("l0", lesson("bow", :detail)) succeeds
   expect game.save_lesson("more", lesson("bow", :detail)) fails error.Error { status: 409, .. }
+
+  publish(edit game, [add("sling")])
+  expect game.save_lesson("more", naming_sling()) fails error.Error { code: "too_many_lessons", .. }
+}
+
+test "a name of the greatest length is found, and a name given later leaves a lesson saved" {
+  name = "n".repeat(120)
+  var game = game_with([add("bow"), add("sling")])
+  early = Lesson { ..lesson("bow", :basics), body: "Unlike the {name}" }
+  game.save_lesson("a", early)
+  publish(edit game, [rename("sling", name)])
+  expect game.lesson("a") == early
+  expect game.save_lesson("a", early) fails error.Error { code: "unlisted_mention", .. }
+  expect game.retire_lesson("a") succeeds
 }

@@ -35,6 +35,14 @@ pub fn Edit.feature(self) -> Id {
   }
 }
 
+pub fn Edit.new_name(self) -> Name? {
+  match self {
+    :add(add) => add.name
+    :rename(rename) => rename.name
+    :rebalance(_) | :merge(_) | :remove(_) => none
+  }
+}
+
 // Returns the feature after this edit. `current` is none if it isn't in the game.
 pub fn Edit.applied_to(self, take current: Feature?, is_live: fn(Id) -> Bool) -> Feature {
   match (self, take current) {

@@ -8,7 +8,10 @@ fn is_id(text: Str) -> Bool {
   1 <= text.size <= 64 and text.bytes.all(c => c is 'a'..='z' | '0'..='9' | '_' | '-')
 }
 
-pub type Name = Text where not it.is_blank() and it.size <= 120, "must have 1 to 120 bytes"
+pub const max_name_size = 120
+
+pub type Name = Text
+  where not it.is_blank() and it.size <= max_name_size, "must have 1 to 120 bytes"
 
 pub type Millionths = Decimal(6)
 

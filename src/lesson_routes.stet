@@ -12,8 +12,10 @@ import ./state { database }
 pub fn add_routes(edit router: http.Router<Text>) {
   router.read("GET /lessons", list)
   router.read("GET /lessons/:id", show)
-  router.write("PUT /lessons/:id", save)
   router.write("DELETE /lessons/:id", retire)
+
+  // There's time to search the longest text for names, even if it's all punctuation.
+  router.with(http.Options { cpu: 1s }, group => group.write("PUT /lessons/:id", save))
 }
 
 data LessonView is Json {

@@ -69,6 +69,13 @@ pub data Lesson {
   is_retired: Bool = false,
 }
 
+// The features that its words may name.
+pub fn Lesson.listed(self) -> List<Id> {
+  var listed: List<Id> = [@feature]
+  if @topic is :merged(merged) { listed.push(merged.into) }
+  listed + @mentions
+}
+
 pub type Wording = [u8; 32]
 
 // A hash of what a player reads. A lesson counts as unchanged for as long as this is.

@@ -58,7 +58,11 @@ fn merge_all(api: web.Client) {
 fn save_lessons(api: web.Client) {
   for number in List.filled_by(count, i => count - 1 - i) + [0] {
     links = id_list(number + 1, min(number + 21, count))
-    topic = json.object().put("type", "rebalanced").put("value", long_id(0)).put("to", 2)
+    topic = json.object()
+      .put("type", "rebalanced")
+      .put("value", long_id(0))
+      .put("to", 2)
+      .put("direction", "up")
     lesson = json.object()
       .put("feature", long_id(number))
       .object("topic", topic)
@@ -73,6 +77,19 @@ fn save_lessons(api: web.Client) {
   }
 }
 
+// Every part of a text that has no letters or digits could be a name.
+fn save_punctuation(api: web.Client) {
+  lesson = json.object()
+    .put("feature", long_id(0))
+    .object("topic", json.object().put("type", "detail"))
+    .put("title", "!".repeat(120))
+    .put("body", "!".repeat(2_000))
+  _ = api.request("/lessons/{long_id(0)}", web.Request {
+    method: "PUT",
+    body: :json(lesson.finish()),
+  })
+}
+
 fn timed<T: Owned, E>(name: Literal, work: fn() -> T fails E) -> T fails E {
   start = Clock.monotonic()
   result = work()
@@ -85,6 +102,7 @@ fn main() {
   api = server.log_in()
   timed("adding", () => publish_all(api, "add", 1))
   timed("rebalancing", () => publish_all(api, "rebalance", 2))
+  timed("punctuation", () => save_punctuation(api))
   timed("lessons", () => save_lessons(api))
 
   left = count / batch
