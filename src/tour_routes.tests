@@ -1,5 +1,5 @@
 import tasks
-import server/scenarios { kill, start }
+import server/scenarios { TestClient, kill, start }
 import ./scenes {
   admin, answer, put_damage_lesson, release, resume, save_lesson, sign_up, start_tour, with_game,
   with_winding_game,
@@ -186,5 +186,48 @@ test "she gets the lesson on the way that a value went for her" {
     expect answer(ann, fell).json_at("step") == "null"
 
     expect ann.post("/tours", `{"last_release":2,"owns":["bow"]}`).json_at("step") == "null"
+  })
+}
+
+fn save_flying_lessons(designer: TestClient) {
+  for (id, links) in [
+    ("gliding", `"mentions":["jetpack"]`),
+    ("diving", `"needs":["gliding"]`),
+    ("landing", `"needs":["diving"]`),
+  ] {
+    lesson = `{"feature":"glider","topic":{"type":"basics"},"title":"T","body":"B",` + links + "}"
+    expect designer.put("/lessons/{id}", lesson).status() == 200
+  }
+}
+
+// Answers `got_it` to the end of the tour, and returns each step's lesson.
+fn lessons_from(player: TestClient, take turn: scenarios.Reply) -> List<Text> {
+  var lessons = List<Text>()
+  while turn.json_at("step") != "null" {
+    lessons.push(turn.text_at("step.lesson.id"))
+    turn = answer(player, turn)
+  }
+
+  lessons
+}
+
+test "lessons wait for a prerequisite that's withheld, and come back once it's retired" {
+  with_winding_game(() => {
+    (dee, ann) = (admin(), sign_up("ann"))
+    save_flying_lessons(dee)
+    knew_jetpack = ann.post("/tours", `{"last_release":2,"wants":["glider"]}`)
+    expect lessons_from(ann, knew_jetpack) == ["gliding", "diving", "landing"]
+
+    news = ann.post("/tours", `{"last_release":1,"wants":["glider"]}`)
+    expect news.int_at("tour.steps_left") == 1 and news.json_at("step.lesson") == "null"
+    expect news.text_at("step.feature") == "glider" and news.text_at("step.change.type") == "added"
+    expect answer(ann, news).text_at("tour.status") == "finished"
+
+    expect dee.delete("/lessons/gliding").status() == 204
+    diving = resume(ann, news)
+    landing = answer(ann, diving)
+    expect [diving, landing].map(turn => turn.text_at("step.lesson.id")) == ["diving", "landing"]
+    expect [diving, landing].all(turn => turn.json_at("step.change") == "null")
+    expect answer(ann, landing).json_at("step") == "null"
   })
 }
