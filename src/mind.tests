@@ -105,7 +105,14 @@ fn Mind.still_needs(self, world: World, id: Id) -> Bool {
     and not lesson.is_retired
     and not @waved_away.has(lesson.feature)
     and @last_read.get(id) != (lesson.title, lesson.body)
-    and lesson.mentions.all(other => @may_hear_of(world, other))
+}
+
+// She needs it, but it names what she mustn't hear of, or builds on a lesson that's withheld.
+fn Mind.is_withheld(self, world: World, id: Id) -> Bool {
+  lesson = world.lessons[id]
+  @still_needs(world, id)
+    and (lesson.mentions.any(other => not @may_hear_of(world, other))
+      or lesson.needs.any(needed => @is_withheld(world, needed)))
 }
 
 fn with_heirs(world: World, ids: [Id]) -> List<Id> {
@@ -134,7 +141,7 @@ fn Mind.lessons_owed(self, world: World, features: [Id]) -> Set<Id> {
 }
 
 fn Mind.owe(self, world: World, id: Id, edit owed: Set<Id>) {
-  if not @still_needs(world, id) { return }
+  if not @still_needs(world, id) or @is_withheld(world, id) { return }
   owed.add(id)
   for needed in world.lessons[id].needs { @owe(world, needed, edit owed) }
 }

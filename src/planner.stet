@@ -15,9 +15,11 @@ pub fn plan(catalog: Catalog, player: Player) -> Plan {
 
   claim if result.next?.lesson is some(edition) { went_its_way(edition.id, catalog, player) }
 
-  // No lesson comes before a prerequisite that she still needs.
+  // No lesson comes before a prerequisite that she still needs, even one that's withheld.
   claim if result.next is some(step) and step.lesson is some(edition) {
-    every needed in catalog.lesson(edition.id).needs { not Guide(catalog, player).is_due(needed) }
+    every needed in catalog.lesson(edition.id).needs {
+      not Guide(catalog, player).is_needed(needed)
+    }
   }
 
   // It doesn't end while she's wrong about a feature that she picked or has been told of.
@@ -101,7 +103,7 @@ spec fn went_its_way(id: Id, catalog: Catalog, player: Player) -> Bool {
 }
 
 // The lesson teaches the basics of a feature that's new since she left. She has neither had it nor
-// waved it away, and nothing withholds it.
+// waved it away, and it isn't retired.
 spec fn lacks_basics(id: Id, catalog: Catalog, player: Player) -> Bool {
   catalog.lessons.row(id) is some(lesson)
     and lesson.topic is :basics
@@ -110,7 +112,6 @@ spec fn lacks_basics(id: Id, catalog: Catalog, player: Player) -> Bool {
     and not player.finished.has(id)
     and not player.has_waved_away(lesson.feature)
     and not lesson.is_retired
-    and every other in lesson.mentions { not player.has_missed(catalog, other) }
 }
 
 type Guide {
@@ -169,19 +170,23 @@ fn Guide.candidates(self, feature: Id) -> List<Id> {
   })
 }
 
-// Whether a lesson is true of her, and would teach her something.
 fn Guide.is_due(self, id: Id) -> Bool {
-  claim if result { @player.may_hear_of(@catalog, @catalog.lesson(id).feature) }
   claim if result and @catalog.is_consistent() { is_safe_lesson(id, @catalog, @player) }
+
+  @is_needed(id) and @catalog.lesson(id).mentions.all(other => @player.may_hear_of(@catalog, other))
+}
+
+// Whether a lesson is true of her, and would teach her something. It may still be withheld.
+fn Guide.is_needed(self, id: Id) -> Bool {
+  claim if result { @player.may_hear_of(@catalog, @catalog.lesson(id).feature) }
   claim if result { went_its_way(id, @catalog, @player) }
 
-  // The claim on prerequisites goes by this function, and would say nothing if none were ever due.
+  // The claim on prerequisites goes by this function, and would say nothing if she needed none.
   claim if lacks_basics(id, @catalog, @player) { result }
 
   lesson = @catalog.lesson(id)
   pace = @player.pace(lesson.feature)
   if pace is :brief or lesson.is_retired or @player.has_finished(id, lesson) { return false }
-  if not lesson.mentions.all(other => @player.may_hear_of(@catalog, other)) { return false }
 
   // This goes by the game that she left, so that a feature's first step doesn't cancel the rest.
   today = @catalog.today(lesson.feature)
