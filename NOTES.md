@@ -2,7 +2,6 @@
 
 ## Open questions about the spec
 - **What are "her answers"?** Here she says how each step went: `got_it`, `knew_it` or `tell_me_more`. There are no quizzes.
-- **Should a lesson wait for a prerequisite that's withheld like that?** It doesn't, so she can get it without the basics that it builds on. The other choice is to withhold both.
 - **Which way did a value go, if it changes again during her tour?** The way that it has gone since she left. If she left at 10, was told of 15, and it then becomes 12, her step shows 15 to 12 and has the lesson on the rise to 12. The other choice is to give her neither lesson.
 - **How is a mistake in the history corrected?** Only by another release, dated no earlier than the latest. If 15 was recorded as 150, a player who left after that is told that it fell from 150, unless the correction is dated before she left and was published before her tour began. The other choice is to let designers amend releases, which rule 6 forbids.
 - **Should `tell_me_more` on a merge teach the feature that it went into?** It adds nothing. She gets those basics by wanting that feature.
@@ -16,11 +15,12 @@
 1. I never hear of a feature that came and went while I was away.
 2. A value that changed is shown to me once, from what I last knew to what it is today, and not at all if those are the same.
 3. I'm never given a lesson again unless its words have changed, whatever is published during my tour.
-4. I'm never given a lesson before a prerequisite that I still need.
+4. I'm never given a lesson before a prerequisite that I still need, even one that's withheld from me.
 5. Nobody else can read or change my tours. Designers see only counts.
 6. Only designers change the game's history and its lessons, and a published release never changes.
 7. An answer that was accepted is never lost or counted twice.
 8. A lesson about a rise never reaches me if the value fell since I left, nor the other way round.
+9. Withholding a lesson never hides a change that I'd otherwise be told of in a feature that I own or want.
 
 ## Other rules
 - A release on the day that she last played counts as missed. A day before the first release makes everything new to her.
@@ -32,7 +32,8 @@
 - A feature that was merged into one that has since been removed is shown as removed. One that has left goes by the name that she knew.
 - She can own or want only features that she knew or that are in the game today. Her interest passes to whatever one is merged into.
 - A tour takes what she has asked more about, then what's for everyone, then what she owns, then what she wants. A prerequisite comes early if a lesson needs it, or if it carries its feature's news.
-- A prerequisite is skipped, along with its own prerequisites, if it doesn't apply to her, is retired or withheld, or is on a feature that she answered `knew_it` to.
+- A prerequisite is skipped, along with its own prerequisites, if it doesn't apply to her, is retired, was had in today's words, or is on a feature that she answered `knew_it` to.
+- Any other prerequisite that's withheld holds back the lessons that need it, and those that need them, until the obstacle goes. They aren't in `steps_left`, and nor is a prerequisite that was only there for them.
 - A step counts as had once she answers it. Her answer applies to the step as she was sent it, even if an update has come since. If resuming or new interests have replaced that step, the answer gets 409 `stale_step`.
 - Once a tour has told her about a feature, it tells her of later changes to it, even after `knew_it`. Lessons on changes go only by the game that she left.
 - A feature's past names include one that it had for only part of a release. A lesson is refused for an unlisted name only if nothing else is wrong with it, and the title is blamed before the body.

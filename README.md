@@ -74,7 +74,7 @@ Bodies are JSON. Every route but `/join`, `/login` and `/healthz` needs `Authori
 | `merge` | `into` |
 | `remove` | |
 
-**A lesson** has a `feature`, a `topic`, a `title` and a `body`. It may list its prerequisites in `needs`. It has to list the other features that its words name in `mentions`, and is withheld from a player for whom one of those came and went.
+**A lesson** has a `feature`, a `topic`, a `title` and a `body`. It may list its prerequisites in `needs`. It has to list the other features that its words name in `mentions`, and is withheld from a player for whom one of those came and went. If she'd otherwise need it, so are the lessons that build on it, but she still hears their features' news.
 
 Saving it gets 409 `unlisted_mention` if its title or body has a present or past name of a feature, gone or not, that isn't its own, its topic's `into`, or in `mentions`. The message gives that feature's id. A name matches whatever its ASCII case, with no ASCII letter or digit next to it, unless it's all or part of a listed feature's name there. Only saving checks this, so **plurals, nicknames and names given later get through,** as do lessons that were saved before there was this check.
 
@@ -114,9 +114,11 @@ The numbers are those of the rules in NOTES.md.
 
 **No lesson is repeated (3).** A step's lesson never has the same hash of its title and body as when she last answered it in that tour. Every route that sends a step plans it from all of the tour's saved answers, and saves that same step for her to answer.
 
-**Prerequisites come first (4).** None of a lesson's prerequisites is still due to her. The basics of a feature that's new to her are due if she hasn't had them, unless she answered `knew_it` on that feature and hasn't asked for more since, or the lesson is retired or mentions something that she mustn't hear of. When any other lesson is due is only tested.
+**Prerequisites come first (4).** She doesn't still need any of a lesson's prerequisites, even one that's withheld. She needs the basics of a feature that's new to her if she hasn't had them, whatever they mention, unless she answered `knew_it` on that feature and hasn't asked for more since, or the lesson is retired. When she needs any other lesson is only tested, and so is that no more are withheld than have to be.
 
 **A lesson on a rise or a fall is true for her (8).** If a step's lesson has a `direction`, its value existed when she left, and is higher today for `up`, or lower for `down`.
+
+**Withholding hides no change (9).** Whatever is withheld, a tour doesn't end while there's news of a feature in her `owns` or `wants`. For the feature that one of those was merged into, it's only tested.
 
 **No route can save a change that breaks these (5, 6 and 7).** Each is also checked on every write.
 - A player changes only her own tours and answers.

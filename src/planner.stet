@@ -4,6 +4,7 @@ import ./catalog { Catalog }
 import ./changes { Change }
 import ./features { Id }
 import ./player { Edition, Interests, Player, Step }
+import ./prerequisites
 
 pub data Plan { next: Step?, steps_left: Int }
 
@@ -33,25 +34,12 @@ pub fn plan(catalog: Catalog, player: Player) -> Plan {
 
   guide = Guide(catalog, player)
   subjects = guide.subjects()
-  goals = subjects.flat_map(feature => guide.candidates(feature))
-  spec all_goals = goals
-  is_due = guide.check_lessons(goals)
-  lessons = is_due.keys().filter(id => is_due[id])
+  lessons = guide.due_lessons(subjects.flat_map(feature => guide.candidates(feature)))
 
   // A feature's first lesson carries its news, which otherwise takes a step of its own.
   taught = Set.of(lessons.map(id => catalog.lesson(id).feature))
   untaught = Set.of(subjects.filter(id => not taught.has(id) and guide.news(id) is not none))
-  next = guide.first_step(subjects, untaught, is_due)
-  prove if next is none {
-    every id in all_goals { is_due.get(id) == false }
-  }
-
-  prove if next is none {
-    every _, verdict in is_due { not verdict }
-  }
-
-  prove if next is none { lessons.is_empty() }
-
+  next = guide.first_step(subjects, untaught, lessons)
   Plan { next, steps_left: lessons.size + untaught.size }
 }
 
@@ -170,15 +158,13 @@ fn Guide.candidates(self, feature: Id) -> List<Id> {
   })
 }
 
-fn Guide.is_due(self, id: Id) -> Bool {
-  claim if result and @catalog.is_consistent() { is_safe_lesson(id, @catalog, @player) }
-
-  @is_needed(id) and @catalog.lesson(id).mentions.all(other => @player.may_hear_of(@catalog, other))
-}
-
 // Whether a lesson is true of her, and would teach her something. It may still be withheld.
 fn Guide.is_needed(self, id: Id) -> Bool {
   claim if result { @player.may_hear_of(@catalog, @catalog.lesson(id).feature) }
+  claim if result and @may_read(id) and @catalog.is_consistent() {
+    is_safe_lesson(id, @catalog, @player)
+  }
+
   claim if result { went_its_way(id, @catalog, @player) }
 
   // The claim on prerequisites goes by this function, and would say nothing if she needed none.
@@ -194,31 +180,87 @@ fn Guide.is_needed(self, id: Id) -> Bool {
   lesson.topic.applies(today, change, wants_basics: pace is :deep or @wanted.has(lesson.feature))
 }
 
-// Works out once whether each of these lessons is due, and each prerequisite of those that are. A
-// prerequisite that isn't due is one that she knows, or one that has nothing to do with her.
-fn Guide.check_lessons(self, take waiting: List<Id>) -> Map<Id, Bool> {
-  claim every id, verdict in result { verdict == @is_due(id) }
+// Whether she may hear of each feature that a lesson mentions.
+fn Guide.may_read(self, id: Id) -> Bool {
+  @catalog.lesson(id).mentions.all(other => @player.may_hear_of(@catalog, other))
+}
 
-  // A prerequisite is only looked at for a lesson that's due.
+spec fn Guide.builds_on(self, id: Id, needed: Id) -> Bool {
+  @catalog.lessons.row(id) is some(lesson) and lesson.needs.has(needed)
+}
+
+// The lessons of her tour, which are the goals that she needs and that aren't withheld, and the
+// prerequisites that she needs for those.
+fn Guide.due_lessons(self, goals: [Id]) -> Set<Id> {
+  claim every id in result { @is_needed(id) and @may_read(id) }
+  claim every id: Id, needed: Id {
+    if result.has(id) and @builds_on(id, needed) { result.has(needed) or not @is_needed(needed) }
+  }
+
+  claim result.is_empty() or any id in goals { result.has(id) }
+
+  is_needed = @check_lessons(goals)
+  lessons = is_needed.keys().filter(id => is_needed[id])
+  withheld = lessons.filter(id => not @may_read(id))
+  prove every id: Id { lessons.has(id) == (is_needed.get(id) == true) }
+  prove every id in lessons { @is_needed(id) }
+  prove every id in lessons { withheld.has(id) or @may_read(id) }
+  if withheld.is_empty() { return Set.of(lessons) }
+
+  needs = @needs_of(lessons)
+  prerequisites.teachable(goals, needs, withheld)
+}
+
+fn Guide.needs_of(self, lessons: [Id]) -> prerequisites.Needs {
+  claim every id: Id { result.has(id) == lessons.has(id) }
+  claim every id: Id, needed: Id {
+    if lessons.has(id) and @builds_on(id, needed) { prerequisites.links(result, id, needed) }
+  }
+
+  Map.of(lessons, id => (id, @catalog.lesson(id).needs))
+}
+
+// Works out once whether she needs each of these lessons, and each prerequisite of those that she
+// does. One that she doesn't need is one that she knows, or one that has nothing to do with her.
+fn Guide.check_lessons(self, take waiting: List<Id>) -> Map<Id, Bool> {
+  claim every id, verdict in result { verdict == @is_needed(id) }
+
+  claim every id in old waiting { result.has(id) }
+  claim every id: Id, needed: Id {
+    if result.get(id) == true and @builds_on(id, needed) { result.has(needed) }
+  }
+
+  // A prerequisite is only looked at for a lesson that she needs.
   claim (every _, verdict in result { not verdict })
     or any id in old waiting { result.get(id) == true }
 
-  var is_due = Map<Id, Bool>()
+  var is_needed = Map<Id, Bool>()
   while waiting.pop() is some(id) {
-    invariant (any goal in old waiting { is_due.get(goal) == true })
-      or ((every goal in waiting { (old waiting).has(goal) })
-        and every _, verdict in is_due { not verdict })
+    invariant every goal in old waiting { is_needed.has(goal) or waiting.has(goal) }
+    invariant every done: Id, needed: Id {
+      if is_needed.get(done) == true and @builds_on(done, needed) {
+        is_needed.has(needed) or waiting.has(needed)
+      }
+    }
 
-    if is_due.has(id) { continue }
-    is_due[id] = @is_due(id)
-    if is_due[id] { waiting.append(@catalog.lesson(id).needs) }
+    invariant (any goal in old waiting { is_needed.get(goal) == true })
+      or ((every goal in waiting { (old waiting).has(goal) })
+        and every _, verdict in is_needed { not verdict })
+
+    if is_needed.has(id) { continue }
+    is_needed[id] = @is_needed(id)
+    if is_needed[id] { waiting.append(@catalog.lesson(id).needs) }
   }
 
-  is_due
+  is_needed
 }
 
-fn Guide.first_step(self, subjects: [Id], untaught: Set<Id>, is_due: Map<Id, Bool>) -> Step? {
-  proved require every id, verdict in is_due { verdict == @is_due(id) }
+fn Guide.first_step(self, subjects: [Id], untaught: Set<Id>, lessons: Set<Id>) -> Step? {
+  proved require every id in lessons { @is_needed(id) and @may_read(id) }
+  proved require every id: Id, needed: Id {
+    if lessons.has(id) and @builds_on(id, needed) { lessons.has(needed) or not @is_needed(needed) }
+  }
+
   proved require every id in untaught { @news(id) is not none }
   claim if result is some(step) { is_fit_for(step, @catalog, @player) }
   claim if result is some(step) and @catalog.is_consistent() {
@@ -226,21 +268,21 @@ fn Guide.first_step(self, subjects: [Id], untaught: Set<Id>, is_due: Map<Id, Boo
   }
 
   claim if result is some(step) and step.lesson is some(edition) {
-    @is_due(edition.id)
-      and every needed in @catalog.lesson(edition.id).needs { not @is_due(needed) }
+    went_its_way(edition.id, @catalog, @player)
+      and every needed in @catalog.lesson(edition.id).needs { not @is_needed(needed) }
   }
 
   claim if result is none {
     every feature in subjects {
-      not untaught.has(feature) and every id in @candidates(feature) { is_due.get(id) == false }
+      not untaught.has(feature) and every id in @candidates(feature) { not lessons.has(id) }
     }
   }
 
   for feature in subjects {
     if untaught.has(feature) { return @step(feature, none) }
-    own_lesson = @candidates(feature).first_where(id => is_due[id])
-    if (own_lesson else @carrier(feature, is_due)) is some(goal) {
-      id = @first_toward(goal, is_due)
+    own_lesson = @candidates(feature).first_where(id => lessons.has(id))
+    if (own_lesson else @carrier(feature, lessons)) is some(goal) {
+      id = @first_toward(goal, lessons)
       return @step(@catalog.lesson(id).feature, id)
     }
   }
@@ -250,21 +292,21 @@ fn Guide.first_step(self, subjects: [Id], untaught: Set<Id>, is_due: Map<Id, Boo
 
 // The first of the tour's lessons on a feature that has news. If that's only there as a
 // prerequisite of something later, it comes early, so that the news doesn't wait for it.
-fn Guide.carrier(self, feature: Id, is_due: Map<Id, Bool>) -> Id? {
-  claim if result is some(id) { is_due.get(id) == true }
+fn Guide.carrier(self, feature: Id, lessons: Set<Id>) -> Id? {
+  claim if result is some(id) { lessons.has(id) }
 
   if @news(feature) is none { return none }
-  @catalog.lessons_on(feature).first_where(id => is_due.get(id) == true)
+  @catalog.lessons_on(feature).first_where(id => lessons.has(id))
 }
 
 // Follows a lesson's due prerequisites down to one that has none. They never form a cycle.
-fn Guide.first_toward(self, goal: Id, is_due: Map<Id, Bool>) -> Id {
-  proved require is_due.get(goal) == true
-  claim is_due.get(result) == true
-  claim every needed in @catalog.lesson(result).needs { is_due.get(needed) == false }
+fn Guide.first_toward(self, goal: Id, lessons: Set<Id>) -> Id {
+  proved require lessons.has(goal)
+  claim lessons.has(result)
+  claim every needed in @catalog.lesson(result).needs { not lessons.has(needed) }
 
   var id = copy goal
-  while @catalog.lesson(id).needs.first_where(needed => is_due[needed]) is some(first) {
+  while @catalog.lesson(id).needs.first_where(needed => lessons.has(needed)) is some(first) {
     id = first
   }
 

@@ -151,6 +151,49 @@ test "a lesson that names a feature that came and went is withheld" {
   expect tour(game, Player(2, Interests { owns: [], wants: ["wand"] })) == ["casting"]
 }
 
+// She wants the wand, and knew the bow. Casting needs a lesson that mentions the jet, which she
+// missed, and also a detail on the net, which she doesn't follow.
+fn game_where_casting_needs(first: Lesson) -> Catalog {
+  var game = game_with([add("bow")], [add("jet"), add("net"), add("wand"), remove("jet")])
+  game.save_lesson("flying", Lesson { ..lesson("net", :detail), mentions: ["jet"] })
+  game.save_lesson("knots", lesson("net", :detail))
+  game.save_lesson("first", first)
+  game.save_lesson("casting", lesson("wand", :basics, ["first", "knots"]))
+  game
+}
+
+fn casting_after(first: Lesson) -> List<Text> {
+  tour(game_where_casting_needs(first), returning([], ["wand"]))
+}
+
+test casting_after {
+  lesson("bow", :detail)                                 => ["first", "knots", "casting"]
+  lesson("bow", :detail, ["flying"])                     => ["WAND"]
+  lesson("bow", :basics, ["flying"])                     => ["knots", "casting"]
+  Lesson { ..lesson("bow", :detail), mentions: ["jet"] } => ["WAND"]
+  Lesson { ..lesson("bow", :basics), mentions: ["jet"] } => ["knots", "casting"]
+  Lesson { ..lesson("bow", :detail, ["flying"]), is_retired: true } => ["knots", "casting"]
+}
+
+test "a prerequisite that she has had or waved away holds nothing back" {
+  var game = game_where_casting_needs(lesson("bow", :detail)), ann = returning([], ["wand"])
+  answer = each<Answer>(:got_it, :knew_it)
+  expect advance(game, edit ann, answer).lesson?.id == "first"
+  game.save_lesson("first", Lesson { ..lesson("bow", :detail, ["flying"]), mentions: ["jet"] })
+  expect tour(game, ann) == ["knots", "casting"]
+
+  game.save_lesson("first", Lesson { ..lesson("bow", :detail, ["flying"]), body: "New words" })
+  expect tour(game, ann) == if answer is :got_it { ["WAND"] } else { ["knots", "casting"] }
+}
+
+test "withheld lessons come back if the feature that's mentioned does" {
+  var game = game_where_casting_needs(lesson("bow", :detail, ["flying"]))
+  var ann = returning([], ["wand"])
+  expect finish(game, edit ann) == ["WAND"]
+  publish(edit game, [add("jet")])
+  expect tour(game, ann) == ["flying", "first", "knots", "casting"]
+}
+
 test "a lesson comes again only when its words change" {
   var game = game_with([add("bow")], [set("bow", "power", 12)]), ann = returning(["bow"])
   game.save_lesson("ouch", lesson("bow", power_is(12)))

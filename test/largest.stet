@@ -7,7 +7,8 @@ const count = 5_000  // features, and lessons
 const batch = 200    // features in each release
 
 data TourState { id: Text, steps_left: Int }
-data Step { id: Text }
+data Lesson { id: Text }
+data Step { id: Text, lesson: Lesson? }
 data Turn is Json { tour: TourState, step: Step }
 data Report is Json { started: Int, gave_up: Int }
 
@@ -90,6 +91,20 @@ fn save_punctuation(api: web.Client) {
   })
 }
 
+// She left before the last batch was added, and then its first feature goes. The lessons at the
+// bottom of her chains mention it, so all are withheld, and each feature's news is left.
+fn tour_without_lessons(api: web.Client) {
+  change = json.object().put("feature", long_id(count - batch))
+  publish(api, [(copy change).put("type", "remove").finish()])
+  body = json.object().put("last_release", count / batch - 1).finish()
+  turn = timed("withholding", () => api.post_json<Turn>("/tours", body))
+  if turn.step.lesson is not none or turn.tour.steps_left != count - 1 {
+    panic("a lesson wasn't withheld, or its news was")
+  }
+
+  publish(api, [change.put("type", "add").put("name", "Back").put("for_everyone", true).finish()])
+}
+
 fn timed<T: Owned, E>(name: Literal, work: fn() -> T fails E) -> T fails E {
   start = Clock.monotonic()
   result = work()
@@ -130,6 +145,7 @@ fn main() {
     panic("the report is wrong")
   }
 
+  tour_without_lessons(api)
   timed("merging", () => merge_all(api))
   turn = timed("resuming", () => api.post_json<Turn>("/tours/{tour}/resume", "\{}"))
   if turn.tour.steps_left != count - 1 { panic("a merge is missing") }
