@@ -106,6 +106,18 @@ pub fn save_lesson(designer: TestClient, id: Str, feature: Str, topic: Str, body
     == 200
 }
 
+// The bow's basics, and a detail that needs them.
+pub fn save_archery_lessons(designer: TestClient) {
+  save_lesson(designer, "archery", "bow", "basics")
+  arcs = `{"feature":"bow","topic":{"type":"detail"},"title":"T","body":"B","needs":["archery"]}`
+  expect designer.put("/lessons/arcs", arcs).status() == 200
+}
+
+// In the winding game, its only step is the sling's merge.
+pub fn start_sling_tour(player: TestClient) -> Reply {
+  player.post("/tours", `{"last_release":2,"owns":["sling"]}`)
+}
+
 // Starts a tour of the bow, the sling and the glider, for a player who left in the first season.
 pub fn start_tour(player: TestClient) -> Reply {
   player.post("/tours", `{"last_release":1,"owns":["bow","axe","sling"],"wants":["glider"]}`)

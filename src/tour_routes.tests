@@ -1,8 +1,8 @@
 import tasks
 import server/scenarios { TestClient, kill, start }
 import ./scenes {
-  admin, answer, put_damage_lesson, release, resume, save_lesson, sign_up, start_tour, with_game,
-  with_winding_game,
+  admin, answer, put_damage_lesson, release, resume, save_archery_lessons, save_lesson, sign_up,
+  start_sling_tour, start_tour, with_game, with_winding_game,
 }
 
 with scenarios
@@ -229,5 +229,18 @@ test "lessons wait for a prerequisite that's withheld, and come back once it's r
     expect [diving, landing].map(turn => turn.text_at("step.lesson.id")) == ["diving", "landing"]
     expect [diving, landing].all(turn => turn.json_at("step.change") == "null")
     expect answer(ann, landing).json_at("step") == "null"
+  })
+}
+
+test "asking for more about a merge teaches the feature that it went into" {
+  with_winding_game(() => {
+    save_archery_lessons(admin())
+    ann = sign_up("ann")
+    merge = start_sling_tour(ann)
+    expect merge.json_at("step.change") == `{"type":"merged","into":"bow","into_name":"Bow"}`
+    expect answer(ann, merge).json_at("step") == "null"
+    expect answer(ann, start_sling_tour(ann), "knew_it").json_at("step") == "null"
+    expect lessons_from(ann, answer(ann, start_sling_tour(ann), "tell_me_more"))
+      == ["archery", "arcs"]
   })
 }
