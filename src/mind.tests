@@ -211,6 +211,13 @@ pub fn Mind.answer(edit self, step: StepView, answer: Answer) {
 
   if step.lesson is some(lesson) { @last_read[lesson.id] = (lesson.title, lesson.body) }
   if answer is :got_it { return }
+  @set_pace(id, answer)
+  if answer is :tell_me_more and @believes_gone.get(id)?.heir is some(heir) {
+    @set_pace(heir, answer)
+  }
+}
+
+fn Mind.set_pace(edit self, id: Id, answer: Answer) {
   _ = @waved_away.swap_remove(id)
   _ = @asked_about.swap_remove(id)
   if answer is :knew_it { @waved_away.add(id) } else { @asked_about.add(id) }

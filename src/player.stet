@@ -15,6 +15,16 @@ pub data Edition { id: Id, wording: Wording }
 
 pub type Answer = got_it | knew_it | tell_me_more
 
+// Whether this answer to the step says how much she wants on a feature. Asking for more is also
+// about the one that the step said its own went into.
+pub spec fn Step.sets_pace(self, answer: Answer, feature: Id) -> Bool {
+  match answer {
+    :got_it => false
+    :knew_it => feature == @feature
+    :tell_me_more => feature == @feature or @told.fate == :merged(feature)
+  }
+}
+
 // How much she's taught about a feature: no more lessons, the usual ones, or all that apply.
 pub type Pace = brief | usual | deep
 
@@ -85,11 +95,11 @@ pub fn Player.record(edit self, step: Step, answer: Answer) {
   // Only `knew_it` waves a feature away, and only `tell_me_more` takes that back.
   claim every id: Id {
     @has_waved_away(id)
-      == if id == step.feature and answer is not :got_it {
-        answer is :knew_it
-      } else {
-        (old self).has_waved_away(id)
-      }
+      == if step.sets_pace(answer, id) { answer is :knew_it } else { (old self).has_waved_away(id) }
+  }
+
+  claim every id: Id {
+    if answer is :tell_me_more and step.sets_pace(answer, id) { @pace(id) is :deep }
   }
 
   @told[step.feature] = step.told

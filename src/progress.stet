@@ -55,8 +55,7 @@ pub spec fn last_told(feature: Id, state: State, viewer: Viewer, id: Str, end: I
 pub spec fn said_she_knew(feature: Id, state: State, viewer: Viewer, id: Str, end: Int) -> Bool {
   if end <= 0 { return false }
   if answered_at(state, viewer, id, end - 1) is some(answered)
-      and answered.step.feature == feature
-      and answered.answer is not :got_it {
+      and answered.step.sets_pace(answered.answer, feature) {
     return answered.answer is :knew_it
   }
 
