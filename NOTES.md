@@ -4,7 +4,6 @@
 - **What are "her answers"?** Here she says how each step went: `got_it`, `knew_it` or `tell_me_more`. There are no quizzes.
 - **Which way did a value go, if it changes again during her tour?** The way that it has gone since she left. If she left at 10, was told of 15, and it then becomes 12, her step shows 15 to 12 and has the lesson on the rise to 12. The other choice is to give her neither lesson.
 - **How is a mistake in the history corrected?** Only by another release, dated no earlier than the latest. If 15 was recorded as 150, a player who left after that is told that it fell from 150, unless the correction is dated before she left and was published before her tour began. The other choice is to let designers amend releases, which rule 6 forbids.
-- **Should `tell_me_more` on a merge teach the feature that it went into?** It adds nothing. She gets those basics by wanting that feature.
 - **When has a player given up?** When she says so, or when a step has waited a week since she last answered, resumed or changed her interests. So if a client resumes at every launch, a player who keeps ignoring the step never counts.
 - **May the report show small counts?** It does. A designer who knows that just one player is on a tour can see from it which features she's shown, and how she answers. The other choice is to hide rows below some count.
 - **May a designer go by an email address?** No, since nothing here confirms that it's hers. Allowing it would let a stranger who joined by a colleague's address be appointed.
@@ -35,6 +34,7 @@
 - A prerequisite is skipped, along with its own prerequisites, if it doesn't apply to her, is retired, was had in today's words, or is on a feature that she answered `knew_it` to.
 - Any other prerequisite that's withheld holds back the lessons that need it, and those that need them, until the obstacle goes. They aren't in `steps_left`, and nor is a prerequisite that was only there for them.
 - A step counts as had once she answers it. Her answer applies to the step as she was sent it, even if an update has come since. If resuming or new interests have replaced that step, the answer gets 409 `stale_step`.
+- `tell_me_more` reaches a merge's heir from any step on the merge, including a lesson whose `change` is null. The report counts the answer once, under that step.
 - Once a tour has told her about a feature, it tells her of later changes to it, even after `knew_it`. Lessons on changes go only by the game that she left.
 - A feature's past names include one that it had for only part of a release. A lesson is refused for an unlisted name only if nothing else is wrong with it, and the title is blamed before the body.
 - A lesson has changed if its title or body differs from when she last finished it. It then comes again, marked `revised`. The same words under another id are another lesson.

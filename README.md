@@ -90,7 +90,7 @@ Saving it gets 409 `unlisted_mention` if its title or body has a present or past
 **Starting, answering, resuming and changing interests** each return `{"tour", "step"}`, and `step` is null at the end. A step has a `feature` and its `name`, with a `change` (`added`, `altered`, `merged` or `removed`), a `lesson`, or both. She answers with one of these:
 - `got_it` goes on.
 - `knew_it` drops that feature's remaining lessons.
-- `tell_me_more` adds its basics and details.
+- `tell_me_more` adds its basics and details. On a merge, it also counts for the feature that the step said it went into, even after a `knew_it` there.
 
 NOTES.md has the finer rules and the limits.
 

@@ -245,3 +245,41 @@ test "a feature that she said she knew is still kept up to date" {
   publish(edit game, [set("bow", "power", 3)])
   expect tour(game, ann) == ["B"]
 }
+
+// The sling has been merged into the bow, which has been rebalanced.
+fn game_with_merge() -> Catalog {
+  var game = game_with([add("bow"), add("sling")], [set("bow", "power", 15), merge("sling", "bow")])
+  game.save_lesson("archery", lesson("bow", :basics))
+  game.save_lesson("arcs", lesson("bow", :detail))
+  for id in ["farewell", "refunds"] {
+    game.save_lesson(id, lesson("sling", :merged(lessons.Merged { into: "bow" })))
+  }
+
+  game
+}
+
+// She's told of the bow's change, and then gets the merge's two lessons.
+fn rest_of_merge_after(answers: [Answer]) -> List<Text> {
+  game = game_with_merge()
+  var ann = returning(["bow", "sling"])
+  for answer in answers { _ = advance(game, edit ann, answer) }
+  tour(game, ann)
+}
+
+test rest_of_merge_after {
+  [:got_it, :got_it]                 => ["refunds"]
+  [:got_it, :knew_it]                => []
+  [:got_it, :tell_me_more]           => ["refunds", "archery", "arcs"]
+  [:knew_it, :tell_me_more]          => ["refunds", "archery", "arcs"]
+  [:got_it, :tell_me_more, :knew_it] => ["archery", "arcs"]
+  [:got_it, :got_it, :tell_me_more]  => ["archery", "arcs"]
+}
+
+test "asking for more goes to the heir that the step named, even if an update has come since" {
+  var game = game_with_merge(), ann = returning(["sling"])
+  step = plan(game, ann).next else panic("she has no step")
+  publish(edit game, [add("sling"), add("wand"), merge("sling", "wand")])
+  game.save_lesson("duels", lesson("wand", :detail))
+  ann.record(step, :tell_me_more)
+  expect tour(game, ann) == ["SLING", "WAND", "archery", "arcs"]
+}

@@ -107,6 +107,10 @@ pub fn Player.record(edit self, step: Step, answer: Answer) {
   match answer {
     :got_it => {}
     :knew_it => @paces[step.feature] = :brief
-    :tell_me_more => @paces[step.feature] = :deep
+    :tell_me_more => {
+      // The tour takes the last of these first, so the merge's own lessons come before its heir's.
+      if step.told.fate is :merged(heir) { @paces[heir] = :deep }
+      @paces[step.feature] = :deep
+    }
   }
 }
