@@ -1,5 +1,8 @@
 import server/scenarios { Reply, day, wait }
-import ./scenes { admin, answer, resume, save_lesson, sign_up, start_tour, with_game }
+import ./scenes {
+  admin, answer, resume, save_archery_lessons, save_lesson, sign_up, start_sling_tour, start_tour,
+  with_game, with_winding_game,
+}
 
 with scenarios
 
@@ -51,5 +54,33 @@ test "a retired lesson stays in the report, and a deleted account leaves it" {
     wait(1m)
     expect dee.get("/report").body
       == `{"started":0,"finished":0,"gave_up":0,"in_progress":0,"steps":[]}`
+  })
+}
+
+test "she gives up by ignoring a step, even if her game resumes the tour every day" {
+  with_winding_game(() => {
+    (dee, ann) = (admin(), sign_up("ann"))
+    save_archery_lessons(dee)
+    merge = start_sling_tour(ann)
+    for _ in 0..8 {
+      wait(day)
+      expect resume(ann, merge).body == merge.body
+    }
+
+    stalled = dee.get("/report")
+    expect totals(stalled) == [1, 0, 1, 0]
+    expect stalled.json_at("steps")
+      == `[{"feature":"sling","lesson":null,"reached":1,`
+        + `"got_it":0,"knew_it":0,"tell_me_more":0,"gave_up":1,"in_progress":0}]`
+    expect ann.get("/tours").text_at("items.0.active_at").starts_with("2027-03-09")
+
+    _ = answer(ann, merge, "tell_me_more")
+    going = dee.get("/report")
+    expect totals(going) == [1, 0, 0, 1]
+    expect going.json_at("steps")
+      == `[{"feature":"sling","lesson":null,"reached":1,`
+        + `"got_it":0,"knew_it":0,"tell_me_more":1,"gave_up":0,"in_progress":0},`
+        + `{"feature":"bow","lesson":"archery","reached":1,`
+        + `"got_it":0,"knew_it":0,"tell_me_more":0,"gave_up":0,"in_progress":1}]`
   })
 }
