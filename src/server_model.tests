@@ -25,7 +25,7 @@ type Visit {
   on_offer: StepView? = none,
   spent: List<Text> = [],  // The ids of the steps that were answered or replaced.
   has_quit: Bool = false,
-  idle_days: Int = 0,
+  idle_days: Int = 0,  // How long the step on offer has waited, or since she took back a quit.
   answers: List<(StepView, Answer)> = [],
 }
 
@@ -44,9 +44,9 @@ fn Visit.take_turn(edit self, world: World, reply: Reply) {
   turn = json.decode<Turn>(reply.body)
   if @on_offer is some(step) and turn.step?.id != step.id { @spent.push(step.id) }
   expect not @spent.any(id => turn.step?.id == id)
+  if @has_quit or turn.step?.id != @on_offer?.id { @idle_days = 0 }
   @on_offer = turn.step
   @has_quit = false
-  @idle_days = 0
   @mind.check_step(world, turn.step)
   @check_tour(world, turn.tour)
 }
@@ -297,7 +297,12 @@ fn Scene.pass_a_day(edit self) {
   if @days_passed == 25 { return }
   @days_passed += 1
   move_clock(day)
-  for edit visit in @visits { visit.idle_days += 1 }
+  for edit visit in @visits {
+    visit.idle_days += 1
+
+    // Her game may resume the tour as it starts.
+    if @world.one_in(3) { visit.resume(@world) }
+  }
 }
 
 fn Scene.crash(edit self) {
