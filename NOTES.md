@@ -4,7 +4,6 @@
 - **What are "her answers"?** Here she says how each step went: `got_it`, `knew_it` or `tell_me_more`. There are no quizzes.
 - **Which way did a value go, if it changes again during her tour?** The way that it has gone since she left. If she left at 10, was told of 15, and it then becomes 12, her step shows 15 to 12 and has the lesson on the rise to 12. The other choice is to give her neither lesson.
 - **How is a mistake in the history corrected?** Only by another release, dated no earlier than the latest. If 15 was recorded as 150, a player who left after that is told that it fell from 150, unless the correction is dated before she left and was published before her tour began. The other choice is to let designers amend releases, which rule 6 forbids.
-- **When has a player given up?** When she says so, or when a step has waited a week since she last answered, resumed or changed her interests. So if a client resumes at every launch, a player who keeps ignoring the step never counts.
 - **May the report show small counts?** It does. A designer who knows that just one player is on a tour can see from it which features she's shown, and how she answers. The other choice is to hide rows below some count.
 - **May a designer go by an email address?** No, since nothing here confirms that it's hers. Allowing it would let a stranger who joined by a colleague's address be appointed.
 - **May deleting an account hold up other writes?** Its tours go in one change, which takes seconds at the limits. Doing it in batches needs the store's `Operator`, which can also add an admin, so it isn't used.
@@ -41,5 +40,7 @@
 - Each tour stands alone, so a new one may repeat what an older one taught.
 - Resuming, answering or changing interests takes back a quit. Resuming a finished tour brings whatever has changed since.
 - The admin can delete her own account. To add another, start the server with a new `ADMIN_NAME`.
+- She has given up if she says so, or once a step has been on offer for `idle_days`, which is a week unless it's given. Resuming or changing interests restarts that wait only if it replaces the step or takes back a quit. A tour that was saved before this rule counts from its `active_at`.
+- `active_at` is when she last started, answered, resumed or changed her interests.
 - The report counts tours and answers, not people. A deleted tour or account drops out of it. A lesson's row names the feature that it's on today.
 - Limits: 5,000 features and 5,000 lessons, including those that have left or are retired; 50 values a feature; 5,000 changes and 2 MB a release; 2,000 bytes, 20 prerequisites and 20 mentions a lesson; 1,000 features in each of `owns` and `wants`; and 20 tours a player.

@@ -34,9 +34,11 @@ test "the report puts first the step where most players give up" {
       == `{"feature":"bow","lesson":null,"reached":3,`
         + `"got_it":1,"knew_it":1,"tell_me_more":1,"gave_up":0,"in_progress":0}`
 
-    // Those who come back haven't given up after all.
+    // Those who answer haven't given up after all.
     _ = resume(cy, idler)
     _ = answer(bo, quitter)
+    expect totals(admin().get("/report")) == [3, 1, 1, 1]
+    _ = answer(cy, idler)
     expect totals(admin().get("/report")) == [3, 1, 0, 2]
   })
 }
@@ -82,5 +84,22 @@ test "she gives up by ignoring a step, even if her game resumes the tour every d
         + `"got_it":0,"knew_it":0,"tell_me_more":1,"gave_up":0,"in_progress":0},`
         + `{"feature":"bow","lesson":"archery","reached":1,`
         + `"got_it":0,"knew_it":0,"tell_me_more":0,"gave_up":0,"in_progress":1}]`
+  })
+}
+
+test "new interests restart the wait only if they change the step or take back a quit" {
+  with_winding_game(() => {
+    (dee, ann) = (admin(), sign_up("ann"))
+    path = "/tours/{start_sling_tour(ann).text_at("tour.id")}"
+    wait(day * 7)
+    _ = ann.put("{path}/interests", `{"owns":["sling"],"wants":["glider"]}`)
+    expect totals(dee.get("/report")) == [1, 0, 1, 0]
+    _ = ann.put("{path}/interests", `{"owns":[],"wants":["glider"]}`)
+    expect totals(dee.get("/report")) == [1, 0, 0, 1]
+
+    wait(day * 7)
+    _ = ann.post("{path}/quit", "")
+    _ = ann.put("{path}/interests", `{"owns":[],"wants":["glider"]}`)
+    expect totals(dee.get("/report")) == [1, 0, 0, 1]
   })
 }

@@ -190,6 +190,9 @@ fn offer_next(edit state: State, edit tx: Tx, id: Str, take tour: Tour, player: 
   kept_id = if tour.offer?.step == plan.next { copy tour.offer?.id } else { none }
   tour.offer = plan.next.map(step => Offer { id: kept_id else tx.new_id(), step })
 
+  // The wait for an answer goes on while the step is the same, unless she's taking back a quit.
+  is_stalled = kept_id is not none and not tour.has_quit
+  tour.stalled_at = if is_stalled { tour.waiting_since() } else { none }
   tour.active_at = tx.now
   tour.has_quit = false
   state.tours.put((tx.user_id, id), Private(tx.user_id, tour))

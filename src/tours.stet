@@ -16,7 +16,13 @@ pub data Tour {
   offer: Offer?,  // This is none once she has finished.
   active_at: Moment,
   has_quit: Bool = false,
+
+  // When she began to leave the offer unanswered, if she has been active since.
+  stalled_at: Moment? = none,
 }
+
+// When the wait began after which the report counts her as having given up.
+pub fn Tour.waiting_since(self) -> Moment { @stalled_at else @active_at }
 
 pub data Answered { step: Step, answer: Answer }
 
@@ -61,7 +67,7 @@ pub TourIndexes is store.Indexes<(Text, Text), Private<Tour>> {
     @status.add(tour.status().name)
     offer = tour.offer else return
     at = place(offer.step.feature, offer.step.lesson?.id)
-    if tour.has_quit { @quit.add(at) } else { @waiting.add((at, tour.active_at)) }
+    if tour.has_quit { @quit.add(at) } else { @waiting.add((at, tour.waiting_since())) }
   }
 }
 
