@@ -1,13 +1,7 @@
 # Notes
 
 ## Open questions about the spec
-- **What are "her answers"?** Here she says how each step went: `got_it`, `knew_it` or `tell_me_more`. There are no quizzes.
 - **Which way did a value go, if it changes again during her tour?** The way that it has gone since she left. If she left at 10, was told of 15, and it then becomes 12, her step shows 15 to 12 and has the lesson on the rise to 12. The other choice is to give her neither lesson.
-- **How is a mistake in the history corrected?** Only by another release, dated no earlier than the latest. If 15 was recorded as 150, a player who left after that is told that it fell from 150, unless the correction is dated before she left and was published before her tour began. The other choice is to let designers amend releases, which rule 6 forbids.
-- **May the report show small counts?** It does. A designer who knows that just one player is on a tour can see from it which features she's shown, and how she answers. The other choice is to hide rows below some count.
-- **May a designer go by an email address?** No, since nothing here confirms that it's hers. Allowing it would let a stranger who joined by a colleague's address be appointed.
-- **May deleting an account hold up other writes?** Its tours go in one change, which takes seconds at the limits. Doing it in batches needs the store's `Operator`, which can also add an admin, so it isn't used.
-- **Is there more than one game?** One server has one game.
 
 ## Rules that must always hold
 1. I never hear of a feature that came and went while I was away.
@@ -21,9 +15,11 @@
 9. Withholding a lesson never hides a change that I'd otherwise be told of in a feature that I own or want.
 
 ## Other rules
+- One server has one game.
+- Her answers are her own word on how each step went. There are no quizzes.
 - A release on the day that she last played counts as missed. A day before the first release makes everything new to her.
 - A tour fixes which release she left at when it starts, so record the whole history before players arrive.
-- A release can't be dated in the future, or before the latest one. To correct the latest, publish another with the same date.
+- A release can't be dated in the future, or before the latest one.
 - Values are numbers, and are compared exactly, so 1.5 and 1.50 are the same.
 - A feature that left and came back is compared with what she knew. What had been merged into it comes back with it.
 - Whether a feature is for everyone goes by the last time that it was added.
@@ -39,8 +35,11 @@
 - A lesson has changed if its title or body differs from when she last finished it. It then comes again, marked `revised`. The same words under another id are another lesson.
 - Each tour stands alone, so a new one may repeat what an older one taught.
 - Resuming, answering or changing interests takes back a quit. Resuming a finished tour brings whatever has changed since.
+- A designer can't go by an email address, since nothing here confirms that it's hers.
+- An account's tours are deleted in one change, which may hold up other writes for seconds at the limits.
 - The admin can delete her own account. To add another, start the server with a new `ADMIN_NAME`.
 - She has given up if she says so, or once a step has been on offer for `idle_days`, which is a week unless it's given. Resuming or changing interests restarts that wait only if it replaces the step or takes back a quit. A tour that was saved before this rule counts from its `active_at`.
 - `active_at` is when she last started, answered, resumed or changed her interests.
 - The report counts tours and answers, not people. A deleted tour or account drops out of it. A lesson's row names the feature that it's on today.
+- The report shows small counts, so a designer who knows that just one player is on a tour can see which features she's shown, and how she answers.
 - Limits: 5,000 features and 5,000 lessons, including those that have left or are retired; 50 values a feature; 5,000 changes and 2 MB a release; 2,000 bytes, 20 prerequisites and 20 mentions a lesson; 1,000 features in each of `owns` and `wants`; and 20 tours a player.

@@ -74,6 +74,12 @@ Bodies are JSON. Every route but `/join`, `/login` and `/healthz` needs `Authori
 | `merge` | `into` |
 | `remove` | |
 
+**To correct a typo,** publish another release that sets the right value or name, since a release can't be amended. Give it the latest release's date, which is the earliest that it can have, and do it soon. Say that 15 was recorded as 150. A player who left before the typo or after the correction never sees 150. If the two share a date, that's everyone who starts a tour by `last_played` from then on. It can't undo these:
+- A player who left between the two is told that the value fell from 150, and gets any lesson on a fall to 15. That includes one who gives the mistaken release as her `last_release`, or whose tour settled on it before the correction came.
+- A player whose tour has already told her of 150 is told that it has changed to 15.
+- The mistaken release stays in the history, with its name and date. A feature's mistyped name stays one of its past names.
+- A feature's id can't be changed. Remove that feature and add the right one, which is news to anyone who knew the first.
+
 **A lesson** has a `feature`, a `topic`, a `title` and a `body`. It may list its prerequisites in `needs`. It has to list the other features that its words name in `mentions`, and is withheld from a player for whom one of those came and went. If she'd otherwise need it, so are the lessons that build on it, but she still hears their features' news.
 
 Saving it gets 409 `unlisted_mention` if its title or body has a present or past name of a feature, gone or not, that isn't its own, its topic's `into`, or in `mentions`. The message gives that feature's id. A name matches whatever its ASCII case, with no ASCII letter or digit next to it, unless it's all or part of a listed feature's name there. Only saving checks this, so **plurals, nicknames and names given later get through,** as do lessons that were saved before there was this check.
