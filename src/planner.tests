@@ -283,3 +283,16 @@ test "asking for more goes to the heir that the step named, even if an update ha
   ann.record(step, :tell_me_more)
   expect tour(game, ann) == ["SLING", "WAND", "archery", "arcs"]
 }
+
+test "a rewritten lesson comes again, and is counted, even if it has moved to another feature" {
+  var game = game_with([add("bow")], [add("wand")]), ann = returning([], ["wand"])
+  game.save_lesson("aiming", lesson("wand", :basics))
+  expect finish(game, edit ann) == ["aiming"]
+
+  game.save_lesson("aiming", Lesson { ..lesson("bow", :detail), body: "New words" })
+  game.save_lesson("stance", lesson("bow", :detail))
+  game.save_lesson("casting", lesson("wand", :basics, ["stance"]))
+  expect tour(game, ann) == ["stance", "casting", "aiming"]
+  game.retire_lesson("casting")
+  expect tour(game, ann) == ["aiming"]
+}
