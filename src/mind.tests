@@ -166,7 +166,14 @@ fn Mind.steps_owed(self, world: World, features: [Id]) -> List<Stop> {
 }
 
 fn Mind.subjects(self, world: World) -> List<Id> {
-  @followed(world).flat_map(group => group) + @told_about.keys()
+  @followed(world).flat_map(group => group) + @told_about.keys() + @revisited(world)
+}
+
+// The features that her rewritten lessons are on today, wherever they were when she had them.
+fn Mind.revisited(self, world: World) -> List<Id> {
+  @last_read.keys()
+    .filter(id => @still_needs(world, id) and not @is_withheld(world, id))
+    .map(id => world.lessons[id].feature)
 }
 
 pub fn Mind.check_tour(self, world: World, tour: TourView) {
@@ -182,7 +189,7 @@ fn Mind.shown_picks(self, world: World, picks: [Id]) -> List<Id> {
 
 // Checks a step as it's sent. There's none just if she's owed nothing.
 pub fn Mind.check_step(self, world: World, sent: StepView?) {
-  groups = @followed(world) + [@told_about.keys()]
+  groups = @followed(world) + [@told_about.keys(), @revisited(world)]
   owed = groups.map(group => @steps_owed(world, group)).filter(stops => not stops.is_empty())
   expect (sent is none) == owed.is_empty()
   step = sent else return
