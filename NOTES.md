@@ -32,7 +32,7 @@
 - `tell_me_more` reaches a merge's heir from any step on the merge, including a lesson whose `change` is null. The report counts the answer once, under that step.
 - Once a tour has told her about a feature, it tells her of later changes to it, even after `knew_it`. Lessons on changes go only by the game that she left.
 - A feature's past names include one that it had for only part of a release. A lesson is refused for an unlisted name only if nothing else is wrong with it, and the title is blamed before the body.
-- A lesson has changed if its title or body differs from when she last finished it. It then comes again, marked `revised`. The same words under another id are another lesson.
+- A lesson has changed if its title or body differs from when she last finished it. It then comes again, marked `revised`, if it still applies to her. One that has moved to a feature outside her tour comes last. The same words under another id are another lesson.
 - Each tour stands alone, so a new one may repeat what an older one taught.
 - Resuming, answering or changing interests takes back a quit. Resuming a finished tour brings whatever has changed since.
 - A designer can't go by an email address, since nothing here confirms that it's hers.

@@ -34,7 +34,10 @@ pub fn plan(catalog: Catalog, player: Player) -> Plan {
 
   guide = Guide(catalog, player)
   subjects = guide.subjects()
-  lessons = guide.due_lessons(subjects.flat_map(feature => guide.candidates(feature)))
+
+  // A lesson that she has had comes again if it's rewritten, whatever feature it's on by then.
+  goals = subjects.flat_map(feature => guide.candidates(feature)) + player.finished.keys()
+  lessons = guide.due_lessons(goals)
 
   // A feature's first lesson carries its news, which otherwise takes a step of its own.
   taught = Set.of(lessons.map(id => catalog.lesson(id).feature))
@@ -278,6 +281,10 @@ fn Guide.first_step(self, subjects: [Id], untaught: Set<Id>, lessons: Set<Id>) -
     }
   }
 
+  claim if result is none {
+    every id, _ in @player.finished { not lessons.has(id) }
+  }
+
   for feature in subjects {
     if untaught.has(feature) { return @step(feature, none) }
     own_lesson = @candidates(feature).first_where(id => lessons.has(id))
@@ -287,7 +294,9 @@ fn Guide.first_step(self, subjects: [Id], untaught: Set<Id>, lessons: Set<Id>) -
     }
   }
 
-  none
+  rewritten = try @player.finished.keys().first_where(id => lessons.has(id))
+  id = @first_toward(rewritten, lessons)
+  @step(@catalog.lesson(id).feature, id)
 }
 
 // The first of the tour's lessons on a feature that has news. If that's only there as a
