@@ -149,4 +149,4 @@ An answered step is no longer on offer, so it can't be answered twice (7). A pla
 - **By playing a scene in two worlds:** that no reply or refusal lets a player tell that a feature came and went, or that someone else has a tour, or lets a designer tell what's in one.
 - **By simulation and examples:** disk faults, answers that race, the limits, which field a refusal names, and who may call each route.
 
-The largest game that the limits allow takes 0.1 to 0.3 s to plan a step, during which other writes wait. They wait 2 to 4 s while an account with 20 tours of 10,000 steps is deleted.
+The largest game that the limits allow takes 0.1 to 0.3 s to plan a step, during which other writes wait. They wait up to 0.2 s while a lesson that's all punctuation is searched for names, and 2 to 4 s while an account with 20 tours of 10,000 steps is deleted.

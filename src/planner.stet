@@ -210,8 +210,7 @@ fn Guide.due_lessons(self, goals: [Id]) -> Set<Id> {
   prove every id in lessons { withheld.has(id) or @may_read(id) }
   if withheld.is_empty() { return Set.of(lessons) }
 
-  needs = @needs_of(lessons)
-  prerequisites.teachable(goals, needs, withheld)
+  prerequisites.teachable(goals, @needs_of(lessons), withheld)
 }
 
 fn Guide.needs_of(self, lessons: [Id]) -> prerequisites.Needs {

@@ -10,9 +10,11 @@ pub fn unlisted_in(text: Str, listed: [Id], owner: fn(Str) -> Id?) -> Id? {
   for start in 0..lower.size {
     if is_in_word(lower, start - 1) { continue }
 
-    // Only the longest match here matters, since the others are part of it.
-    for end in reverse max(start, listed_until) + 1
-        ..=min(start + features.max_name_size, lower.size) {
+    // Only the longest match here matters, since the others are part of it. One that ends
+    // inside a listed feature's name doesn't count.
+    first_end = max(start, listed_until) + 1
+    last_end = min(start + features.max_name_size, lower.size)
+    for end in reverse first_end..=last_end {
       if is_in_word(lower, end) { continue }
       feature = owner(lower.slice(start, end) else continue) else continue
       if not listed.has(feature) { return feature }
