@@ -71,7 +71,7 @@ pub fn player(state: State, viewer: Viewer, id: Str, tour: Tour) -> Player {
 
     stored = state.answers.get((viewer.id(), id, position)) else panic("her answers have no gaps")
     answered = viewer.read(stored) else panic("the answers under her id are hers")
-    found.record(answered.step, answered.answer)
+    answered.replay(edit found)
   }
 
   found

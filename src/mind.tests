@@ -193,9 +193,9 @@ pub fn Mind.check_step(self, world: World, sent: StepView?) {
   owed = groups.map(group => @steps_owed(world, group)).filter(stops => not stops.is_empty())
   expect (sent is none) == owed.is_empty()
   step = sent else return
-  expect owed[0].has((step.feature, step.lesson?.id))
+  id = step.feature else panic("a tour with no budget has a summary")
+  expect owed[0].has((id, step.lesson?.id)) and step.summary is none
 
-  id = step.feature
   expect @may_hear_of(world, id)
   expect step.name == @name_of(world, id) and step.change == @news(world, id)
   expect step.change is not none or step.lesson is not none
@@ -210,10 +210,10 @@ pub fn Mind.check_step(self, world: World, sent: StepView?) {
 
 // She takes the step's word for what has changed, whatever has been published since it was sent.
 pub fn Mind.answer(edit self, step: StepView, answer: Answer) {
-  id = step.feature
+  id = step.feature else panic("a step has no feature")
   @told_about.add(id)
   if step.change is some(change) {
-    @believe(id, Name.of(step.name) else panic("a step has a bad name"), change)
+    @believe(id, Name.of(step.name else "") else panic("a step has a bad name"), change)
   }
 
   if step.lesson is some(lesson) { @last_read[lesson.id] = (lesson.title, lesson.body) }

@@ -3,10 +3,10 @@ import error
 import ./catalog { Catalog }
 import ./mind { Mind }
 import ./planner
-import ./player { Answer, Player, Step }
+import ./player { Answer, Player, Stop }
 import ./samples
 import ./tour_views { StepView }
-import ./tours { Offer, Tour }
+import ./tours { Answered, Offer, Tour }
 import ./world { World }
 
 fn change_game(edit world: World, edit catalog: Catalog) {
@@ -24,9 +24,9 @@ fn write_lesson(edit world: World, edit catalog: Catalog) {
 }
 
 // Plans her next step, and checks it as she'd be shown it.
-fn next_step(world: World, catalog: Catalog, ann: Player, mind: Mind) -> (Step, StepView)? {
+fn next_step(world: World, catalog: Catalog, ann: Player, mind: Mind) -> (Stop, StepView)? {
   plan = planner.plan(catalog, ann)
-  offer = plan.next.map(step => Offer { id: "step", step })
+  offer = plan.next.map(stop => Offer { id: "step", stop })
   tour = Tour {
     last_release: ann.last_release,
     interests: ann.interests,
@@ -47,7 +47,7 @@ fn play(edit world: World) {
   for _ in 0..world.below(12) { change_game(edit world, edit catalog) }
   for _ in 0..16 { write_lesson(edit world, edit catalog) }
 
-  var mind = Mind(world, last_release), answers = List<(Step, Answer)>()
+  var mind = Mind(world, last_release), answers = List<Answered>()
   mind.interests = mind.draw_interests(edit world)
   var ann = Player(last_release, mind.interests)
 
@@ -59,19 +59,19 @@ fn play(edit world: World) {
     if world.one_in(5) {
       mind.interests = mind.draw_interests(edit world)
       ann = Player(last_release, mind.interests)
-      for (step, answer) in answers { ann.record(step, answer) }
-    } else if next is some((step, shown)) {
-      answer = world.pick(Answer.all)
-      answers.push((step, answer))
-      ann.record(step, answer)
-      mind.answer(shown, answer)
+      for answered in answers { answered.replay(edit ann) }
+    } else if next is some((stop, shown)) {
+      answered = Answered { stop, answer: world.pick(Answer.all) }
+      answers.push(answered)
+      answered.replay(edit ann)
+      mind.answer(shown, answered.answer)
     }
   }
 
   // Once they stop, the tour takes just as many steps as it says.
   for _ in 0..planner.plan(catalog, ann).steps_left {
-    (step, shown) = next_step(world, catalog, ann, mind) else panic("the tour ended early")
-    ann.record(step, :got_it)
+    (stop, shown) = next_step(world, catalog, ann, mind) else panic("the tour ended early")
+    Answered { stop, answer: :got_it }.replay(edit ann)
     mind.answer(shown, :got_it)
   }
 

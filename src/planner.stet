@@ -3,21 +3,19 @@
 import ./catalog { Catalog }
 import ./changes { Change }
 import ./features { Id }
-import ./player { Edition, Interests, Player, Step }
+import ./player { Edition, Interests, Player, Step, Stop }
 import ./prerequisites
 
-pub data Plan { next: Step?, steps_left: Int }
+pub data Plan { next: Stop?, steps_left: Int }
 
 pub fn plan(catalog: Catalog, player: Player) -> Plan {
-  claim if result.next is some(step) { is_fit_for(step, catalog, player) }
-  claim if result.next is some(step) and catalog.is_consistent() {
-    names_nothing_missed(step, catalog, player)
+  claim if result.next is some(stop) { may_be_sent(stop, catalog, player) }
+  claim if result.next is some(:step(step)) and step.lesson is some(edition) {
+    went_its_way(edition.id, catalog, player)
   }
 
-  claim if result.next?.lesson is some(edition) { went_its_way(edition.id, catalog, player) }
-
   // No lesson comes before a prerequisite that she still needs, even one that's withheld.
-  claim if result.next is some(step) and step.lesson is some(edition) {
+  claim if result.next is some(:step(step)) and step.lesson is some(edition) {
     every needed in catalog.lesson(edition.id).needs {
       not Guide(catalog, player).is_needed(needed)
     }
@@ -42,8 +40,26 @@ pub fn plan(catalog: Catalog, player: Player) -> Plan {
   // A feature's first lesson carries its news, which otherwise takes a step of its own.
   taught = Set.of(lessons.map(id => catalog.lesson(id).feature))
   untaught = Set.of(subjects.filter(id => not taught.has(id) and guide.news(id) is not none))
-  next = guide.first_step(subjects, untaught, lessons)
+  next = guide.first_step(subjects, untaught, lessons).map(step => Stop.step(step))
   Plan { next, steps_left: lessons.size + untaught.size }
+}
+
+// A summary has nothing but news, and has no feature twice.
+pub spec fn may_be_sent(stop: Stop, catalog: Catalog, player: Player) -> Bool {
+  match stop {
+    :step(step) => may_be_shown(step, catalog, player)
+    :summary(summary) => every at, step in summary {
+      may_be_shown(step, catalog, player)
+        and step.change is not none
+        and step.lesson is none
+        and every earlier in 0..at { summary[earlier].feature != step.feature }
+    }
+  }
+}
+
+pub spec fn may_be_shown(step: Step, catalog: Catalog, player: Player) -> Bool {
+  is_fit_for(step, catalog, player)
+    and if catalog.is_consistent() { names_nothing_missed(step, catalog, player) }
 }
 
 // What every step owes its player. It names nothing that came and went, its news starts from what

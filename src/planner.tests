@@ -7,7 +7,7 @@ fn returning(owns: Picks, wants: Picks = []) -> Player { Player(1, Interests { o
 
 // Takes one step, and returns it.
 fn advance(game: Catalog, edit ann: Player, answer: Answer = :got_it) -> Step {
-  step = plan(game, ann).next else panic("the tour is over")
+  some(:step(step)) = plan(game, ann).next else panic("the tour is over")
   ann.record(step, answer)
   step
 }
@@ -277,7 +277,7 @@ test rest_of_merge_after {
 
 test "asking for more goes to the heir that the step named, even if an update has come since" {
   var game = game_with_merge(), ann = returning(["sling"])
-  step = plan(game, ann).next else panic("she has no step")
+  some(:step(step)) = plan(game, ann).next else panic("she has no step")
   publish(edit game, [add("sling"), add("wand"), merge("sling", "wand")])
   game.save_lesson("duels", lesson("wand", :detail))
   ann.record(step, :tell_me_more)

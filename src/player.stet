@@ -7,8 +7,33 @@ import ./lessons { Lesson, Wording }
 pub type Picks = List<Id> where it.size <= 1_000
 pub data Interests { owns: Picks, wants: Picks }
 
-// One stop of a tour. `told` is the feature as she'll know it afterward.
+// What she's shown of one feature. `told` is the feature as she'll know it afterward.
 pub data Step { feature: Id, told: Feature, change: Change?, lesson: Edition? }
+
+pub const max_summary_size = 50
+
+// The news of several features, each as a step with no lesson would show it.
+pub type Summary = List<Step> where 1 <= it.size <= max_summary_size
+
+// What she's sent at one time, and gives one answer to. The routes call both kinds a step.
+pub type Stop = step(Step) | summary(Summary)
+
+pub spec fn Stop.lesson(self) -> Edition? {
+  if self is :step(step) { step.lesson } else { none }
+}
+
+// The feature as she'll know it afterward, or none if the stop isn't about it.
+pub spec fn Stop.tells(self, feature: Id) -> Feature? {
+  match self {
+    :step(step) => if step.feature == feature { step.told } else { none }
+    :summary(summary) => told_by(summary, feature)
+  }
+}
+
+pub spec fn told_by(steps: [Step], feature: Id) -> Feature? {
+  last = steps.last() else return none
+  if last.feature == feature { last.told } else { told_by(steps[..steps.size - 1], feature) }
+}
 
 // A lesson as it was worded at one time.
 pub data Edition { id: Id, wording: Wording }
@@ -22,6 +47,13 @@ pub spec fn Step.sets_pace(self, answer: Answer, feature: Id) -> Bool {
     :got_it => false
     :knew_it => feature == @feature
     :tell_me_more => feature == @feature or @told.fate == :merged(feature)
+  }
+}
+
+// Whether asking for more on some of a summary's features is also asking for more on this one.
+pub spec fn asks_about(summary: [Step], asked: [Id], feature: Id) -> Bool {
+  any step in summary {
+    asked.has(step.feature) and step.sets_pace(:tell_me_more, feature)
   }
 }
 
@@ -113,4 +145,40 @@ pub fn Player.record(edit self, step: Step, answer: Answer) {
       @paces[step.feature] = :deep
     }
   }
+}
+
+// `asked` lists the features that she asked more about. Her answer makes no other difference.
+pub fn Player.record_summary(edit self, summary: Summary, asked: [Id]) {
+  claim identical(@finished, old @finished)
+  claim every id: Id {
+    identical(@told.get(id), told_by(summary, id) else (old @told).get(id))
+  }
+
+  claim every id: Id {
+    @paces.get(id)
+      == if asks_about(summary, asked, id) { some(Pace.deep) } else { (old @paces).get(id) }
+  }
+
+  for step in summary { @told[step.feature] = step.told }
+
+  // The tour takes the last of these first, so one that already has a pace moves to the end.
+  deepened = asked_with_heirs(summary, asked)
+  @paces.retain((id, _) => not deepened.has(id))
+  for id in reverse deepened.keys() { @paces[id] = :deep }
+}
+
+// The features in the order that she gave, each followed by the one that it went into.
+fn asked_with_heirs(summary: [Step], asked: [Id]) -> Set<Id> {
+  claim every id: Id { result.has(id) == asks_about(summary, asked, id) }
+
+  var found = Set<Id>()
+  for id in asked {
+    for step in summary {
+      if step.feature != id { continue }
+      found.add(id)
+      if step.told.fate is :merged(heir) { found.add(heir) }
+    }
+  }
+
+  found
 }

@@ -2,7 +2,7 @@
 import ./access { Viewer }
 import ./features { Feature, Id }
 import ./lessons { Wording }
-import ./player { Player }
+import ./player { Player, asks_about }
 import ./state { State }
 import ./tours { Answered, Tour }
 
@@ -33,7 +33,8 @@ pub spec fn has_replayed(player: Player, state: State, viewer: Viewer, id: Str, 
 // The lesson's words in the last step that had it, of those before `end`.
 pub spec fn last_read(lesson: Id, state: State, viewer: Viewer, id: Str, end: Int) -> Wording? {
   if end <= 0 { return none }
-  if answered_at(state, viewer, id, end - 1)?.step.lesson is some(edition)
+  if answered_at(state, viewer, id, end - 1) is some(answered)
+      and answered.stop.lesson() is some(edition)
       and edition.id == lesson {
     return edition.wording
   }
@@ -41,11 +42,12 @@ pub spec fn last_read(lesson: Id, state: State, viewer: Viewer, id: Str, end: In
   last_read(lesson, state, viewer, id, end - 1)
 }
 
-// The feature as the last step on it left it, of those before `end`.
+// The feature as the last step or summary that had it left it, of those before `end`.
 pub spec fn last_told(feature: Id, state: State, viewer: Viewer, id: Str, end: Int) -> Feature? {
   if end <= 0 { return none }
-  if answered_at(state, viewer, id, end - 1)?.step is some(step) and step.feature == feature {
-    return step.told
+  if answered_at(state, viewer, id, end - 1) is some(answered)
+      and answered.stop.tells(feature) is some(told) {
+    return told
   }
 
   last_told(feature, state, viewer, id, end - 1)
@@ -54,9 +56,13 @@ pub spec fn last_told(feature: Id, state: State, viewer: Viewer, id: Str, end: I
 // Whether she answered `knew_it` on the feature before `end`, and hasn't asked for more since.
 pub spec fn said_she_knew(feature: Id, state: State, viewer: Viewer, id: Str, end: Int) -> Bool {
   if end <= 0 { return false }
-  if answered_at(state, viewer, id, end - 1) is some(answered)
-      and answered.step.sets_pace(answered.answer, feature) {
-    return answered.answer is :knew_it
+  if answered_at(state, viewer, id, end - 1) is some(answered) {
+    match answered.stop {
+      :step(step) => if step.sets_pace(answered.answer, feature) {
+        return answered.answer is :knew_it
+      }
+      :summary(summary) => if asks_about(summary, answered.features, feature) { return false }
+    }
   }
 
   said_she_knew(feature, state, viewer, id, end - 1)

@@ -255,7 +255,12 @@ data Row {
 // A lesson's steps are counted under the feature that it's on today.
 fn Scene.count_step(self, edit rows: List<Row>, step: StepView, count: fn(edit Row)) {
   lesson = step.lesson?.id
-  feature = if lesson is some(id) { @world.lessons[id].feature } else { step.feature }
+  feature = if lesson is some(id) {
+    @world.lessons[id].feature
+  } else {
+    step.feature else panic("a step has no feature")
+  }
+
   index = rows.find_where(row => row.feature == feature and row.lesson == lesson) else rows.size
   if index == rows.size { rows.push(Row { feature, lesson }) }
   rows[index].reached += 1

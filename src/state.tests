@@ -1,7 +1,7 @@
 // These tests break each rule in `State.rules` on purpose. The routes never do, so nothing else
 // would notice if a rule were weakened or removed.
 import ./features { Id }
-import ./player { Answer, Interests, Step }
+import ./player { Answer, Interests, Step, Stop }
 import ./samples { add, game_with, lesson, publish }
 
 // Returns the first rule that a member would break by making this edit. The State has one release,
@@ -16,15 +16,20 @@ fn rule_broken(user_id: Str, role: Int, make_edit: fn(edit State)) -> Text? {
   tx.broken_rule.map(rule => "{rule.text()}")
 }
 
-fn step_on(feature: Id) -> Step {
-  Step { feature, told: game_with([add(feature)]).today(feature), change: :added, lesson: none }
+fn step_on(feature: Id) -> Stop {
+  :step(Step {
+    feature,
+    told: game_with([add(feature)]).today(feature),
+    change: :added,
+    lesson: none,
+  })
 }
 
 fn tour_offering(offer_id: Str) -> Tour {
   Tour {
     last_release: 0,
     interests: Interests { owns: [], wants: [] },
-    offer: Offer { id: offer_id, step: step_on("bow") },
+    offer: Offer { id: offer_id, stop: step_on("bow") },
     active_at: Moment.epoch(),
   }
 }
@@ -41,7 +46,7 @@ fn add_answer(
   position: Int = 0,
   feature: Id = "bow",
 ) {
-  answered = Answered { step: step_on(feature), answer }
+  answered = Answered { stop: step_on(feature), answer }
   state.answers.put((player, tour, position), Private(player, answered))
 }
 

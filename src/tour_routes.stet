@@ -87,7 +87,7 @@ fn answer_step(caller: SignedIn<Text>, request: Request, id: Str, new: NewAnswer
   database.write(request, caller, (state, tx) => {
     viewer = access.writer_for(tx)
     var tour = access.tour(state, viewer, id)
-    answered = Answered { step: tour.take_step(new.step), answer: new.answer }
+    answered = Answered { stop: tour.take_step(new.step), answer: new.answer }
     position = state.answers.count_under((tx.user_id, id))
     state.answers.insert((tx.user_id, id, position), Private(tx.user_id, answered))
     player = access.player(state, viewer, id, tour)
@@ -165,10 +165,10 @@ fn offer_next(edit state: State, edit tx: Tx, id: Str, take tour: Tour, player: 
   proved require progress.is_of(player, state, viewer, id, tour)
 
   // The planner's step is saved for her to answer, and is the one that she's sent.
-  claim identical(state.offer(viewer, id)?.step, planner.plan(old state.catalog, player).next)
+  claim identical(state.offer(viewer, id)?.stop, planner.plan(old state.catalog, player).next)
   claim match (result.step, state.offer(viewer, id)) {
     (some(sent), some(offer)) =>
-      sent.id == offer.id and tour_views.shows(sent, offer.step, state.catalog)
+      sent.id == offer.id and tour_views.shows(sent, offer.stop, state.catalog)
     (sent, offer) => sent is none and offer is none
   }
 
@@ -187,8 +187,8 @@ fn offer_next(edit state: State, edit tx: Tx, id: Str, take tour: Tour, player: 
 
   // The same step keeps its id, so that opening the tour on a second device doesn't spoil the
   // first.
-  kept_id = if tour.offer?.step == plan.next { copy tour.offer?.id } else { none }
-  tour.offer = plan.next.map(step => Offer { id: kept_id else tx.new_id(), step })
+  kept_id = if tour.offer?.stop == plan.next { copy tour.offer?.id } else { none }
+  tour.offer = plan.next.map(stop => Offer { id: kept_id else tx.new_id(), stop })
 
   // The wait for an answer goes on while the step is the same, unless she's taking back a quit.
   is_stalled = kept_id is not none and not tour.has_quit

@@ -4,7 +4,7 @@ import ./catalog { Catalog }
 import ./change_views { ChangeView }
 import ./features { Id }
 import ./planner
-import ./player { Player, Step }
+import ./player { Player, Step, Stop }
 import ./tours { Offer, Status, Tour }
 
 pub data TourView is Json {
@@ -17,7 +17,18 @@ pub data TourView is Json {
 }
 
 pub data LessonView { id: Id, title: Text, body: Text, revised: Bool }
-pub data StepView { id: Text, feature: Id, name: Text, change: ChangeView?, lesson: LessonView? }
+pub data NewsView { feature: Id, name: Text, change: ChangeView }
+
+// A summary has only `id` and `summary`, and any other step has no `summary`.
+pub data StepView {
+  id: Text,
+  feature: Id? = none,
+  name: Text? = none,
+  change: ChangeView? = none,
+  lesson: LessonView? = none,
+  summary: List<NewsView>? = none,
+}
+
 pub StepView is Json { writes_null = true }
 
 // The reply to each write. `step` is null once she has finished.
@@ -65,30 +76,62 @@ fn current_picks(catalog: Catalog, player: Player, picks: [Id]) -> List<Id> {
 
 pub fn step_view(catalog: Catalog, player: Player, offer: Offer) -> StepView {
   // So no route can send a step that was planned before an update, or for someone else.
-  proved require planner.is_fit_for(offer.step, catalog, player)
-  proved require if catalog.is_consistent() {
-    planner.names_nothing_missed(offer.step, catalog, player)
-  }
+  proved require planner.may_be_sent(offer.stop, catalog, player)
+  claim result.id == offer.id and shows(result, offer.stop, catalog)
 
-  claim result.id == offer.id and shows(result, offer.step, catalog)
-
-  step = offer.step
-  StepView {
-    id: offer.id,
-    feature: step.feature,
-    name: step.told.name,
-    change: step.change.map(change => change_views.view(catalog, step.told, change)),
-    lesson: step.lesson.map(edition => {
-      lesson = catalog.lesson(edition.id)
-      revised = player.finished.has(edition.id)
-      LessonView { id: edition.id, title: lesson.title, body: lesson.body, revised }
-    }),
+  match offer.stop {
+    :step(step) => StepView {
+      id: offer.id,
+      feature: step.feature,
+      name: step.told.name,
+      change: step.change.map(change => change_views.view(catalog, step.told, change)),
+      lesson: step.lesson.map(edition => {
+        lesson = catalog.lesson(edition.id)
+        revised = player.finished.has(edition.id)
+        LessonView { id: edition.id, title: lesson.title, body: lesson.body, revised }
+      }),
+    }
+    :summary(summary) => StepView {
+      id: offer.id,
+      summary: summary.map(step => news_view(catalog, step)),
+    }
   }
 }
 
-// What she's sent is the step, so what's saved with her answer is what she read.
-pub spec fn shows(view: StepView, step: Step, catalog: Catalog) -> Bool {
+fn news_view(catalog: Catalog, step: Step) -> NewsView {
+  claim shows_news(result, step, catalog)
+
+  change = step.change else panic("a summary has nothing but news")
+  NewsView {
+    feature: step.feature,
+    name: step.told.name,
+    change: change_views.view(catalog, step.told, change),
+  }
+}
+
+// What she's sent is the stop, so what's saved with her answer is what she read.
+pub spec fn shows(view: StepView, stop: Stop, catalog: Catalog) -> Bool {
   opaque
+  match stop {
+    :step(step) => view.summary is none and shows_step(view, step, catalog)
+    :summary(summary) => view.feature is none
+      and view.name is none
+      and view.change is none
+      and view.lesson is none
+      and view.summary is some(shown)
+      and shown.size == summary.size
+      and every at, step in summary { shows_news(shown[at], step, catalog) }
+  }
+}
+
+spec fn shows_news(view: NewsView, step: Step, catalog: Catalog) -> Bool {
+  view.feature == step.feature
+    and view.name == step.told.name
+    and step.change is some(change)
+    and change_views.shows(view.change, catalog, step.told, change)
+}
+
+spec fn shows_step(view: StepView, step: Step, catalog: Catalog) -> Bool {
   view.feature == step.feature
     and view.name == step.told.name
     and match (view.change, step.change) {

@@ -2,13 +2,25 @@
 import error
 import server/private_rows { Private }
 import server/store
-import ./player { Answer, Interests, Step }
+import ./features { Id }
+import ./player { Answer, Interests, Player, Step, Stop }
 
 pub const max_per_player = 20
 
 // The step that she was last sent. It's kept so that her answer applies to what she read, even if
 // an update came while she was reading.
-pub data Offer { id: Text, step: Step }
+pub data Offer { id: Text, stop: Stop }
+
+pub Offer is store.Row {
+  version = 2
+  fn upgrade(take old: OfferV1) -> Offer { Offer { id: old.id, stop: :step(old.step) } }
+}
+
+// These were saved before there were summaries.
+data OfferV1 { id: Text, step: Step }
+data AnsweredV1 { step: Step, answer: Answer }
+pub OfferV1 is store.Row
+pub AnsweredV1 is store.Row
 
 pub data Tour {
   last_release: Int,
@@ -24,12 +36,27 @@ pub data Tour {
 // When the wait began after which the report counts her as having given up.
 pub fn Tour.waiting_since(self) -> Moment { @stalled_at else @active_at }
 
-pub data Answered { step: Step, answer: Answer }
+// `features` are those of a summary that she asked more about.
+pub data Answered { stop: Stop, answer: Answer, features: List<Id> = [] }
+
+pub Answered is store.Row {
+  version = 2
+  fn upgrade(take old: AnsweredV1) -> Answered {
+    Answered { stop: :step(old.step), answer: old.answer }
+  }
+}
+
+pub fn Answered.replay(self, edit player: Player) {
+  match @stop {
+    :step(step) => player.record(step, @answer)
+    :summary(summary) => player.record_summary(summary, @features)
+  }
+}
 
 pub fn Answered.is_to(self, offer: Offer) -> Bool {
-  claim if identical(@step, offer.step) { result }
+  claim if identical(@stop, offer.stop) { result }
 
-  @step == offer.step
+  @stop == offer.stop
 }
 
 pub type Status = active | quit | finished
@@ -39,12 +66,12 @@ pub fn Tour.status(self) -> Status {
 }
 
 // Takes the step off offer, so that it can be answered only once.
-pub fn Tour.take_step(edit self, offer_id: Str) -> Step {
+pub fn Tour.take_step(edit self, offer_id: Str) -> Stop {
   claim succeeds == (old @offer is some(offer) and offer.id == offer_id)
   claim if succeeds { @offer is none }
-  claim if succeeds and old @offer is some(offer) { identical(result, offer.step) }
+  claim if succeeds and old @offer is some(offer) { identical(result, offer.stop) }
 
-  if @offer?.id == offer_id and @offer.take() is some(offer) { return offer.step }
+  if @offer?.id == offer_id and @offer.take() is some(offer) { return offer.stop }
   fail error.conflict("that isn't the tour's current step", code: "stale_step")
 }
 
@@ -53,6 +80,16 @@ pub type Place = Text
 
 pub fn place(feature: Str, lesson: Str?) -> Place {
   if lesson is some(id) { "lesson {id}" } else { "feature {feature}" }
+}
+
+// All summaries are counted together.
+pub const summary_place: Place = "summary"
+
+fn place_of(stop: Stop) -> Place {
+  match stop {
+    :step(step) => place(step.feature, step.lesson?.id)
+    :summary(_) => summary_place
+  }
 }
 
 pub data TourIndexes {
@@ -66,7 +103,7 @@ pub TourIndexes is store.Indexes<(Text, Text), Private<Tour>> {
     tour = stored.read_for_index(@status)
     @status.add(tour.status().name)
     offer = tour.offer else return
-    at = place(offer.step.feature, offer.step.lesson?.id)
+    at = place_of(offer.stop)
     if tour.has_quit { @quit.add(at) } else { @waiting.add((at, tour.waiting_since())) }
   }
 }
@@ -75,7 +112,7 @@ pub data AnswerIndexes { given: store.Index<(Place, Text)> }
 
 pub AnswerIndexes is store.Indexes<(Text, Text, Int), Private<Answered>> {
   fn add_keys(edit self, _key: (Text, Text, Int), stored: Private<Answered>) {
-    Answered { step, answer } = stored.read_for_index(@given)
-    @given.add((place(step.feature, step.lesson?.id), answer.name))
+    Answered { stop, answer, .. } = stored.read_for_index(@given)
+    @given.add((place_of(stop), answer.name))
   }
 }
