@@ -3,12 +3,14 @@
 import ./catalog { Catalog }
 import ./changes { Change }
 import ./features { Id }
-import ./player { Edition, Interests, Player, Step, Stop }
+import ./news_size { NewsSize }
+import ./player { Budget, Edition, Interests, Player, Step, Stop, max_summary_size }
 import ./prerequisites
 
-pub data Plan { next: Stop?, steps_left: Int }
+// `is_free` is true if she has a budget, and `next` is a step for something that she asked about.
+pub data Plan { next: Stop?, is_free: Bool = false, steps_left: Int }
 
-pub fn plan(catalog: Catalog, player: Player) -> Plan {
+pub fn plan(catalog: Catalog, player: Player, budget: Budget? = none) -> Plan {
   claim if result.next is some(stop) { may_be_sent(stop, catalog, player) }
   claim if result.next is some(:step(step)) and step.lesson is some(edition) {
     went_its_way(edition.id, catalog, player)
@@ -21,7 +23,8 @@ pub fn plan(catalog: Catalog, player: Player) -> Plan {
     }
   }
 
-  // It doesn't end while she's wrong about a feature that she picked or has been told of.
+  // Whatever her budget, it doesn't end while she's wrong about a feature that she picked or has
+  // been told of.
   claim if result.next is none {
     every id: Id {
       if player.interests.owns.has(id) or player.interests.wants.has(id) or player.told.has(id) {
@@ -39,9 +42,30 @@ pub fn plan(catalog: Catalog, player: Player) -> Plan {
 
   // A feature's first lesson carries its news, which otherwise takes a step of its own.
   taught = Set.of(lessons.map(id => catalog.lesson(id).feature))
-  untaught = Set.of(subjects.filter(id => not taught.has(id) and guide.news(id) is not none))
-  next = guide.first_step(subjects, untaught, lessons).map(step => Stop.step(step))
-  Plan { next, steps_left: lessons.size + untaught.size }
+  time = budget else {
+    untaught = Set.of(subjects.filter(id => not taught.has(id) and guide.news(id) is not none))
+    next = guide.first_step(subjects, untaught, lessons).map(step => Stop.step(step))
+    return Plan { next, steps_left: lessons.size + untaught.size }
+  }
+
+  news = guide.news_sizes(subjects)
+  untaught = Set.of(news.keys().filter(id => not taught.has(id)))
+  leading = guide.leading(subjects, taught)
+  order = Set.of(leading + biggest_first(news)).keys()
+
+  free = guide.first_step_for(guide.asked.keys(), untaught, lessons)
+  step = free else if time > 0 { guide.first_step(order, untaught, lessons) } else { none }
+  next = step.map(it => Stop.step(it)) else guide.summary(order.filter(id => news.has(id)))
+  Plan { next, is_free: free is not none, steps_left: lessons.size + untaught.size }
+}
+
+// Features that tie stay in the order that they were in.
+fn biggest_first(news: Map<Id, NewsSize>) -> List<Id> {
+  claim every id: Id { result.has(id) == news.has(id) }
+
+  var features = news.keys()
+  features.sort_with((first, second) => news[first].exceeds(news[second]))
+  features
 }
 
 // A summary has nothing but news, and has no feature twice.
@@ -125,6 +149,7 @@ type Guide {
   catalog: read Catalog,
   player: read Player,
   followed: Set<Id>,  // The features that matter to her, in the order of the tour.
+  asked: Set<Id>,
   wanted: Set<Id>,
 }
 
@@ -138,7 +163,13 @@ fn Guide.new(catalog: Catalog, player: Player) -> Guide {
   // What she has just asked about goes first.
   deepened = player.paces.keys().filter(id => player.pace(id) is :deep).reversed()
   followed = with_heirs(catalog, deepened + for_everyone + owns + wants)
-  Guide { catalog, player, followed, wanted: with_heirs(catalog, wants) }
+  Guide {
+    catalog,
+    player,
+    followed,
+    asked: with_heirs(catalog, deepened),
+    wanted: with_heirs(catalog, wants),
+  }
 }
 
 // An interest in a feature passes to the one that it was merged into.
@@ -166,6 +197,28 @@ fn Guide.subjects(self) -> List<Id> {
 // What she doesn't yet know about a feature.
 fn Guide.news(self, id: Id) -> Change? {
   changes.between(@player.knows(@catalog, id), @catalog.today(id))
+}
+
+// The size of the news of each of these features that has any.
+fn Guide.news_sizes(self, features: [Id]) -> Map<Id, NewsSize> {
+  claim every id: Id {
+    result.has(id) == (features.has(id) and @news(id) is not none)
+  }
+
+  var sizes = Map<Id, NewsSize>()
+  for id in features {
+    if @news(id) is some(change) { sizes[id] = news_size.of(change) }
+  }
+
+  sizes
+}
+
+// What a tour with a budget takes first, however small its news: what she has asked more about,
+// then what she wants, and then whatever else has a lesson due.
+fn Guide.leading(self, subjects: [Id], taught: Set<Id>) -> List<Id> {
+  subjects
+    .filter(id => @asked.has(id) or @wanted.has(id) or taught.has(id))
+    .sorted_by(id => if @asked.has(id) { 1 } else if @wanted.has(id) { 2 } else { 3 })
 }
 
 // The lessons that she'd get for a feature's own sake, and not as prerequisites, if they're due.
@@ -300,18 +353,33 @@ fn Guide.first_step(self, subjects: [Id], untaught: Set<Id>, lessons: Set<Id>) -
     every id, _ in @player.finished { not lessons.has(id) }
   }
 
-  for feature in subjects {
+  if @first_step_for(subjects, untaught, lessons) is some(step) { return step }
+  rewritten = try @player.finished.keys().first_where(id => lessons.has(id))
+  @step_toward(rewritten, lessons)
+}
+
+// The first step that's for one of these features, or is a prerequisite of one that is.
+fn Guide.first_step_for(self, features: [Id], untaught: Set<Id>, lessons: Set<Id>) -> Step? {
+  for feature in features {
     if untaught.has(feature) { return @step(feature, none) }
     own_lesson = @candidates(feature).first_where(id => lessons.has(id))
     if (own_lesson else @carrier(feature, lessons)) is some(goal) {
-      id = @first_toward(goal, lessons)
-      return @step(@catalog.lesson(id).feature, id)
+      return @step_toward(goal, lessons)
     }
   }
 
-  rewritten = try @player.finished.keys().first_where(id => lessons.has(id))
-  id = @first_toward(rewritten, lessons)
+  none
+}
+
+fn Guide.step_toward(self, goal: Id, lessons: Set<Id>) -> Step {
+  id = @first_toward(goal, lessons)
   @step(@catalog.lesson(id).feature, id)
+}
+
+// Sums up the news of as many of these features as fit.
+fn Guide.summary(self, features: [Id]) -> Stop? {
+  if features.is_empty() { return none }
+  :summary(features.first_items(max_summary_size).map(id => @step(id, none)))
 }
 
 // The first of the tour's lessons on a feature that has news. If that's only there as a

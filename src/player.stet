@@ -7,6 +7,9 @@ import ./lessons { Lesson, Wording }
 pub type Picks = List<Id> where it.size <= 1_000
 pub data Interests { owns: Picks, wants: Picks }
 
+// How many more steps she has time for.
+pub type Budget = Int where 0 <= it <= 100
+
 // What she's shown of one feature. `told` is the feature as she'll know it afterward.
 pub data Step { feature: Id, told: Feature, change: Change?, lesson: Edition? }
 
