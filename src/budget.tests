@@ -4,6 +4,7 @@ import ./features { Id }
 import ./lessons { Lesson }
 import ./planner { plan }
 import ./player { Budget, Interests, Picks, Player, Stop }
+import ./rehearsal { Forecast }
 import ./samples { add, game_with, lesson, merge, publish, rename, set }
 import ./tours { Answered }
 
@@ -18,18 +19,34 @@ fn label(stop: Stop) -> Text {
   }
 }
 
-// Takes the rest of the tour, and returns each step's label.
+// Takes the rest of the tour, and returns each step's label. At every step, the forecast is right.
 fn finish(game: Catalog, edit ann: Player, take budget: Budget) -> List<Text> {
-  var labels = List<Text>()
+  var labels = List<Text>(), forecasts = List<Forecast>()
   loop {
     planned = plan(game, ann, budget)
+    forecasts.push(planned.forecast)
     stop = planned.next else break
     if stop is :step(_) and not planned.is_free { budget -= 1 }
     labels.push(label(stop))
     Answered { stop, answer: :got_it }.replay(edit ann)
   }
 
+  left_out = lessons_with_no_budget(game, ann)
+  for taken, forecast in forecasts {
+    expect forecast == Forecast { steps_left: labels.size - taken, left_out }
+  }
+
   labels
+}
+
+fn lessons_with_no_budget(game: Catalog, take ann: Player) -> Int {
+  var count = 0
+  while plan(game, ann).next is some(:step(step)) {
+    if step.lesson is not none { count += 1 }
+    ann.record(step, :got_it)
+  }
+
+  count
 }
 
 fn tour(game: Catalog, take ann: Player, budget: Budget) -> Text {
@@ -134,6 +151,33 @@ test "a rewritten lesson that has moved outside her tour comes last, and is in n
   publish(edit game, [set("bow", "power", 30), set("club", "power", 11)])
   game.save_lesson("aiming", Lesson { ..lesson("bow", :detail), body: "New words" })
   expect tour(game, ann, 2) == "CLUB aiming" and tour(game, ann, 0) == "[CLUB]"
+}
+
+test "a lesson that's only there to carry news is put off if its own prerequisite carries it" {
+  var game = game_with([add("axe"), add("bow")], [add("wand")])
+  game.save_lesson("warm-up", lesson("bow", :detail))
+  game.save_lesson("stance", lesson("bow", :detail, ["warm-up"]))
+  game.save_lesson("swing", lesson("axe", :detail))
+  game.save_lesson("casting", lesson("wand", :basics, ["stance", "swing"]))
+  var ann = returning(["bow", "axe", "wand"])
+  expect finish(game, edit ann, 0) == ["[WAND]"]
+
+  publish(edit game, [set("axe", "power", 11), set("bow", "power", 11)])
+  expect tour(game, ann, 2) == "warm-up swing"
+  expect tour(game, ann, 4) == "warm-up swing stance casting"
+}
+
+test "a prerequisite brings forward a rewritten lesson that has moved to its feature" {
+  var game = game_with([add("bow"), add("club")], [add("wand")])
+  var ann = returning(["club"], ["wand"])
+  game.save_lesson("aiming", lesson("wand", :basics))
+  expect finish(game, edit ann, 1) == ["aiming"]
+
+  publish(edit game, [set("club", "power", 11)])
+  game.save_lesson("aiming", Lesson { ..lesson("bow", :detail), body: "New words" })
+  game.save_lesson("stance", lesson("bow", :detail))
+  game.save_lesson("casting", lesson("wand", :basics, ["stance"]))
+  expect tour(game, ann, 3) == "stance casting aiming [CLUB]"
 }
 
 fn summary_sizes(features: Int) -> List<Int> {

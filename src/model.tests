@@ -35,7 +35,7 @@ fn next_step(world: World, catalog: Catalog, ann: Player, mind: Mind) -> (Stop, 
   }
 
   shown = offer.map(it => tour_views.step_view(catalog, ann, it))
-  mind.check_tour(world, tour_views.tour_view(catalog, ann, "tour", tour, plan.steps_left))
+  mind.check_tour(world, tour_views.tour_view(catalog, ann, "tour", tour, plan.forecast.steps_left))
   mind.check_step(world, shown)
   (try plan.next, try shown)
 }
@@ -69,7 +69,7 @@ fn play(edit world: World) {
   }
 
   // Once they stop, the tour takes just as many steps as it says.
-  for _ in 0..planner.plan(catalog, ann).steps_left {
+  for _ in 0..planner.plan(catalog, ann).forecast.steps_left {
     (stop, shown) = next_step(world, catalog, ann, mind) else panic("the tour ended early")
     Answered { stop, answer: :got_it }.replay(edit ann)
     mind.answer(shown, :got_it)

@@ -6,9 +6,10 @@ import ./features { Id }
 import ./news_size { NewsSize }
 import ./player { Budget, Edition, Interests, Player, Step, Stop, max_summary_size }
 import ./prerequisites
+import ./rehearsal { Forecast, Rehearsal }
 
 // `is_free` is true if she has a budget, and `next` is a step for something that she asked about.
-pub data Plan { next: Stop?, is_free: Bool = false, steps_left: Int }
+pub data Plan { next: Stop?, is_free: Bool = false, forecast: Forecast }
 
 pub fn plan(catalog: Catalog, player: Player, budget: Budget? = none) -> Plan {
   claim if result.next is some(stop) { may_be_sent(stop, catalog, player) }
@@ -45,7 +46,10 @@ pub fn plan(catalog: Catalog, player: Player, budget: Budget? = none) -> Plan {
   time = budget else {
     untaught = Set.of(subjects.filter(id => not taught.has(id) and guide.news(id) is not none))
     next = guide.first_step(subjects, untaught, lessons).map(step => Stop.step(step))
-    return Plan { next, steps_left: lessons.size + untaught.size }
+    return Plan {
+      next,
+      forecast: Forecast { steps_left: lessons.size + untaught.size, left_out: 0 },
+    }
   }
 
   news = guide.news_sizes(subjects)
@@ -56,7 +60,17 @@ pub fn plan(catalog: Catalog, player: Player, budget: Budget? = none) -> Plan {
   free = guide.first_step_for(guide.asked.keys(), untaught, lessons)
   step = free else if time > 0 { guide.first_step(order, untaught, lessons) } else { none }
   next = step.map(it => Stop.step(it)) else guide.summary(order.filter(id => news.has(id)))
-  Plan { next, is_free: free is not none, steps_left: lessons.size + untaught.size }
+  rehearsal = Rehearsal {
+    catalog,
+    asked: guide.asked,
+    goals: Set.of(goals),
+    leading: Set.of(leading),
+    lessons: guide.needs_of(lessons.keys()),
+    news: Set.of(news.keys()),
+    budget: time,
+  }
+
+  Plan { next, is_free: free is not none, forecast: rehearsal.forecast() }
 }
 
 // Features that tie stay in the order that they were in.

@@ -14,7 +14,7 @@ fn advance(game: Catalog, edit ann: Player, answer: Answer = :got_it) -> Step {
 
 // Takes the rest of the tour, and returns each step's lesson, or else its feature's name.
 fn finish(game: Catalog, edit ann: Player) -> List<Text> {
-  names = List.filled_by(plan(game, ann).steps_left, _ => {
+  names = List.filled_by(plan(game, ann).forecast.steps_left, _ => {
     step = advance(game, edit ann)
     step.lesson?.id else step.told.name
   })

@@ -57,7 +57,7 @@ fn show(caller: SignedIn<Text>, request: Request, id: Str) -> TourView {
     viewer = access.viewer_for(caller)
     tour = access.tour(state, viewer, id)
     player = access.player(state, viewer, id, tour)
-    steps_left = planner.plan(state.catalog, player).steps_left
+    steps_left = planner.plan(state.catalog, player).forecast.steps_left
     tour_views.tour_view(state.catalog, player, id, tour, steps_left)
   })
 }
@@ -197,7 +197,7 @@ fn offer_next(edit state: State, edit tx: Tx, id: Str, take tour: Tour, player: 
   tour.has_quit = false
   state.tours.put((tx.user_id, id), Private(tx.user_id, tour))
   Turn {
-    tour: tour_views.tour_view(state.catalog, player, id, tour, plan.steps_left),
+    tour: tour_views.tour_view(state.catalog, player, id, tour, plan.forecast.steps_left),
     step: tour.offer.map(offer => tour_views.step_view(state.catalog, player, offer)),
   }
 }
