@@ -37,6 +37,7 @@ fn set_up_customer(name: Str) -> Customer {
   _ = player.post("/tours", `{"last_played":"2026-02-01","wants":["glider"]}`)
   tour = answer(player, start_tour(player), "tell_me_more").text_at("tour.id")
   _ = player.put("/tours/{tour}/interests", `{"owns":["sling"],"wants":["glider"]}`)
+  _ = player.put("/tours/{tour}/budget", `{"budget":3}`)
   Customer {
     people: [player],
     staff: [dee],

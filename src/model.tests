@@ -35,7 +35,7 @@ fn next_step(world: World, catalog: Catalog, ann: Player, mind: Mind) -> (Stop, 
   }
 
   shown = offer.map(it => tour_views.step_view(catalog, ann, it))
-  mind.check_tour(world, tour_views.tour_view(catalog, ann, "tour", tour, plan.forecast.steps_left))
+  mind.check_tour(world, tour_views.tour_view(catalog, ann, "tour", tour, plan.forecast))
   mind.check_step(world, shown)
   (try plan.next, try shown)
 }

@@ -42,7 +42,7 @@ const samples: List<Sample> = [
     prefix: "topic.",
   },
   Sample { method: "POST", path: "/tours", part: `{"last_release":1,"owns":[],"wants":[]}` },
-  Sample { method: "POST", path: "/tours", part: `{"last_played":"2026-02-01"}` },
+  Sample { method: "POST", path: "/tours", part: `{"last_played":"2026-02-01","budget":3}` },
 ]
 
 // Each of these is well formed for some field, so that the game's own checks get to refuse it.

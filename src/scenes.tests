@@ -132,3 +132,7 @@ pub fn answer(player: TestClient, turn: Reply, given: Str = "got_it") -> Reply {
 pub fn resume(player: TestClient, turn: Reply) -> Reply {
   player.post("/tours/{turn.text_at("tour.id")}/resume", "")
 }
+
+pub fn set_budget(player: TestClient, turn: Reply, budget: Str) -> Reply {
+  player.put("/tours/{turn.text_at("tour.id")}/budget", `{"budget":` + budget + "}")
+}

@@ -12,7 +12,7 @@ import ./dates
 import ./features { Id }
 import ./paging { Page, Wanted }
 import ./planner
-import ./player { Answer, Interests, Picks, Player }
+import ./player { Answer, Budget, Interests, Picks, Player }
 import ./progress
 import ./state { database, State }
 import ./tour_views { TourView, Turn }
@@ -27,6 +27,7 @@ pub fn add_routes(edit router: http.Router<Text>) {
     group.write("POST /tours/:id/answers", answer_step)
     group.write("POST /tours/:id/resume", resume_tour)
     group.write("PUT /tours/:id/interests", set_interests)
+    group.write("PUT /tours/:id/budget", set_budget)
     group.write("POST /tours/:id/quit", quit)
     group.write("DELETE /tours/:id", delete)
   })
@@ -57,8 +58,8 @@ fn show(caller: SignedIn<Text>, request: Request, id: Str) -> TourView {
     viewer = access.viewer_for(caller)
     tour = access.tour(state, viewer, id)
     player = access.player(state, viewer, id, tour)
-    steps_left = planner.plan(state.catalog, player).forecast.steps_left
-    tour_views.tour_view(state.catalog, player, id, tour, steps_left)
+    forecast = planner.plan(state.catalog, player, tour.budget).forecast
+    tour_views.tour_view(state.catalog, player, id, tour, forecast)
   })
 }
 
@@ -67,13 +68,14 @@ data NewTour is Json {
   last_release: Int?,
   owns: Picks = [],
   wants: Picks = [],
+  budget: Budget?,
 }
 
 fn begin(caller: SignedIn<Text>, request: Request, new: NewTour) -> Response {
   database.write(request, caller, (state, tx) => {
     last_release = dates.last_release(state.catalog, new.last_played, new.last_release, tx.now)
     interests = Interests { owns: new.owns, wants: new.wants }
-    tour = Tour { last_release, interests, offer: none, active_at: tx.now }
+    tour = Tour { last_release, interests, offer: none, active_at: tx.now, budget: new.budget }
     id = tx.new_id()
     player = access.player(state, access.writer_for(tx), id, tour)
     check_interests(state.catalog, player)
@@ -114,6 +116,20 @@ fn set_interests(caller: SignedIn<Text>, request: Request, id: Str, new: NewInte
     tour.interests = Interests { owns: new.owns, wants: new.wants }
     player = access.player(state, viewer, id, tour)
     check_interests(state.catalog, player)
+    http.json_of(200, offer_next(edit state, edit tx, id, tour, player))
+  })
+}
+
+// A null lifts her budget, so it has to be told from a field that was left out.
+data NewBudget is Json { budget: Budget?? }
+
+fn set_budget(caller: SignedIn<Text>, request: Request, id: Str, new: NewBudget) -> Response {
+  budget = error.check_field("budget", new.budget, "is needed")
+  database.write(request, caller, (state, tx) => {
+    viewer = access.writer_for(tx)
+    var tour = access.tour(state, viewer, id)
+    tour.budget = budget
+    player = access.player(state, viewer, id, tour)
     http.json_of(200, offer_next(edit state, edit tx, id, tour, player))
   })
 }
@@ -165,7 +181,10 @@ fn offer_next(edit state: State, edit tx: Tx, id: Str, take tour: Tour, player: 
   proved require progress.is_of(player, state, viewer, id, tour)
 
   // The planner's step is saved for her to answer, and is the one that she's sent.
-  claim identical(state.offer(viewer, id)?.stop, planner.plan(old state.catalog, player).next)
+  claim identical(
+    state.offer(viewer, id)?.stop,
+    planner.plan(old state.catalog, player, old tour.budget).next,
+  )
   claim match (result.step, state.offer(viewer, id)) {
     (some(sent), some(offer)) =>
       sent.id == offer.id and tour_views.shows(sent, offer.stop, state.catalog)
@@ -183,12 +202,13 @@ fn offer_next(edit state: State, edit tx: Tx, id: Str, take tour: Tour, player: 
   claim state.tours.differs_only_at(old state.tours, (tx.user_id, id))
   claim state.tours.row((tx.user_id, id))?.owner == tx.user_id and tx.user_id == old tx.user_id
 
-  plan = planner.plan(state.catalog, player)
+  plan = planner.plan(state.catalog, player, tour.budget)
 
   // The same step keeps its id, so that opening the tour on a second device doesn't spoil the
   // first.
   kept_id = if tour.offer?.stop == plan.next { copy tour.offer?.id } else { none }
-  tour.offer = plan.next.map(stop => Offer { id: kept_id else tx.new_id(), stop })
+  tour.offer =
+    plan.next.map(stop => Offer { id: kept_id else tx.new_id(), stop, is_free: plan.is_free })
 
   // The wait for an answer goes on while the step is the same, unless she's taking back a quit.
   is_stalled = kept_id is not none and not tour.has_quit
@@ -197,7 +217,7 @@ fn offer_next(edit state: State, edit tx: Tx, id: Str, take tour: Tour, player: 
   tour.has_quit = false
   state.tours.put((tx.user_id, id), Private(tx.user_id, tour))
   Turn {
-    tour: tour_views.tour_view(state.catalog, player, id, tour, plan.forecast.steps_left),
+    tour: tour_views.tour_view(state.catalog, player, id, tour, plan.forecast),
     step: tour.offer.map(offer => tour_views.step_view(state.catalog, player, offer)),
   }
 }

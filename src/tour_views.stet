@@ -5,16 +5,21 @@ import ./change_views { ChangeView }
 import ./features { Id }
 import ./planner
 import ./player { Player, Step, Stop }
+import ./rehearsal { Forecast }
 import ./tours { Offer, Status, Tour }
 
-pub data TourView is Json {
+pub data TourView {
   id: Text,
   status: Status,
   last_release: Int,
   owns: List<Id>,
   wants: List<Id>,
   steps_left: Int,
+  budget: Int?,
+  left_out: Int,
 }
+
+pub TourView is Json { writes_null = true }
 
 pub data LessonView { id: Id, title: Text, body: Text, revised: Bool }
 pub data NewsView { feature: Id, name: Text, change: ChangeView }
@@ -40,7 +45,7 @@ pub fn tour_view(
   player: Player,
   id: Str,
   tour: Tour,
-  steps_left: Int,
+  forecast: Forecast,
 ) -> TourView {
   claim if catalog.is_consistent() { has_only_known_picks(result, catalog, player) }
 
@@ -50,7 +55,9 @@ pub fn tour_view(
     last_release: tour.last_release,
     owns: current_picks(catalog, player, tour.interests.owns),
     wants: current_picks(catalog, player, tour.interests.wants),
-    steps_left,
+    steps_left: forecast.steps_left,
+    budget: tour.budget,
+    left_out: forecast.left_out,
   }
 }
 

@@ -3,13 +3,16 @@ import error
 import server/private_rows { Private }
 import server/store
 import ./features { Id }
-import ./player { Answer, Interests, Player, Step, Stop }
+import ./player { Answer, Budget, Interests, Player, Step, Stop }
 
 pub const max_per_player = 20
 
 // The step that she was last sent. It's kept so that her answer applies to what she read, even if
 // an update came while she was reading.
-pub data Offer { id: Text, stop: Stop }
+pub data Offer { id: Text, stop: Stop, is_free: Bool = false }
+
+// Whether answering it spends one of her budget.
+pub fn Offer.is_charged(self) -> Bool { @stop is :step(_) and not @is_free }
 
 pub Offer is store.Row {
   version = 2
@@ -31,6 +34,8 @@ pub data Tour {
 
   // When she began to leave the offer unanswered, if she has been active since.
   stalled_at: Moment? = none,
+
+  budget: Budget? = none,  // What's left of it, if she has one.
 }
 
 // When the wait began after which the report counts her as having given up.
@@ -65,13 +70,17 @@ pub fn Tour.status(self) -> Status {
   if @offer is none { :finished } else if @has_quit { :quit } else { :active }
 }
 
-// Takes the step off offer, so that it can be answered only once.
+// Takes the step off offer, so that it can be answered only once, and charges her for it.
 pub fn Tour.take_step(edit self, offer_id: Str) -> Stop {
   claim succeeds == (old @offer is some(offer) and offer.id == offer_id)
   claim if succeeds { @offer is none }
   claim if succeeds and old @offer is some(offer) { identical(result, offer.stop) }
 
-  if @offer?.id == offer_id and @offer.take() is some(offer) { return offer.stop }
+  if @offer?.id == offer_id and @offer.take() is some(offer) {
+    if offer.is_charged() and @budget is some(left) { @budget = left - 1 }
+    return offer.stop
+  }
+
   fail error.conflict("that isn't the tour's current step", code: "stale_step")
 }
 

@@ -1,0 +1,252 @@
+// Tours that have a budget, through the server's routes.
+import json
+import tasks
+import server/scenarios { Reply, TestClient, day, kill, start, wait }
+import ./scenes {
+  admin, answer, release, resume, save_archery_lessons, save_lesson, set_budget, sign_up,
+  with_server,
+}
+
+with scenarios
+
+const history: List<List<Text>> = [
+  [
+    `{"type":"add","feature":"axe","name":"Axe","values":{"damage":100}}`,
+    `{"type":"add","feature":"bow","name":"Bow","values":{"damage":10,"range":30}}`,
+    `{"type":"add","feature":"club","name":"Club","values":{"damage":50}}`,
+    `{"type":"add","feature":"sling","name":"Sling"}`,
+    `{"type":"add","feature":"map","name":"Map","values":{"zoom":20},"for_everyone":true}`,
+  ],
+  [
+    `{"type":"add","feature":"jetpack","name":"Jetpack"}`,
+    `{"type":"rebalance","feature":"axe","values":{"damage":200}}`,
+  ],
+  [
+    `{"type":"remove","feature":"jetpack"}`,
+    `{"type":"add","feature":"glider","name":"Glider"}`,
+    `{"type":"merge","feature":"sling","into":"bow"}`,
+    `{"type":"rebalance","feature":"axe","values":{"damage":102}}`,
+    `{"type":"rebalance","feature":"bow","values":{"damage":15,"range":29}}`,
+    `{"type":"rebalance","feature":"club","values":{"damage":40}}`,
+    `{"type":"rebalance","feature":"map","values":{"zoom":21}}`,
+  ],
+]
+
+fn publish(designer: TestClient, changes: [Str]) {
+  expect release(designer, "2026-01-01", changes).status() == 201
+}
+
+fn save_glider_basics(designer: TestClient, id: Str, needs: Str) {
+  lesson = `{"feature":"glider","topic":{"type":"basics"},"title":"T","body":"B","needs":["`
+  expect designer.put("/lessons/{id}", lesson + needs + `"]}`).status() == 200
+}
+
+fn with_armory(scene: fn()) {
+  with_server(() => {
+    dee = admin()
+    for changes in history { expect release(dee, "2026-01-01", changes).status() == 201 }
+    save_lesson(dee, "gliding", "glider", "basics")
+    save_glider_basics(dee, "diving", needs: "gliding")
+    save_archery_lessons(dee)
+    scene()
+  })
+}
+
+fn begin(player: TestClient, budget: Str) -> Reply {
+  interests = `"owns":["axe","club","sling"],"wants":["glider"]`
+  player.post("/tours", `{"last_release":1,` + interests + `,"budget":` + budget + "}")
+}
+
+// A step's lesson, or else its feature, or a summary's features in brackets.
+fn label(turn: Reply) -> Text {
+  if turn.json_at("step.summary") != "null" {
+    count = turn.int_at("step.summary.size")
+    "[{List.filled_by(count, at => turn.text_at("step.summary.{at}.feature")).join(" ")}]"
+  } else if turn.json_at("step.lesson") != "null" {
+    turn.text_at("step.lesson.id")
+  } else {
+    turn.text_at("step.feature")
+  }
+}
+
+// Answers `got_it` to the end of the tour. The last of the turns has no step.
+fn finish(player: TestClient, first: Reply) -> List<Reply> {
+  var turns: List<Reply> = [first]
+  for _ in 0..first.int_at("tour.steps_left") { turns.push(answer(player, turns[turns.size - 1])) }
+  expect is_finished(turns[turns.size - 1])
+  turns
+}
+
+fn labels(turns: [Reply]) -> Text { turns[..turns.size - 1].map(turn => label(turn)).join(" ") }
+
+fn is_finished(turn: Reply) -> Bool {
+  turn.json_at("step") == "null" and turn.text_at("tour.status") == "finished"
+}
+
+// The tour's `budget`, `steps_left` and `left_out`.
+fn counts(turn: Reply) -> Text {
+  ["budget", "steps_left", "left_out"].map(name => turn.json_at("tour.{name}")).join(" ")
+}
+
+fn is_refused(reply: Reply, field: Str) -> Bool {
+  reply.status() == 400 and reply.text_at("field") == field
+}
+
+test "a budget changes the order, even if everything fits" {
+  with_armory(() => {
+    ann = sign_up("ann")
+    whole = finish(ann, begin(ann, "null"))
+    expect labels(whole) == "map axe club sling bow gliding diving"
+      and counts(whole[0]) == "null 7 0"
+
+    roomy = finish(ann, begin(ann, "20"))
+    expect labels(roomy) == "gliding diving sling bow club map axe" and counts(roomy[7]) == "13 0 0"
+  })
+}
+
+test "a budget is a whole number from 0 to 100" {
+  with_armory(() => {
+    ann = sign_up("ann")
+    turn = begin(ann, "100")
+    for bad in ["-1", "1.5", "101", `"3"`, "true", "[3]", "99999999999999999999"] {
+      expect is_refused(begin(ann, bad), "budget")
+        and is_refused(set_budget(ann, turn, bad), "budget")
+    }
+
+    expect is_refused(ann.put("/tours/{turn.text_at("tour.id")}/budget", `{}`), "budget")
+    expect set_budget(sign_up("bo"), turn, "1").status() == 404
+    expect resume(ann, turn).body == turn.body
+  })
+}
+
+test "once her budget is spent, the rest of the news is summed up" {
+  with_armory(() => {
+    ann = sign_up("ann")
+    turns = finish(ann, begin(ann, "3"))
+    expect labels(turns) == "gliding diving sling [bow club map axe]"
+    expect turns.map(turn => counts(turn)) == ["3 4 0", "2 3 0", "1 2 0", "0 1 0", "0 0 0"]
+    expect turns[2].text_at("step.change.type") == "merged"
+
+    summary = turns[3]
+    expect ["feature", "name", "change", "lesson"].all(it => summary.json_at("step.{it}") == "null")
+    expect summary.json_at("step.summary.1")
+      == `{"feature":"club","name":"Club",`
+        + `"change":{"type":"altered","values":{"damage":{"from":50,"to":40}}}}`
+    expect [0, 2, 3].map(at => summary.json_at("step.summary.{at}.change.values")) == [
+      `{"damage":{"from":10,"to":15},"range":{"from":30,"to":29}}`,
+      `{"zoom":{"from":20,"to":21}}`,
+      `{"damage":{"from":100,"to":102}}`,
+    ]
+  })
+}
+
+test "lessons that didn't fit come when she raises or lifts her budget" {
+  with_armory(() => {
+    ann = sign_up("ann")
+    summary = begin(ann, "0")
+    expect label(summary) == "[glider sling bow club map axe]" and counts(summary) == "0 1 2"
+    expect ann.get("/tours/{summary.text_at("tour.id")}").body == summary.json_at("tour")
+    expect is_finished(answer(ann, summary, "knew_it"))
+
+    kill()
+    start([])
+    gliding = set_budget(ann, summary, "1")
+    expect label(gliding) == "gliding" and gliding.json_at("step.change") == "null"
+    expect counts(gliding) == "1 1 1" and is_finished(answer(ann, gliding))
+    expect labels(finish(ann, set_budget(ann, summary, "null"))) == "diving"
+  })
+}
+
+test "an update while she reads a summary is news from what it said" {
+  with_armory(() => {
+    ann = sign_up("ann")
+    first = begin(ann, "0")
+    publish(admin(), [
+      `{"type":"remove","feature":"glider"}`,
+      `{"type":"rebalance","feature":"club","values":{"damage":45}}`,
+    ])
+
+    second = answer(ann, first)
+    expect labels(finish(ann, second)) == "[glider club]"
+    expect second.text_at("step.summary.0.change.type") == "removed"
+    expect second.json_at("step.summary.1.change.values") == `{"damage":{"from":40,"to":45}}`
+  })
+}
+
+test "a prerequisite spends her budget, and a feature with a lesson due leads the rest" {
+  with_armory(() => {
+    (dee, ann) = (admin(), sign_up("ann"))
+    chop = `{"feature":"axe","topic":{"type":"rebalanced","value":"damage","to":102},`
+    expect dee.put("/lessons/chop", chop + `"title":"T","body":"B"}`).status() == 200
+    save_lesson(dee, "wind", "map", "detail")
+    save_glider_basics(dee, "gliding", needs: "wind")
+
+    turns = finish(ann, begin(ann, "1"))
+    expect labels(turns) == "wind [glider axe sling bow club]" and counts(turns[0]) == "1 2 3"
+    expect turns[0].json_at("step.change.values") == `{"zoom":{"from":20,"to":21}}`
+  })
+}
+
+fn weapons(from: Int, down_to: Int) -> List<Text> {
+  List.filled_by(from - down_to + 1, at => "w{from - at}")
+}
+
+test "a summary has 50 features, and the biggest news comes first" {
+  with_armory(() => {
+    (dee, ann) = (admin(), sign_up("ann"))
+    owns = weapons(120, 1).reversed()
+    for kind in ["add", "rebalance"] {
+      changes = List.filled_by(120, at => {
+        change = json.object().put("type", kind).put("feature", owns[at])
+        values = json.object().put("damage", if kind == "add" { 1_000 } else { 1_001 + at })
+        (if kind == "add" { change.put("name", owns[at]) } else { change }).object("values", values)
+          .finish()
+      })
+
+      publish(dee, changes)
+    }
+
+    body = json.object().put("last_release", 4).put("owns", owns).put("budget", 2).finish()
+    turns = finish(ann, ann.post("/tours", body))
+    summaries = [weapons(118, 69), weapons(68, 19), weapons(18, 1)].map(ids => "[{ids.join(" ")}]")
+    expect counts(turns[0]) == "2 5 0" and labels(turns) == "w120 w119 {summaries.join(" ")}"
+  })
+}
+
+test "the step at which she asks for more is charged, and those that follow are free" {
+  with_armory(() => {
+    ann = sign_up("ann")
+    turns = finish(ann, answer(ann, begin(ann, "2"), "tell_me_more"))
+    expect labels(turns) == "diving sling [bow club map axe]"
+    expect turns.map(turn => turn.int_at("tour.budget")) == [1, 1, 0, 0]
+  })
+}
+
+test "a new budget takes back a quit, and replaces the step only if another is due" {
+  with_armory(() => {
+    ann = sign_up("ann")
+    gliding = begin(ann, "3")
+    _ = ann.post("/tours/{gliding.text_at("tour.id")}/quit", "")
+    same = set_budget(ann, gliding, "5")
+    expect same.json_at("step") == gliding.json_at("step")
+      and same.text_at("tour.status") == "active"
+
+    summary = set_budget(ann, gliding, "0")
+    expect answer(ann, gliding).text_at("error") == "stale_step"
+    expect resume(ann, summary).body == summary.body
+  })
+}
+
+test "when two devices answer a step while she lowers her budget, it's charged at most once" {
+  with_armory(() => {
+    ann = sign_up("ann")
+    gliding = begin(ann, "3")
+    replies = simulate(only: [], () => tasks.map_index(3, i => {
+      if i < 2 { answer(ann, gliding) } else { set_budget(ann, gliding, "1") }
+    }))
+
+    expect replies.map(reply => reply.status()).sorted() == [200, 200, 409]
+    was_lowered_first = label(replies[2]) == "gliding"
+    expect resume(ann, gliding).int_at("tour.budget") == if was_lowered_first { 0 } else { 1 }
+  })
+}
