@@ -1,7 +1,7 @@
 // Tours that have a budget, through the server's routes.
 import json
 import tasks
-import server/scenarios { Reply, TestClient, day, kill, start, wait }
+import server/scenarios { Reply, TestClient, kill, start, stored_rows }
 import ./scenes {
   admin, answer, release, resume, save_archery_lessons, save_lesson, set_budget, sign_up,
   with_server,
@@ -248,5 +248,60 @@ test "when two devices answer a step while she lowers her budget, it's charged a
     expect replies.map(reply => reply.status()).sorted() == [200, 200, 409]
     was_lowered_first = label(replies[2]) == "gliding"
     expect resume(ann, gliding).int_at("tour.budget") == if was_lowered_first { 0 } else { 1 }
+  })
+}
+
+// `features` is JSON.
+fn answer_with(
+  player: TestClient,
+  turn: Reply,
+  features: Str,
+  given: Str = "tell_me_more",
+) -> Reply {
+  body = `{"step":` + turn.json_at("step.id") + `,"answer":"` + given + `","features":` + features
+  player.post("/tours/{turn.text_at("tour.id")}/answers", body + "}")
+}
+
+test "what she asks about in a summary is taught for free, in her order" {
+  with_armory(() => {
+    ann = sign_up("ann")
+    turns = finish(ann, answer_with(ann, begin(ann, "0"), `["glider","sling"]`))
+    expect labels(turns) == "gliding diving archery arcs"
+    expect turns[..4].all(turn => turn.json_at("step.change") == "null")
+    expect turns.map(turn => counts(turn)) == ["0 4 0", "0 3 0", "0 2 0", "0 1 0", "0 0 0"]
+
+    reversed = answer_with(ann, begin(ann, "0"), `["sling","glider"]`)
+    expect labels(finish(ann, reversed)) == "archery arcs gliding diving"
+  })
+}
+
+test "a missing, bad or misplaced list of features is refused, and changes nothing" {
+  with_armory(() => {
+    ann = sign_up("ann")
+    (summary, step) = (begin(ann, "0"), begin(ann, "1"))
+    saved = (stored_rows("tours"), stored_rows("answers"))
+    expect is_refused(answer(ann, summary, "tell_me_more"), "features")
+    for bad in [
+      "null",
+      "[]",
+      `["jetpack"]`,
+      `["axe","axe"]`,
+      `["axe","Not an id"]`,
+      "[1]",
+      `"axe"`,
+    ] {
+      expect is_refused(answer_with(ann, summary, bad), "features")
+    }
+
+    expect answer_with(ann, summary, `["jetpack"]`).body
+      == answer_with(ann, summary, `["rocket"]`).body
+    for features in ["[]", `["glider"]`] {
+      expect is_refused(answer_with(ann, summary, features, "got_it"), "features")
+      expect is_refused(answer_with(ann, summary, features, "knew_it"), "features")
+      expect is_refused(answer_with(ann, step, features), "features")
+    }
+
+    expect (stored_rows("tours"), stored_rows("answers")) == saved
+    expect is_finished(answer_with(ann, summary, "null", "got_it"))
   })
 }

@@ -12,7 +12,7 @@ import ./dates
 import ./features { Id }
 import ./paging { Page, Wanted }
 import ./planner
-import ./player { Answer, Budget, Interests, Picks, Player }
+import ./player { Answer, Budget, Interests, Picks, Player, Stop }
 import ./progress
 import ./state { database, State }
 import ./tour_views { TourView, Turn }
@@ -83,18 +83,47 @@ fn begin(caller: SignedIn<Text>, request: Request, new: NewTour) -> Response {
   })
 }
 
-data NewAnswer is Json { step: Text, answer: Answer }
+// `features` is read by hand, so that a refusal names the list and never one of its items.
+data NewAnswer is Json { step: Text, answer: Answer, features: json.RawJson? }
 
 fn answer_step(caller: SignedIn<Text>, request: Request, id: Str, new: NewAnswer) -> Response {
+  sent = read_features(new.features)
   database.write(request, caller, (state, tx) => {
     viewer = access.writer_for(tx)
     var tour = access.tour(state, viewer, id)
-    answered = Answered { stop: tour.take_step(new.step), answer: new.answer }
+    stop = tour.take_step(new.step)
+    answered = Answered {
+      stop,
+      answer: new.answer,
+      features: check_features(stop, new.answer, sent),
+    }
+
     position = state.answers.count_under((tx.user_id, id))
     state.answers.insert((tx.user_id, id, position), Private(tx.user_id, answered))
     player = access.player(state, viewer, id, tour)
     http.json_of(200, offer_next(edit state, edit tx, id, tour, player))
   })
+}
+
+fn read_features(sent: json.RawJson?) -> List<Id>? {
+  (try sent).decode<List<Id>?>() catch _ { fail bad_features("must be a list of features' ids") }
+}
+
+// Returns the features of a summary that she's asking more about. No other answer has any.
+fn check_features(stop: Stop, answer: Answer, sent: List<Id>?) -> List<Id> {
+  (:summary(summary), :tell_me_more) = (stop, answer) else {
+    if sent is none { return [] }
+    fail bad_features("goes only with tell_me_more on a summary")
+  }
+
+  asked = sent else fail bad_features("is needed")
+  are_in_summary = asked.all(id => summary.any(step => step.feature == id))
+  if not asked.is_empty() and are_in_summary and Set.of(asked).size == asked.size { return asked }
+  fail bad_features("must list one or more of the summary's features, without repeats")
+}
+
+fn bad_features(take reason: error.Sentence) -> error.Error {
+  error.with_field(error.bad_request(reason), "features")
 }
 
 // This is a write, since an update may have changed the step that's on offer.
