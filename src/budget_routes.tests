@@ -1,7 +1,7 @@
 // Tours that have a budget, through the server's routes.
 import json
 import tasks
-import server/scenarios { Reply, TestClient, kill, start, stored_rows }
+import server/scenarios { Reply, TestClient, day, kill, start, stored_rows, wait }
 import ./scenes {
   admin, answer, release, resume, save_archery_lessons, save_lesson, set_budget, sign_up,
   with_server,
@@ -303,5 +303,25 @@ test "a missing, bad or misplaced list of features is refused, and changes nothi
 
     expect (stored_rows("tours"), stored_rows("answers")) == saved
     expect is_finished(answer_with(ann, summary, "null", "got_it"))
+  })
+}
+
+test "the report has one row for all summaries, where each answer counts once" {
+  with_armory(() => {
+    (dee, ann, bo) = (admin(), sign_up("ann"), sign_up("bo"))
+    _ = ann.post("/tours/{begin(ann, "0").text_at("tour.id")}/quit", "")
+    expect is_finished(answer_with(bo, begin(bo, "0"), `["club","axe"]`))
+    expect dee.get("/report").body
+      == `{"started":2,"finished":1,"gave_up":1,"in_progress":0,"steps":[`
+        + `{"feature":null,"lesson":null,"reached":2,`
+        + `"got_it":0,"knew_it":0,"tell_me_more":1,"gave_up":1,"in_progress":0}]}`
+
+    // Setting the same budget leaves the summary on offer, so the wait goes on.
+    ignored = begin(bo, "0")
+    wait(day * 6)
+    expect set_budget(bo, ignored, "0").body == ignored.body
+    expect dee.get("/report").int_at("steps.0.in_progress") == 1
+    wait(day)
+    expect dee.get("/report").int_at("steps.0.gave_up") == 2
   })
 }

@@ -20,9 +20,10 @@ data Report is Json {
   steps: List<Row>,
 }
 
-// `lesson` is null for the steps that told of a change without a lesson.
+// `lesson` is null for the steps that told of a change without a lesson. Both it and `feature` are
+// null for the summaries.
 data Row {
-  feature: Text,
+  feature: Text?,
   lesson: Text?,
   reached: Int,
   got_it: Int,
@@ -47,6 +48,7 @@ fn report(state: State, cutoff: Moment) -> Report {
     rows.push(row(state, lesson.feature, id, cutoff))
   }
 
+  rows.push(row(state, none, none, cutoff))
   steps = rows.filter(step => step.reached > 0).sorted_by(step => (-step.gave_up, -step.reached))
   Report {
     started: state.tours.size(),
@@ -57,8 +59,8 @@ fn report(state: State, cutoff: Moment) -> Report {
   }
 }
 
-fn row(state: State, feature: Str, lesson: Str?, cutoff: Moment) -> Row {
-  place = tours.place(feature, lesson)
+fn row(state: State, feature: Str?, lesson: Str?, cutoff: Moment) -> Row {
+  place = if feature is some(id) { tours.place(id, lesson) } else { tours.summary_place }
   got_it = answer_count(state, place, :got_it)
   knew_it = answer_count(state, place, :knew_it)
   tell_me_more = answer_count(state, place, :tell_me_more)
