@@ -4,8 +4,8 @@
 import ./change_views { Added, Altered, ChangeView, Merged, ShiftView }
 import ./features { Amount, Id, Name }
 import ./lessons { Direction, Lesson }
-import ./player { Answer, Interests }
-import ./tour_views { StepView, TourView }
+import ./player { Answer, Budget, Interests }
+import ./tour_views { LessonView, NewsView, StepView, TourView }
 import ./world { Game, Item, World, feature_ids }
 
 // `heir` is none if it was removed.
@@ -19,7 +19,10 @@ pub type Mind {
   last_read: Map<Id, (Text, Text)> = Map(),  // Each lesson's title and body.
   waved_away: Set<Id> = Set(),
   asked_about: Set<Id> = Set(),
+  paced: Set<Id> = Set(),  // What she has waved away or asked about, earliest first.
   pub interests: Interests = Interests { owns: [], wants: [] },
+  pub budget: Budget? = none,
+  pub readonly is_offer_free: Bool = false,
 }
 
 pub fn Mind.new(world: World, last_release: Int) -> Mind {
@@ -38,6 +41,17 @@ pub fn Mind.check_words(self, world: World, reply: Str) {
 pub fn Mind.draw_interests(self, edit world: World) -> Interests {
   choices = feature_ids.filter(id => @may_hear_of(world, id))
   Interests { owns: world.some_of(choices), wants: world.some_of(choices) }
+}
+
+pub fn draw_budget(edit world: World) -> Budget? {
+  world.pick<Budget?>([none, 0, 0, 1, 1, 2, 3, 5, 100])
+}
+
+// She may answer `tell_me_more` to a summary only about some of its features.
+pub fn draw_features(edit world: World, step: StepView, answer: Answer) -> List<Id> {
+  (some(summary), :tell_me_more) = (step.summary, answer) else return []
+  features = summary.map(item => item.feature)
+  Set.of([world.pick(features)] + world.some_of(features)).keys()
 }
 
 // What would bring her up to date on a feature.
@@ -129,15 +143,20 @@ fn Mind.followed(self, world: World) -> List<List<Id>> {
 
 // The lessons that she's owed on these features, with their prerequisites.
 fn Mind.lessons_owed(self, world: World, features: [Id]) -> Set<Id> {
-  followed = @followed(world).flat_map(group => group)
   var owed = Set<Id>()
   for id, lesson in world.lessons {
-    is_usual = followed.has(lesson.feature) and lesson.topic is not :detail
-    is_chosen = is_usual or @asked_about.has(lesson.feature) or @last_read.has(id)
-    if features.has(lesson.feature) and is_chosen { @owe(world, id, edit owed) }
+    if features.has(lesson.feature) and @is_chosen(world, id) { @owe(world, id, edit owed) }
   }
 
   owed
+}
+
+// Whether she'd get a lesson for its own sake, and not just as a prerequisite.
+fn Mind.is_chosen(self, world: World, id: Id) -> Bool {
+  lesson = world.lessons[id]
+  is_usual =
+    @followed(world).any(group => group.has(lesson.feature)) and lesson.topic is not :detail
+  is_usual or @asked_about.has(lesson.feature) or @last_read.has(id)
 }
 
 fn Mind.owe(self, world: World, id: Id, edit owed: Set<Id>) {
@@ -176,8 +195,113 @@ fn Mind.revisited(self, world: World) -> List<Id> {
     .map(id => world.lessons[id].feature)
 }
 
+// The features of her tour, in the order that it takes them if she has no budget.
+fn Mind.usual_order(self, world: World) -> List<Id> {
+  asked = @paced.keys().reversed().filter(id => @asked_about.has(id))
+  for_everyone = feature_ids.filter(id => world.for_everyone.has(id) and @may_hear_of(world, id))
+  followed = (asked + for_everyone + @interests.owns + @interests.wants).flat_map(
+    id => with_heirs(world, [id])
+  )
+  Set.of(followed + @told_about.keys()).keys()
+}
+
+// A float is exact enough for the few amounts that a World has.
+fn size_of(news: ChangeView?) -> F64 {
+  :altered(altered) = (news else return 0.0) else return F64.infinity()
+  var size = if altered.renamed_from is none { 0.0 } else { F64.infinity() }
+  for _, shift in altered.values {
+    (some(from), some(to)) = (shift.from, shift.to) else return F64.infinity()
+    size = max(size, (F64(to.number.units - from.number.units) / F64(from.number.units)).abs())
+  }
+
+  size
+}
+
+fn Mind.has_asked_about(self, world: World, id: Id) -> Bool {
+  with_heirs(world, @asked_about.keys()).has(id)
+}
+
+fn Mind.order_with_budget(self, world: World, due: Set<Id>) -> List<Id> {
+  @usual_order(world).sorted_by(id => {
+    if @has_asked_about(world, id) { return (1, 0.0) }
+    if with_heirs(world, @interests.wants).has(id) { return (2, 0.0) }
+    if due.any(lesson => world.lessons[lesson].feature == id) { return (3, 0.0) }
+    (4, -size_of(@news(world, id)))
+  })
+}
+
+// The next step that she's owed for a feature's sake. Basics come first, and details last.
+fn Mind.stop_for(self, world: World, feature: Id, due: Set<Id>) -> Stop? {
+  own = due.keys().filter(id => world.lessons[id].feature == feature).sorted_by(id => {
+    topic = world.lessons[id].topic
+    (topic is not :basics, topic is :detail, copy id)
+  })
+
+  if own.first_where(id => @is_chosen(world, id)) is some(id) { return toward(world, id, due) }
+  if @news(world, feature) is none { return none }
+  if own.first() is some(carrier) { toward(world, carrier, due) } else { (feature, none) }
+}
+
+fn toward(world: World, id: Id, due: Set<Id>) -> Stop {
+  lesson = world.lessons[id]
+  first = lesson.needs.first_where(needed => due.has(needed)) else return (lesson.feature, id)
+  toward(world, first, due)
+}
+
+// Just what a tour with a budget has to send her next, apart from its id, and whether it's free.
+// A World has too few features to fill a summary.
+fn Mind.next_within_budget(self, world: World) -> (StepView, Bool)? {
+  due = @lessons_owed(world, @subjects(world))
+  order = @order_with_budget(world, due)
+  for id in order {
+    is_free = @has_asked_about(world, id)
+    if (is_free or @budget != 0) and @stop_for(world, id, due) is some(stop) {
+      return (@view_of(world, stop), is_free)
+    }
+  }
+
+  if @budget != 0 {
+    rewritten = try @last_read.keys().first_where(id => due.has(id))
+    return (@view_of(world, toward(world, rewritten, due)), false)
+  }
+
+  summary = order.filter_map(id => {
+    change = try @news(world, id)
+    NewsView { feature: id, name: @name_of(world, id), change }
+  })
+
+  if summary.is_empty() { none } else { (StepView { id: "", summary }, false) }
+}
+
+fn Mind.view_of(self, world: World, stop: Stop) -> StepView {
+  (feature, lesson) = stop
+  StepView {
+    id: "",
+    feature,
+    name: @name_of(world, feature),
+    change: @news(world, feature),
+    lesson: lesson.map(id => {
+      Lesson { title, body, .. } = world.lessons[id]
+      LessonView { id, title, body, revised: @last_read.has(id) }
+    }),
+  }
+}
+
+// How many steps she'll get if she answers `got_it` to each, and how many lessons she then lacks.
+fn Mind.forecast(self, world: World) -> (Int, Int) {
+  if @budget is none { return (@steps_owed(world, @subjects(world)).size, 0) }
+  var later = copy self, steps = 0
+  while later.next_within_budget(world) is some((step, is_free)) {
+    later.is_offer_free = is_free
+    later.answer(step, :got_it)
+    steps += 1
+  }
+
+  (steps, later.lessons_owed(world, later.subjects(world)).size)
+}
+
 pub fn Mind.check_tour(self, world: World, tour: TourView) {
-  expect tour.steps_left == @steps_owed(world, @subjects(world)).size
+  expect (tour.steps_left, tour.left_out) == @forecast(world) and tour.budget == @budget
   expect tour.owns == @shown_picks(world, @interests.owns)
   expect tour.wants == @shown_picks(world, @interests.wants)
 }
@@ -188,14 +312,33 @@ fn Mind.shown_picks(self, world: World, picks: [Id]) -> List<Id> {
 }
 
 // Checks a step as it's sent. There's none just if she's owed nothing.
-pub fn Mind.check_step(self, world: World, sent: StepView?) {
+pub fn Mind.check_step(edit self, world: World, sent: StepView?) {
+  if @budget is none {
+    @check_is_next(world, sent)
+  } else {
+    expected = @next_within_budget(world)
+    expect sent.map(step => StepView { ..step, id: "" }) == expected.map(next => next.0)
+    @is_offer_free = expected is some((_, true))
+  }
+
+  step = sent else return
+  match step.summary {
+    none => @check_is_true(world, step)
+    some(summary) => expect summary.all(item => @may_hear_of(world, item.feature))
+  }
+}
+
+fn Mind.check_is_next(self, world: World, sent: StepView?) {
   groups = @followed(world) + [@told_about.keys(), @revisited(world)]
   owed = groups.map(group => @steps_owed(world, group)).filter(stops => not stops.is_empty())
   expect (sent is none) == owed.is_empty()
   step = sent else return
   id = step.feature else panic("a tour with no budget has a summary")
   expect owed[0].has((id, step.lesson?.id)) and step.summary is none
+}
 
+fn Mind.check_is_true(self, world: World, step: StepView) {
+  id = step.feature else panic("a step has no feature")
   expect @may_hear_of(world, id)
   expect step.name == @name_of(world, id) and step.change == @news(world, id)
   expect step.change is not none or step.lesson is not none
@@ -209,7 +352,13 @@ pub fn Mind.check_step(self, world: World, sent: StepView?) {
 }
 
 // She takes the step's word for what has changed, whatever has been published since it was sent.
-pub fn Mind.answer(edit self, step: StepView, answer: Answer) {
+pub fn Mind.answer(edit self, step: StepView, answer: Answer, features: [Id] = []) {
+  if step.summary is some(summary) { return @answer_summary(summary, features) }
+  if not @is_offer_free and @budget is some(left) {
+    expect left > 0
+    @budget = left - 1
+  }
+
   id = step.feature else panic("a step has no feature")
   @told_about.add(id)
   if step.change is some(change) {
@@ -218,13 +367,32 @@ pub fn Mind.answer(edit self, step: StepView, answer: Answer) {
 
   if step.lesson is some(lesson) { @last_read[lesson.id] = (lesson.title, lesson.body) }
   if answer is :got_it { return }
-  @set_pace(id, answer)
   if answer is :tell_me_more and @believes_gone.get(id)?.heir is some(heir) {
     @set_pace(heir, answer)
   }
+
+  @set_pace(id, answer)
+}
+
+fn Mind.answer_summary(edit self, summary: [NewsView], features: [Id]) {
+  for item in summary {
+    @told_about.add(item.feature)
+    @believe(item.feature, Name.of(item.name) else panic("a summary has a bad name"), item.change)
+  }
+
+  for id in reverse features {
+    if @believes_gone.get(id)?.heir is some(heir) { @ask_first(copy heir) }
+    @ask_first(id)
+  }
+}
+
+fn Mind.ask_first(edit self, id: Id) {
+  @paced.retain(other => other != id)
+  @set_pace(id, :tell_me_more)
 }
 
 fn Mind.set_pace(edit self, id: Id, answer: Answer) {
+  @paced.add(id)
   _ = @waved_away.swap_remove(id)
   _ = @asked_about.swap_remove(id)
   if answer is :knew_it { @waved_away.add(id) } else { @asked_about.add(id) }
@@ -249,7 +417,9 @@ fn Mind.believe(edit self, id: Id, name: Name, change: ChangeView) {
   }
 }
 
-// At the end of a tour, she's right about all that she follows or has been told of.
+// At the end of a tour, she's right about all that she follows or has been told of. With no
+// budget, that includes the features that her rewritten lessons have moved to.
 pub fn Mind.check_is_up_to_date(self, world: World) {
-  expect @subjects(world).all(id => @believes.get(id) == world.game.get(id))
+  subjects = if @budget is none { @subjects(world) } else { @usual_order(world) }
+  expect subjects.all(id => @believes.get(id) == world.game.get(id))
 }
