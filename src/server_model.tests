@@ -8,7 +8,7 @@ import ./change_views { ChangeView }
 import ./edits { Edit }
 import ./features { Amount, Id, Name }
 import ./lessons { Body, Links, Topic }
-import ./mind { Mind }
+import ./mind { Mind, draw_budget, draw_features }
 import ./player { Answer, Interests }
 import ./scenes { admin, sign_up, with_server }
 import ./tour_views { StepView, TourView, Turn }
@@ -51,22 +51,25 @@ fn Visit.take_turn(edit self, world: World, reply: Reply) {
   @check_tour(world, turn.tour)
 }
 
-fn answer_body(step: Str, answer: Answer) -> Text {
-  json.object().put("step", step).put("answer", answer.name).finish()
+fn answer_body(step: Str, answer: Answer, features: [Id] = []) -> Text {
+  body = json.object().put("step", step).put("answer", answer.name)
+  if features.is_empty() { body.finish() } else { body.put("features", features).finish() }
 }
 
 // She sometimes sends it twice, as she would if the first reply were lost.
 fn Visit.answer(edit self, edit world: World) {
   step = copy @on_offer else return @resume(world)
   answer = world.pick<Answer>([:got_it, :got_it, :knew_it, :tell_me_more])
+  features = draw_features(edit world, step, answer)
+  body = answer_body(step.id, answer, features)
   device = @player.with_header("idempotency-key", step.id)
-  reply = device.post(@path("/answers"), answer_body(step.id, answer))
-  @mind.answer(step, answer)
+  reply = device.post(@path("/answers"), body)
+  @mind.answer(step, answer, features)
   @answers.push((step, answer))
   @spent.push(step.id)
   @take_turn(world, reply)
   if world.one_in(4) {
-    expect device.post(@path("/answers"), answer_body(step.id, answer)).body == reply.body
+    expect device.post(@path("/answers"), body).body == reply.body
   }
 }
 
@@ -93,6 +96,12 @@ fn Visit.change_interests(edit self, edit world: World) {
     world,
     @player.put(@path("/interests"), with_interests(json.object(), @mind.interests)),
   )
+}
+
+fn Visit.change_budget(edit self, edit world: World) {
+  @mind.budget = draw_budget(edit world)
+  body = `{"budget":` + json.encode(@mind.budget) + "}"
+  @take_turn(world, @player.put(@path("/budget"), body))
 }
 
 // A feature that she mustn't hear of is refused just as one that never existed is.
@@ -132,6 +141,7 @@ type Scene {
   world: World,
   designer: TestClient,
   players: List<TestClient>,
+  has_budgets: Bool,
   visits: List<Visit> = [],
   release_days: List<Int> = [],
   days_passed: Int = 0,
@@ -173,7 +183,7 @@ fn Scene.write_lesson(edit self) {
 fn Scene.start_tour(edit self) {
   days = @world.below((@release_days.last() else 0) + 2)
   last_release = @release_days.count(released => released < days)
-  left = if @world.one_in(2) {
+  var body = if @world.one_in(2) {
     json.object().put("last_played", date_of(days))
   } else {
     json.object().put("last_release", last_release)
@@ -181,8 +191,10 @@ fn Scene.start_tour(edit self) {
 
   var mind = Mind(@world, last_release)
   mind.interests = mind.draw_interests(edit @world)
+  if @has_budgets { mind.budget = draw_budget(edit @world) }
+  if mind.budget is some(budget) { body = body.put("budget", budget) }
   player = @world.pick(@players)
-  reply = player.post("/tours", with_interests(left, mind.interests))
+  reply = player.post("/tours", with_interests(body, mind.interests))
   var visit = Visit { player, id: reply.text_at("tour.id"), last_release, mind }
   visit.take_turn(@world, reply)
   @visits.push(visit)
@@ -242,7 +254,7 @@ data Totals is Json {
 }
 
 data Row {
-  feature: Id,
+  feature: Id?,
   lesson: Id?,
   reached: Int = 0,
   got_it: Int = 0,
@@ -252,15 +264,10 @@ data Row {
   in_progress: Int = 0,
 }
 
-// A lesson's steps are counted under the feature that it's on today.
+// A lesson's steps are counted under the feature that it's on today, and summaries under none.
 fn Scene.count_step(self, edit rows: List<Row>, step: StepView, count: fn(edit Row)) {
   lesson = step.lesson?.id
-  feature = if lesson is some(id) {
-    @world.lessons[id].feature
-  } else {
-    step.feature else panic("a step has no feature")
-  }
-
+  feature = lesson.map(id => @world.lessons[id].feature) else step.feature
   index = rows.find_where(row => row.feature == feature and row.lesson == lesson) else rows.size
   if index == rows.size { rows.push(Row { feature, lesson }) }
   rows[index].reached += 1
@@ -318,6 +325,7 @@ fn Scene.crash(edit self) {
 fn Scene.act(edit self) {
   if @visits.is_empty() { return @start_tour() }
   index = @world.below(@visits.size)
+  if @has_budgets and @world.one_in(10) { @visits[index].change_budget(edit @world) }
   match @world.below(68) {
     0..=19 => @visits[index].answer(edit @world)
     20..=25 => @publish()
@@ -339,13 +347,13 @@ fn Scene.act(edit self) {
   if @visits.get(index) is some(visit) { visit.look(@world) }
 }
 
-test "through the server, every tour is true and loses no answer" (seed: u64) {
-  set_time_limit(120s)
+fn play(seed: u64, has_budgets: Bool) {
   with_server(() => {
     var scene = Scene {
       world: World(seed),
       designer: admin(),
       players: [sign_up("ann"), sign_up("bo")],
+      has_budgets,
     }
 
     for _ in 0..10 { scene.publish() }
@@ -354,4 +362,14 @@ test "through the server, every tour is true and loses no answer" (seed: u64) {
     for edit visit in scene.visits { visit.finish(edit scene.world) }
     scene.check_report()
   })
+}
+
+test "through the server, every tour is true and loses no answer" (seed: u64) {
+  set_time_limit(120s)
+  play(seed, has_budgets: false)
+}
+
+test "through the server, every tour keeps to its budget" (seed: u64) {
+  set_time_limit(120s)
+  play(seed, has_budgets: true)
 }
