@@ -3,8 +3,8 @@ import json
 import tasks
 import server/scenarios { Reply, TestClient, day, kill, start, stored_rows, wait }
 import ./scenes {
-  admin, answer, release, resume, save_archery_lessons, save_lesson, set_budget, sign_up,
-  with_server,
+  admin, answer, answer_with, release, resume, save_archery_lessons, save_lesson, set_budget,
+  sign_up, with_server,
 }
 
 with scenarios
@@ -249,17 +249,6 @@ test "when two devices answer a step while she lowers her budget, it's charged a
     was_lowered_first = label(replies[2]) == "gliding"
     expect resume(ann, gliding).int_at("tour.budget") == if was_lowered_first { 0 } else { 1 }
   })
-}
-
-// `features` is JSON.
-fn answer_with(
-  player: TestClient,
-  turn: Reply,
-  features: Str,
-  given: Str = "tell_me_more",
-) -> Reply {
-  body = `{"step":` + turn.json_at("step.id") + `,"answer":"` + given + `","features":` + features
-  player.post("/tours/{turn.text_at("tour.id")}/answers", body + "}")
 }
 
 test "what she asks about in a summary is taught for free, in her order" {

@@ -1,11 +1,11 @@
 // Tests of the whole server, which find each route by themselves.
 import server/access_test { Customer }
 import server/request_search
-import server/scenarios { anonymous, day, stored_rows, wait }
+import server/scenarios { Reply, TestClient, anonymous, day, stored_rows, wait }
 import server/two_worlds
 import ./scenes {
-  admin, answer, log_in, put_damage_lesson, release, save_lesson, sign_up, start_tour, with_game,
-  with_server,
+  admin, answer, answer_with, log_in, put_damage_lesson, release, save_lesson, sign_up, start_tour,
+  with_game, with_server,
 }
 
 with scenarios
@@ -19,6 +19,10 @@ const one_of_each_change = [
   `{"type":"add","feature":"net","name":"Net"}`,
   `{"type":"remove","feature":"net"}`,
 ]
+
+fn start_with_summary(player: TestClient) -> Reply {
+  player.post("/tours", `{"last_release":1,"owns":["bow","axe","sling"],"budget":0}`)
+}
 
 // Creates one player, and sends a working request to each route that needs an example.
 fn set_up_customer(name: Str) -> Customer {
@@ -38,6 +42,7 @@ fn set_up_customer(name: Str) -> Customer {
   tour = answer(player, start_tour(player), "tell_me_more").text_at("tour.id")
   _ = player.put("/tours/{tour}/interests", `{"owns":["sling"],"wants":["glider"]}`)
   _ = player.put("/tours/{tour}/budget", `{"budget":3}`)
+  _ = answer_with(player, start_with_summary(player), `["bow"]`)
   Customer {
     people: [player],
     staff: [dee],
@@ -111,7 +116,7 @@ test "no reply or refusal tells a player that a feature came and went" {
   set_time_limit(5m)
   two_worlds.run(with_game, worlds => {
     (dee, ann) = (admin(), sign_up("ann"))
-    var turn = start_tour(ann)
+    var turn = start_tour(ann), summed_up = start_with_summary(ann)
     _ = worlds.secretly_either(
       owner: dee,
       outsiders: [ann, anonymous()],
@@ -121,6 +126,10 @@ test "no reply or refusal tells a player that a feature came and went" {
 
     turn = answer(ann, turn)
     expect turn.text_at("step.change.into") == "bow"
+    _ = answer_with(ann, summed_up, `["rocket"]`)
+    summed_up = answer(ann, summed_up)
+    expect summed_up.text_at("step.summary.0.change.into") == "bow"
+    _ = answer_with(ann, summed_up, `["axe"]`)
     _ = ann.post("/tours", `{"last_release":4,"owns":["rocket"]}`)
     _ = ann.put("/tours/{turn.text_at("tour.id")}/interests", `{"owns":[],"wants":["rocket"]}`)
     worlds.also_get(List.filled_by(6, left => "/changes?limit=2&last_release={left}"))

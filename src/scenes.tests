@@ -129,6 +129,17 @@ pub fn answer(player: TestClient, turn: Reply, given: Str = "got_it") -> Reply {
   player.post("/tours/{turn.text_at("tour.id")}/answers", body)
 }
 
+// `features` is JSON.
+pub fn answer_with(
+  player: TestClient,
+  turn: Reply,
+  features: Str,
+  given: Str = "tell_me_more",
+) -> Reply {
+  body = `{"step":` + turn.json_at("step.id") + `,"answer":"` + given + `","features":` + features
+  player.post("/tours/{turn.text_at("tour.id")}/answers", body + "}")
+}
+
 pub fn resume(player: TestClient, turn: Reply) -> Reply {
   player.post("/tours/{turn.text_at("tour.id")}/resume", "")
 }
