@@ -6,9 +6,10 @@ import ./support/server
 const count = 5_000  // features, and lessons
 const batch = 200    // features in each release
 
-data TourState { id: Text, steps_left: Int }
+data TourState { id: Text, steps_left: Int, left_out: Int }
 data Lesson { id: Text }
-data Step { id: Text, lesson: Lesson? }
+data News { feature: Text }
+data Step { id: Text, lesson: Lesson?, summary: List<News>? }
 data Turn is Json { tour: TourState, step: Step }
 data Report is Json { started: Int, gave_up: Int }
 
@@ -105,6 +106,53 @@ fn tour_without_lessons(api: web.Client) {
   publish(api, [change.put("type", "add").put("name", "Back").put("for_everyone", true).finish()])
 }
 
+// She asks for more on all of her first summary. Those features are high in the chain of lessons,
+// so most lessons are then free.
+fn tour_with_budget(api: web.Client, left: Int) {
+  body = json.object().put("owns", id_list(0, 1_000)).put("wants", id_list(1_000, 2_000))
+  var turn = timed(
+    "starting with a budget",
+    () => api.post_json<Turn>("/tours", body.put("last_release", left).put("budget", 100).finish()),
+  )
+  check_forecast(turn, 100 + (count - 100) / 50, count - 100)
+  tour = copy turn.tour.id
+  turn = timed("answering with a budget", () => got_it(api, turn))
+  check_forecast(turn, 99 + (count - 100) / 50, count - 100)
+  _ = timed("showing with a budget", () => api.get("/tours/{tour}"))
+
+  lower = web.Request { method: "PUT", body: :json(`{"budget":0}`) }
+  _ = timed("changing the budget", () => api.request("/tours/{tour}/budget", lower))
+  turn = api.post_json<Turn>("/tours/{tour}/resume", "\{}")
+  check_forecast(turn, count / 50, count - 1)
+
+  features = (turn.step.summary else panic("a summary is missing")).map(news => news.feature)
+  more = json.object().put("step", turn.step.id).put("answer", "tell_me_more")
+  turn = timed(
+    "asking for more",
+    () => api.post_json<Turn>("/tours/{tour}/answers", more.put("features", features).finish()),
+  )
+  check_forecast(turn, (count - 1_001) + 1_000 / 50, 1_000)
+}
+
+// Takes a tour that's all summaries, until two are left.
+fn take_summaries(api: web.Client, left: Int) -> Turn {
+  body = json.object().put("last_release", left).put("budget", 0).finish()
+  var turn = api.post_json<Turn>("/tours", body)
+  for _ in 2..count / 50 { turn = got_it(api, turn) }
+  turn
+}
+
+fn got_it(api: web.Client, turn: Turn) -> Turn {
+  answer = json.object().put("step", turn.step.id).put("answer", "got_it").finish()
+  api.post_json<Turn>("/tours/{turn.tour.id}/answers", answer)
+}
+
+fn check_forecast(turn: Turn, steps_left: Int, left_out: Int) {
+  if turn.tour.steps_left != steps_left or turn.tour.left_out != left_out {
+    panic("{turn.tour.steps_left} steps are left, and {turn.tour.left_out} lessons are left out")
+  }
+}
+
 fn timed<T: Owned, E>(name: Literal, work: fn() -> T fails E) -> T fails E {
   start = Clock.monotonic()
   result = work()
@@ -117,10 +165,14 @@ fn main() {
   api = server.log_in()
   timed("adding", () => publish_all(api, "add", 1))
   timed("rebalancing", () => publish_all(api, "rebalance", 2))
+
+  // These are quicker while there are no lessons.
+  left = count / batch
+  summed_up = timed("98 summaries", () => take_summaries(api, left))
   timed("punctuation", () => save_punctuation(api))
   timed("lessons", () => save_lessons(api))
+  check_forecast(timed("the last summary", () => got_it(api, summed_up)), 1, count)
 
-  left = count / batch
   interests = json.object().put("owns", id_list(0, 1_000)).put("wants", id_list(1_000, 2_000))
   var turn = timed(
     "starting",
@@ -129,8 +181,7 @@ fn main() {
   tour = copy turn.tour.id
   for done in 0..5 {
     if turn.tour.steps_left != count - done { panic("the tour has the wrong length") }
-    answer = json.object().put("step", turn.step.id).put("answer", "got_it").finish()
-    turn = timed("answering", () => api.post_json<Turn>("/tours/{tour}/answers", answer))
+    turn = timed("answering", () => got_it(api, turn))
   }
 
   _ = timed("showing", () => api.get("/tours/{tour}"))
@@ -145,6 +196,7 @@ fn main() {
     panic("the report is wrong")
   }
 
+  tour_with_budget(api, left)
   tour_without_lessons(api)
   timed("merging", () => merge_all(api))
   turn = timed("resuming", () => api.post_json<Turn>("/tours/{tour}/resume", "\{}"))
