@@ -55,11 +55,11 @@ pub fn plan(catalog: Catalog, player: Player, budget: Budget? = none) -> Plan {
   news = guide.news_sizes(subjects)
   untaught = Set.of(news.keys().filter(id => not taught.has(id)))
   leading = guide.leading(subjects, taught)
-  order = Set.of(leading + biggest_first(news)).keys()
+  order = order_with_budget(leading, news)
 
   free = guide.first_step_for(guide.asked.keys(), untaught, lessons)
-  step = free else if time > 0 { guide.first_step(order, untaught, lessons) } else { none }
-  next = step.map(it => Stop.step(it)) else guide.summary(order.filter(id => news.has(id)))
+  step = free else if time > 0 { guide.first_step(order.keys(), untaught, lessons) } else { none }
+  next = step.map(it => Stop.step(it)) else guide.summary(order, news)
   rehearsal = Rehearsal {
     catalog,
     asked: guide.asked,
@@ -73,13 +73,13 @@ pub fn plan(catalog: Catalog, player: Player, budget: Budget? = none) -> Plan {
   Plan { next, is_free: free is not none, forecast: rehearsal.forecast() }
 }
 
-// Features that tie stay in the order that they were in.
-fn biggest_first(news: Map<Id, NewsSize>) -> List<Id> {
-  claim every id: Id { result.has(id) == news.has(id) }
+// After the leading features comes the biggest news. Ties stay in the order that they were in.
+fn order_with_budget(leading: [Id], news: Map<Id, NewsSize>) -> Set<Id> {
+  claim every id, _ in news { result.has(id) }
 
   var features = news.keys()
   features.sort_with((first, second) => news[first].exceeds(news[second]))
-  features
+  Set.of(leading + features)
 }
 
 // A summary has nothing but news, and has no feature twice.
@@ -215,8 +215,9 @@ fn Guide.news(self, id: Id) -> Change? {
 
 // The size of the news of each of these features that has any.
 fn Guide.news_sizes(self, features: [Id]) -> Map<Id, NewsSize> {
-  claim every id: Id {
-    result.has(id) == (features.has(id) and @news(id) is not none)
+  claim every id, _ in result { @news(id) is not none }
+  claim every id in features {
+    @news(id) returns _ and (result.has(id) or @news(id) is none)
   }
 
   var sizes = Map<Id, NewsSize>()
@@ -340,23 +341,29 @@ fn Guide.check_lessons(self, take waiting: List<Id>) -> Map<Id, Bool> {
   is_needed
 }
 
+// Each of these features has news, each of these lessons is one that she needs and may read, and no
+// prerequisite that she needs for those is missing.
+spec fn Guide.is_owed(self, untaught: Set<Id>, lessons: Set<Id>) -> Bool {
+  (every id in untaught { @news(id) is not none })
+    and (every id in lessons { @is_needed(id) and @may_read(id) })
+    and every id: Id, needed: Id {
+      if lessons.has(id) and @builds_on(id, needed) {
+        lessons.has(needed) or not @is_needed(needed)
+      }
+    }
+}
+
+spec fn Guide.may_come_next(self, step: Step) -> Bool {
+  may_be_shown(step, @catalog, @player)
+    and if step.lesson is some(edition) {
+      went_its_way(edition.id, @catalog, @player)
+        and every needed in @catalog.lesson(edition.id).needs { not @is_needed(needed) }
+    }
+}
+
 fn Guide.first_step(self, subjects: [Id], untaught: Set<Id>, lessons: Set<Id>) -> Step? {
-  proved require every id in lessons { @is_needed(id) and @may_read(id) }
-  proved require every id: Id, needed: Id {
-    if lessons.has(id) and @builds_on(id, needed) { lessons.has(needed) or not @is_needed(needed) }
-  }
-
-  proved require every id in untaught { @news(id) is not none }
-  claim if result is some(step) { is_fit_for(step, @catalog, @player) }
-  claim if result is some(step) and @catalog.is_consistent() {
-    names_nothing_missed(step, @catalog, @player)
-  }
-
-  claim if result is some(step) and step.lesson is some(edition) {
-    went_its_way(edition.id, @catalog, @player)
-      and every needed in @catalog.lesson(edition.id).needs { not @is_needed(needed) }
-  }
-
+  proved require @is_owed(untaught, lessons)
+  claim if result is some(step) { @may_come_next(step) }
   claim if result is none {
     every feature in subjects {
       not untaught.has(feature) and every id in @candidates(feature) { not lessons.has(id) }
@@ -374,6 +381,14 @@ fn Guide.first_step(self, subjects: [Id], untaught: Set<Id>, lessons: Set<Id>) -
 
 // The first step that's for one of these features, or is a prerequisite of one that is.
 fn Guide.first_step_for(self, features: [Id], untaught: Set<Id>, lessons: Set<Id>) -> Step? {
+  proved require @is_owed(untaught, lessons)
+  claim if result is some(step) { @may_come_next(step) }
+  claim if result is none {
+    every feature in features {
+      not untaught.has(feature) and every id in @candidates(feature) { not lessons.has(id) }
+    }
+  }
+
   for feature in features {
     if untaught.has(feature) { return @step(feature, none) }
     own_lesson = @candidates(feature).first_where(id => lessons.has(id))
@@ -386,14 +401,25 @@ fn Guide.first_step_for(self, features: [Id], untaught: Set<Id>, lessons: Set<Id
 }
 
 fn Guide.step_toward(self, goal: Id, lessons: Set<Id>) -> Step {
+  proved require @is_owed(Set(), lessons) and lessons.has(goal)
+  claim @may_come_next(result)
+
   id = @first_toward(goal, lessons)
   @step(@catalog.lesson(id).feature, id)
 }
 
-// Sums up the news of as many of these features as fit.
-fn Guide.summary(self, features: [Id]) -> Stop? {
+// Sums up as much of the news as fits, in this order.
+fn Guide.summary(self, order: Set<Id>, news: Map<Id, NewsSize>) -> Stop? {
+  proved require every id, _ in news { order.has(id) and @news(id) is not none }
+  claim if result is none {
+    every id: Id { not news.has(id) }
+  }
+
+  claim if result is some(stop) { stop is :summary(_) and may_be_sent(stop, @catalog, @player) }
+
+  features = order.filter(id => news.has(id))
   if features.is_empty() { return none }
-  :summary(features.first_items(max_summary_size).map(id => @step(id, none)))
+  :summary(features.keys().first_items(max_summary_size).map(id => @step(id, none)))
 }
 
 // The first of the tour's lessons on a feature that has news. If that's only there as a
@@ -420,6 +446,8 @@ fn Guide.first_toward(self, goal: Id, lessons: Set<Id>) -> Id {
 }
 
 fn Guide.step(self, feature: Id, lesson: Id?) -> Step {
+  claim if lesson is none and @news(feature) is not none { may_be_shown(result, @catalog, @player) }
+
   Step {
     feature,
     told: changes.once_told(@player.knows(@catalog, feature), @catalog.today(feature)),

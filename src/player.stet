@@ -167,7 +167,15 @@ pub fn Player.record_summary(edit self, summary: Summary, asked: [Id]) {
   // The tour takes the last of these first, so one that already has a pace moves to the end.
   deepened = asked_with_heirs(summary, asked)
   @paces.retain((id, _) => not deepened.has(id))
-  for id in reverse deepened.keys() { @paces[id] = :deep }
+  spec others = @paces
+  for at, id in reverse deepened.keys() {
+    invariant every other: Id {
+      @paces.get(other)
+        == if deepened.keys()[at..].has(other) { some(Pace.deep) } else { others.get(other) }
+    }
+
+    @paces[id] = :deep
+  }
 }
 
 // The features in the order that she gave, each followed by the one that it went into.
@@ -175,8 +183,17 @@ fn asked_with_heirs(summary: [Step], asked: [Id]) -> Set<Id> {
   claim every id: Id { result.has(id) == asks_about(summary, asked, id) }
 
   var found = Set<Id>()
-  for id in asked {
-    for step in summary {
+  for done, id in asked {
+    invariant every other: Id {
+      found.has(other) == asks_about(summary, asked[..done], other)
+    }
+
+    for at, step in summary {
+      invariant every other: Id {
+        found.has(other)
+          == (asks_about(summary, asked[..done], other) or asks_about(summary[..at], [id], other))
+      }
+
       if step.feature != id { continue }
       found.add(id)
       if step.told.fate is :merged(heir) { found.add(heir) }
