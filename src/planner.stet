@@ -34,6 +34,12 @@ pub fn plan(catalog: Catalog, player: Player, budget: Budget? = none) -> Plan {
     }
   }
 
+  // Once her time is up, she gets only summaries and free steps.
+  claim if budget == 0 and result.next is some(:step(_)) { result.is_free }
+  claim if result.is_free {
+    result.next is some(:step(step)) and was_asked_for(step, catalog, player)
+  }
+
   guide = Guide(catalog, player)
   subjects = guide.subjects()
 
@@ -135,6 +141,42 @@ pub spec fn is_safe_lesson(id: Id, catalog: Catalog, player: Player) -> Bool {
     and every other in lesson.mentions { not player.has_missed(catalog, other) }
 }
 
+spec fn was_asked_for(step: Step, catalog: Catalog, player: Player) -> Bool {
+  any feature: Id {
+    has_asked_about(feature, catalog, player) and is_for(step, feature, catalog)
+  }
+}
+
+// She has asked more about the feature, or about one that's part of it today.
+spec fn has_asked_about(id: Id, catalog: Catalog, player: Player) -> Bool {
+  player.pace(id) is :deep or any other: Id {
+    player.pace(other) is :deep and catalog.heirs.row(other) == id
+  }
+}
+
+// The step is the feature's news, one of its lessons, or a prerequisite of one of those.
+spec fn is_for(step: Step, feature: Id, catalog: Catalog) -> Bool {
+  edition = step.lesson else return step.feature == feature
+  any goal in catalog.lessons_on(feature) { rests_on(goal, edition.id, catalog) }
+}
+
+// An `any` over a plain Int only covers 64 bits.
+spec data Path { links: Int }
+
+spec fn rests_on(goal: Id, id: Id, catalog: Catalog) -> Bool {
+  any path: Path { leads_to(goal, id, path.links, catalog) }
+}
+
+// Following this many prerequisites from `goal` can lead to the lesson.
+spec fn leads_to(goal: Id, id: Id, links: Int, catalog: Catalog) -> Bool {
+  if links <= 0 { return id == goal }
+  any above: Id {
+    leads_to(goal, above, links - 1, catalog)
+      and catalog.lessons.row(above) is some(lesson)
+      and lesson.needs.has(id)
+  }
+}
+
 // If the lesson is about a rise, its value is higher than when she left, and if a fall, lower.
 spec fn went_its_way(id: Id, catalog: Catalog, player: Player) -> Bool {
   catalog.lessons.row(id) is some(lesson)
@@ -170,6 +212,7 @@ type Guide {
 fn Guide.new(catalog: Catalog, player: Player) -> Guide {
   claim every id in player.interests.owns { result.followed.has(id) }
   claim every id in player.interests.wants { result.followed.has(id) }
+  claim every id in result.asked { has_asked_about(id, catalog, player) }
 
   Interests { owns, wants } = player.interests
   for_everyone = catalog.for_everyone().filter(id => player.may_hear_of(catalog, id))
@@ -189,6 +232,9 @@ fn Guide.new(catalog: Catalog, player: Player) -> Guide {
 // An interest in a feature passes to the one that it was merged into.
 fn with_heirs(catalog: Catalog, ids: [Id]) -> Set<Id> {
   claim every id in ids { result.has(id) }
+  claim every id in result {
+    ids.has(id) or any other in ids { catalog.heirs.row(other) == id }
+  }
 
   var found = Set<Id>()
   for id in ids {
@@ -238,6 +284,8 @@ fn Guide.leading(self, subjects: [Id], taught: Set<Id>) -> List<Id> {
 
 // The lessons that she'd get for a feature's own sake, and not as prerequisites, if they're due.
 fn Guide.candidates(self, feature: Id) -> List<Id> {
+  claim every id in result { @catalog.lessons_on(feature).has(id) }
+
   is_deep = @player.pace(feature) is :deep
   @catalog.lessons_on(feature).filter(id => {
     is_asked_for = is_deep or (@followed.has(feature) and @catalog.lesson(id).topic is not :detail)
@@ -383,6 +431,10 @@ fn Guide.first_step(self, subjects: [Id], untaught: Set<Id>, lessons: Set<Id>) -
 fn Guide.first_step_for(self, features: [Id], untaught: Set<Id>, lessons: Set<Id>) -> Step? {
   proved require @is_owed(untaught, lessons)
   claim if result is some(step) { @may_come_next(step) }
+  claim if result is some(step) {
+    any feature in features { is_for(step, feature, @catalog) }
+  }
+
   claim if result is none {
     every feature in features {
       not untaught.has(feature) and every id in @candidates(feature) { not lessons.has(id) }
@@ -393,6 +445,7 @@ fn Guide.first_step_for(self, features: [Id], untaught: Set<Id>, lessons: Set<Id
     if untaught.has(feature) { return @step(feature, none) }
     own_lesson = @candidates(feature).first_where(id => lessons.has(id))
     if (own_lesson else @carrier(feature, lessons)) is some(goal) {
+      prove @catalog.lessons_on(feature).has(goal)
       return @step_toward(goal, lessons)
     }
   }
@@ -403,6 +456,7 @@ fn Guide.first_step_for(self, features: [Id], untaught: Set<Id>, lessons: Set<Id
 fn Guide.step_toward(self, goal: Id, lessons: Set<Id>) -> Step {
   proved require @is_owed(Set(), lessons) and lessons.has(goal)
   claim @may_come_next(result)
+  claim result.lesson is some(edition) and rests_on(goal, edition.id, @catalog)
 
   id = @first_toward(goal, lessons)
   @step(@catalog.lesson(id).feature, id)
@@ -425,7 +479,7 @@ fn Guide.summary(self, order: Set<Id>, news: Map<Id, NewsSize>) -> Stop? {
 // The first of the tour's lessons on a feature that has news. If that's only there as a
 // prerequisite of something later, it comes early, so that the news doesn't wait for it.
 fn Guide.carrier(self, feature: Id, lessons: Set<Id>) -> Id? {
-  claim if result is some(id) { lessons.has(id) }
+  claim if result is some(id) { lessons.has(id) and @catalog.lessons_on(feature).has(id) }
 
   if @news(feature) is none { return none }
   @catalog.lessons_on(feature).first_where(id => lessons.has(id))
@@ -434,12 +488,16 @@ fn Guide.carrier(self, feature: Id, lessons: Set<Id>) -> Id? {
 // Follows a lesson's due prerequisites down to one that has none. They never form a cycle.
 fn Guide.first_toward(self, goal: Id, lessons: Set<Id>) -> Id {
   proved require lessons.has(goal)
-  claim lessons.has(result)
+  claim lessons.has(result) and rests_on(goal, result, @catalog)
   claim every needed in @catalog.lesson(result).needs { not lessons.has(needed) }
 
   var id = copy goal
+  spec var path = Path { links: 0 }
   while @catalog.lesson(id).needs.first_where(needed => lessons.has(needed)) is some(first) {
+    invariant path.links >= 0 and leads_to(goal, id, path.links, @catalog)
+
     id = first
+    spec path = Path { links: path.links + 1 }
   }
 
   id

@@ -4,6 +4,7 @@ import server/saved_state { Tx }
 import server/store
 import ./access { Viewer }
 import ./catalog { Catalog }
+import ./player { Budget }
 import ./tours { AnswerIndexes, Answered, Offer, Tour, TourIndexes }
 
 pub type State {
@@ -66,6 +67,12 @@ pub State is saved_state.Stored {
       answers_follow_offers(viewer, before, after),
     )
     proved require kept_order
+
+    kept_budget = tx.keeps_rule(
+      "an answer spends one of her budget, unless it's to a summary or a free step",
+      answers_spend_budgets(viewer, before, after),
+    )
+    proved require kept_budget
 
     // A proof doesn't know that `tx.new_id()` never repeats.
     tx.guard_rule(
@@ -131,6 +138,14 @@ inline fn answers_follow_offers(viewer: Viewer, before: State, after: State) -> 
   })
 }
 
+inline fn answers_spend_budgets(viewer: Viewer, before: State, after: State) -> Bool {
+  after.answers.all_changes(before.answers, ((_, tour, _), _, now) => {
+    now is none
+      or (before.offer(viewer, tour) is some(offer)
+        and offer.leaves(before.budget(viewer, tour), after.budget(viewer, tour)))
+  })
+}
+
 inline fn answers_end_offers(viewer: Viewer, before: State, after: State) -> Bool {
   after.answers.all_changes(before.answers, ((_, tour, _), _, now) => {
     now is none or after.offer(viewer, tour)?.id != before.offer(viewer, tour)?.id
@@ -140,4 +155,9 @@ inline fn answers_end_offers(viewer: Viewer, before: State, after: State) -> Boo
 // The step that one of her tours has on offer.
 pub fn State.offer(self, viewer: Viewer, tour: Str) -> Offer? {
   (try viewer.read(try @tours.get((viewer.id(), tour)))).offer
+}
+
+// What's left of the budget of one of her tours.
+pub fn State.budget(self, viewer: Viewer, tour: Str) -> Budget? {
+  (try viewer.read(try @tours.get((viewer.id(), tour)))).budget
 }

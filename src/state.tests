@@ -1,7 +1,7 @@
 // These tests break each rule in `State.rules` on purpose. The routes never do, so nothing else
 // would notice if a rule were weakened or removed.
 import ./features { Id }
-import ./player { Answer, Interests, Step, Stop }
+import ./player { Answer, Budget, Interests, Step, Stop }
 import ./samples { add, game_with, lesson, publish }
 
 // Returns the first rule that a member would break by making this edit. The State has one release,
@@ -107,6 +107,39 @@ test rule_broken_by_answers {
   [2], "bow", "second"    => "an answer is to the step on offer, and follows the others"
   [1, 2], "bow", "second" => "an answer is to the step on offer, and follows the others"
   [1], "bow", "first"     => "an answered step is no longer on offer"
+}
+
+// Ann answers this offer, which takes her budget from `had` to `left`.
+fn keeps_budget(stop: Stop, is_free: Bool, had: Budget?, left: Budget?) -> Bool {
+  var before = State {}, tx = saved_state.fake_tx("ann", Moment.epoch())
+  tour = Tour { ..tour_offering("first"), offer: Offer { id: "first", stop, is_free }, budget: had }
+  before.tours.put(("ann", "0"), Private("ann", tour))
+  var after = copy before
+  after.tours.put(("ann", "0"), Private("ann", Tour { ..tour, offer: none, budget: left }))
+  after.answers.put(("ann", "0", 0), Private("ann", Answered { stop, answer: :got_it }))
+  saved_state.run_rules(before, after, edit tx)
+  rule = tx.broken_rule else return true
+  expect rule.text()
+    == "an answer spends one of her budget, unless it's to a summary or a free step"
+  false
+}
+
+fn summary_on(feature: Id) -> Stop {
+  :step(step) = step_on(feature) else panic("that isn't a step")
+  :summary([step])
+}
+
+test keeps_budget {
+  step_on("bow"), false, 3, 2       => true
+  step_on("bow"), false, 3, 3       => false
+  step_on("bow"), false, 3, 1       => false
+  step_on("bow"), false, 0, 0       => false
+  step_on("bow"), false, 3, none    => false
+  step_on("bow"), false, none, none => true
+  step_on("bow"), true, 3, 3        => true
+  step_on("bow"), true, 3, 2        => false
+  summary_on("bow"), false, 0, 0    => true
+  summary_on("bow"), false, 0, 1    => false
 }
 
 test "a player has at most 20 tours" {

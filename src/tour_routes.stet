@@ -220,6 +220,12 @@ fn offer_next(edit state: State, edit tx: Tx, id: Str, take tour: Tour, player: 
     (sent, offer) => sent is none and offer is none
   }
 
+  // It spends none of her budget, and the step is free just if the planner says so.
+  claim state.budget(viewer, id) == old tour.budget and result.tour.budget == old tour.budget
+  claim if state.offer(viewer, id) is some(offer) {
+    offer.is_free == planner.plan(old state.catalog, player, old tour.budget).is_free
+  }
+
   // Its lesson isn't in the words of the last one with that id that she answered.
   claim if result.step?.lesson is some(sent) {
     progress.last_read(sent.id, old state, viewer, id, progress.count(old state, viewer, id))

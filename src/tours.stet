@@ -14,6 +14,13 @@ pub data Offer { id: Text, stop: Stop, is_free: Bool = false }
 // Whether answering it spends one of her budget.
 pub fn Offer.is_charged(self) -> Bool { @stop is :step(_) and not @is_free }
 
+// Whether answering it takes her budget from `before` to `after`. `State.rules` goes by this, so it
+// doesn't share `is_charged` with the code.
+pub fn Offer.leaves(self, before: Budget?, after: Budget?) -> Bool {
+  (some(had), some(left)) = (before, after) else return before == after
+  had - left == if @is_free or @stop is :summary(_) { 0 } else { 1 }
+}
+
 pub Offer is store.Row {
   version = 2
   fn upgrade(take old: OfferV1) -> Offer { Offer { id: old.id, stop: :step(old.step) } }
@@ -75,6 +82,7 @@ pub fn Tour.take_step(edit self, offer_id: Str) -> Stop {
   claim succeeds == (old @offer is some(offer) and offer.id == offer_id)
   claim if succeeds { @offer is none }
   claim if succeeds and old @offer is some(offer) { identical(result, offer.stop) }
+  claim if succeeds and old @offer is some(offer) { offer.leaves(old @budget, @budget) }
 
   if @offer?.id == offer_id and @offer.take() is some(offer) {
     if offer.is_charged() and @budget is some(left) { @budget = left - 1 }
