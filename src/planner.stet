@@ -65,6 +65,7 @@ pub fn plan(catalog: Catalog, player: Player, budget: Budget? = none) -> Plan {
 
   free = guide.first_step_for(guide.asked.keys(), untaught, lessons)
   step = free else if time > 0 { guide.first_step(order.keys(), untaught, lessons) } else { none }
+  prove if step is some(chosen) { may_be_shown(chosen, catalog, player) }
   next = step.map(it => Stop.step(it)) else guide.summary(order, news)
   rehearsal = Rehearsal {
     catalog,
