@@ -52,16 +52,17 @@ Bodies are JSON. Every route but `/join`, `/login` and `/healthz` needs `Authori
 | Player | `POST /logout`, `DELETE /me` | Ends the session, or deletes the account and its tours |
 | Player | `GET /features` | Lists what's in the game today |
 | Player | `GET /changes?last_played=DATE` | Lists every net change since then. It takes `last_release=N` instead, too |
-| Player | `POST /tours` | Starts a tour from `last_played` or `last_release`, with `owns` and `wants` |
-| Player | `POST /tours/:id/answers` | Takes the `step`'s id and an `answer` |
+| Player | `POST /tours` | Starts a tour from `last_played` or `last_release`, with `owns`, `wants` and optionally a `budget` |
+| Player | `POST /tours/:id/answers` | Takes the `step`'s id and an `answer`, with `features` if she wants more on a summary |
 | Player | `POST /tours/:id/resume` | Gets her current step, brought up to date |
 | Player | `PUT /tours/:id/interests` | Replaces `owns` and `wants` |
+| Player | `PUT /tours/:id/budget` | Replaces what's left of her `budget`, or lifts it if that's null |
 | Player | `POST /tours/:id/quit` | Says that she has given up |
 | Player | `GET /tours`, `GET /tours/:id`, `DELETE /tours/:id` | Lists, shows or deletes her tours |
 | Designer | `POST /releases`, `GET /releases`, `GET /releases/:number` | Publishes or reads the history |
 | Designer | `PUT /lessons/:id`, `DELETE /lessons/:id` | Saves or retires a lesson |
 | Designer | `GET /lessons`, `GET /lessons/:id` | Reads the lessons |
-| Designer | `GET /report?idle_days=7` | Counts each step's answers and who gave up there, worst first |
+| Designer | `GET /report?idle_days=7` | Counts each step's answers and who gave up there, worst first. All summaries share one row, whose `feature` and `lesson` are null |
 | Admin | `PUT /designers/:name`, `DELETE /designers/:name` | Appoints or dismisses a designer, who can't have joined by an email address |
 
 **A release** has a `name`, a `date` and `changes`, which apply in order, and all or not at all. Each names a `feature` by an id that never changes.
@@ -93,10 +94,22 @@ Saving it gets 409 `unlisted_mention` if its title or body has a present or past
 | `removed` | | She knew the feature, and it's gone |
 | `detail` | | She asks for more, or another lesson needs it |
 
-**Starting, answering, resuming and changing interests** each return `{"tour", "step"}`, and `step` is null at the end. A step has a `feature` and its `name`, with a `change` (`added`, `altered`, `merged` or `removed`), a `lesson`, or both. She answers with one of these:
+**Starting, answering, resuming and changing interests or the budget** each return `{"tour", "step"}`, and `step` is null at the end. A step has a `feature` and its `name`, with a `change` (`added`, `altered`, `merged` or `removed`), a `lesson`, or both. She answers with one of these:
 - `got_it` goes on.
 - `knew_it` drops that feature's remaining lessons.
 - `tell_me_more` adds its basics and details. On a merge, it also counts for the feature that the step said it went into, even after a `knew_it` there.
+
+**A budget** is how many steps she has time for, from 0 to 100. Each answered step spends one, unless it's a summary or is free. A step is free if it's for something that she has asked more about, or is a prerequisite of that, and comes even when her budget is 0. With a budget, a tour goes in this order, though prerequisites still come first:
+1. What she has asked more about.
+2. What she wants.
+3. Its other features that have a lesson due.
+4. The rest, biggest news first. The size of news is the greatest |to − from| / |from| among its values. Bigger than any of those, and all tied, are being added, merged, removed or renamed, and a value that's new, dropped or was 0.
+
+**Summaries** bring the news that she's still owed, once her budget is 0 and no free step remains. One is a step whose `summary` lists up to 50 of `{"feature", "name", "change"}`, and whose own `feature`, `name`, `change` and `lesson` are null. Any other step's `summary` is null.
+- Any answer counts as having been told all of it. `got_it` and `knew_it` just go on.
+- `tell_me_more` needs `features`, which lists one or more of the summary's, without repeats, in the order that she wants them. No other answer or step takes that.
+
+A `tour` has its `budget`, which is what's left or null. If she answers `got_it` from here on and nothing changes, `steps_left` is how many steps she'll get, summaries included, and `left_out` is how many more lessons she'd get with no budget. Those come if she raises or lifts it, even after finishing.
 
 NOTES.md has the finer rules and the limits.
 
@@ -126,6 +139,15 @@ The numbers are those of the rules in NOTES.md.
 
 **Withholding hides no change (9).** Whatever is withheld, a tour doesn't end while there's news of a feature in her `owns` or `wants`. For the feature that one of those was merged into, it's only tested.
 
+**No budget hides a change (10).** Whatever her budget, a tour doesn't end while there's news of a feature in her `owns` or `wants`. For the feature that one of those was merged into, it's only tested.
+
+**She gets no more steps than her budget (11).**
+- An answer lowers her budget by exactly one, unless it's to a summary or a free step, which leaves it as it was. That's also checked on every write.
+- When her budget is 0, she's sent only summaries and free steps.
+- A free step is the news of a feature that she has asked more about, or of its heir, or is one of their lessons, or a prerequisite of one, however many links away. Which features she has asked about, which lessons are on one, and that every such step is free, are only tested.
+
+**A summary has only news that she's owed (12).** All that's said above of a step's feature and change, under 1 and 2, holds for each item of a summary. Each item has a change, no feature is in it twice, and once she answers, it's what she last knew of them all.
+
 **No route can save a change that breaks these (5, 6 and 7).** Each is also checked on every write.
 - A player changes only her own tours and answers.
 - Only designers change the game and its lessons, and a published release never changes.
@@ -136,7 +158,7 @@ The numbers are those of the rules in NOTES.md.
 
 ### Where the proofs stop
 - They're about the records that a reply is made from, and the calls that return. They don't cover writing the JSON, sign-in, or a panic, and they take the store's word for what its tables do.
-- They start from the saved history. That each kind of change in a release does what it says, which release a date stands for, and that a tour keeps the release, the interests and the answers that she gave, are only tested. So is how a lesson's hash is worked out.
+- They start from the saved history. That each kind of change in a release does what it says, which release a date stands for, and that a tour keeps the release, the interests, the budget and the answers that she gave, are only tested. So is how a lesson's hash is worked out.
 - What they say of merges and of today's game holds of a new server, and after every change that it makes. Nothing checks it in data that came from anywhere else.
 - They don't read a lesson's prose, and go by its `mentions`.
 
@@ -144,9 +166,9 @@ The numbers are those of the rules in NOTES.md.
 An answered step is no longer on offer, so it can't be answered twice (7). A player has at most 20 tours.
 
 ### Only tested
-- **Against a model,** on random histories with updates in mid-tour: just which steps she's owed, their order, `steps_left`, and that a tour ends. The same model is played through the server's routes, with retries, crashes and days passing. That also checks that the two lists leave nothing out, that no reply has the id of a feature that she mustn't hear of, and the report's counts.
+- **Against a model,** on random histories with updates in mid-tour: just which steps she's owed, their order, the size of news, what's in a summary, `steps_left`, `left_out`, and that a tour ends. It's played with budgets and without. The same model is played through the server's routes, with retries, crashes and days passing. That also checks that the two lists leave nothing out, that no reply has the id of a feature that she mustn't hear of, and the report's counts.
 - **Against a plain search,** on random names that overlap: which lessons are refused for naming a feature that they don't list.
 - **By playing a scene in two worlds:** that no reply or refusal lets a player tell that a feature came and went, or that someone else has a tour, or lets a designer tell what's in one.
-- **By simulation and examples:** disk faults, answers that race, the limits, which field a refusal names, and who may call each route.
+- **By simulation and examples:** disk faults, answers that race, news that fills several summaries, the limits, which field a refusal names, and who may call each route.
 
-The largest game that the limits allow takes 0.1 to 0.3 s to plan a step, during which other writes wait. They wait up to 0.2 s while a lesson that's all punctuation is searched for names, and 2 to 4 s while an account with 20 tours of 10,000 steps is deleted.
+The largest game that the limits allow takes 0.1 to 0.3 s to plan a step, or about 0.3 s with a budget, during which other writes wait. They wait up to 0.2 s while a lesson that's all punctuation is searched for names, and 2 to 4 s while an account with 20 tours of 10,000 steps is deleted.
