@@ -1,8 +1,7 @@
 # Notes
 
 ## Open questions about the spec
-- **Does a feature "have a lesson due" if that lesson is only there as a prerequisite?** Yes, so with a budget it's in the third group, since that lesson is what carries its news. The other choice is to rank it with the rest, by the size of its news.
-- **If a feature that she asked more about is merged later, are the steps on its heir free?** Yes, as the tour already takes that heir with what she has asked about. The other choice is that they spend her budget until she asks about the merge.
+- **Is a feature that was added and then merged, all while she was away, listed in `absorbed`?** No. The ticket that added the list would have it there, but it came and went, so rule 1 wins. What she knew is still listed if it got there by way of such a feature. The other choice is to make `absorbed` an exception to rule 1.
 
 ## Rules that must always hold
 1. I never hear of a feature that came and went while I was away.
@@ -17,6 +16,8 @@
 10. However small my budget, my tour doesn't end while there's news of a feature that I own or want.
 11. Apart from summaries and free steps, I never get more steps than my budget.
 12. A summary never names a feature that came and went, or repeats a change that I've been told.
+13. Whatever is listed under a feature is part of it today, and is listed once.
+14. What's listed under a feature makes no difference to which steps I get, their order, or the budget that they spend.
 
 ## Other rules
 - One server has one game.
@@ -28,10 +29,12 @@
 - A feature that left and came back is compared with what she knew. What had been merged into it comes back with it.
 - Whether a feature is for everyone goes by the last time that it was added.
 - A feature that was merged into one that has since been removed is shown as removed. One that has left goes by the name that she knew.
+- `absorbed` lists the features that were merged into one since she left and are part of it today, however many merges away. Each has to be one that was in the game when she left, or that her tour has told her of, and goes by the name that she last knew. So a step may list one that `GET /changes` doesn't.
+- A repeat under an `idempotency-key` gets the first reply, with `absorbed` as it was then.
 - She can own or want only features that she knew or that are in the game today. Her interest passes to whatever one is merged into.
 - A tour with no budget takes what she has asked more about, then what's for everyone, then what she owns, then what she wants. A prerequisite comes early if a lesson needs it, or if it carries its feature's news.
-- A tour with a budget takes what she has asked more about, then what she wants, then its other features that have a lesson due, then the rest, biggest news first. Within the first three groups, and in ties, the order is that of a tour with no budget.
-- Each answered step spends one of her budget, unless it's a summary or was free when it was last sent. A step is free if it's offered for something that she has asked more about, or as a prerequisite of that. That includes later news of the feature, until she answers `knew_it` on it.
+- A tour with a budget takes what she has asked more about, then what she wants, then its other features that have a lesson due, then the rest, biggest news first. Within the first three groups, and in ties, the order is that of a tour with no budget. A lesson that's only there as a prerequisite counts as due.
+- Each answered step spends one of her budget, unless it's a summary or was free when it was last sent. A step is free if it's offered for something that she has asked more about, or as a prerequisite of that. That includes later news of the feature, until she answers `knew_it` on it. If the feature is merged later, the steps on its heir are free.
 - Once her budget is 0 and no free step remains, the news that she's owed comes in summaries of 50, in the same order. They leave out a feature that she'd only have met through a prerequisite, or through a rewritten lesson that has moved there. Prerequisites don't change a summary's order.
 - Any answer to a summary counts as having been told all of it, and drops no lesson. The features that she asks more about there come in the order that she gave, each followed by the one that it was merged into.
 - `features` of null counts as not sent. An answer to a replaced step gets 409 `stale_step` before its list is compared with the step.
