@@ -34,6 +34,12 @@ FeatureIndexes is store.Indexes<Id, Feature> {
   }
 }
 
+data HeirIndexes { heir: store.Index<Text> }
+
+HeirIndexes is store.Indexes<Text, Id> {
+  fn add_keys(edit self, _id: Text, heir: Id) { @heir.add(heir) }
+}
+
 data LessonIndexes { feature: store.Index<(Text, Int)> }
 
 LessonIndexes is store.Indexes<Id, Lesson> {
@@ -53,7 +59,7 @@ pub type Catalog {
   pub readonly latest: store.Table<Id, Feature, store.InMemory, FeatureIndexes> = store.Table(),
 
   // The live feature that each merged one is part of today, if any, however many merges away.
-  pub readonly heirs: store.Table<Text, Id> = store.Table(),
+  pub readonly heirs: store.Table<Text, Id, store.InMemory, HeirIndexes> = store.Table(),
 
   // Their prerequisites exist, and never form a cycle. A lesson is retired and not removed, so that
   // this stays true.
@@ -189,6 +195,11 @@ pub fn Catalog.today(self, id: Id) -> Feature {
   }
 
   feature
+}
+
+// The merged features that are part of this one today, in order of id.
+pub fn Catalog.inherited_by(self, heir: Id) -> List<Text> {
+  @heirs.all_with_key(it => it.heir, heir).keys()
 }
 
 // Adds the next release, and returns its number. If it fails, the store undoes what it has done.

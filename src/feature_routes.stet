@@ -9,6 +9,8 @@ import ./changes
 import ./dates
 import ./features { Id, Values }
 import ./paging { Page, Wanted }
+import ./parts { Part }
+import ./player { Interests, Player }
 import ./state { database }
 
 pub fn add_routes(edit router: http.Router<Text>) {
@@ -45,7 +47,7 @@ fn features_page(catalog: Catalog, wanted: Wanted) -> Page<FeatureView> {
 }
 
 data Since is http.Query { last_played: time.Date?, last_release: Int? }
-data ChangedFeature is Json { feature: Id, name: Text, change: ChangeView }
+data ChangedFeature is Json { feature: Id, name: Text, change: ChangeView, absorbed: List<Part> }
 
 fn list_changes(
   _: SignedIn<Text>,
@@ -77,8 +79,16 @@ fn changed_feature(catalog: Catalog, release: Int, id: Id) -> ChangedFeature? {
   (known, today) = (catalog.feature_at(id, release), catalog.today(id))
   change = try changes.between(known, today)
   told = changes.once_told(known, today)
-  ChangedFeature { feature: id, name: told.name, change: change_views.view(catalog, told, change) }
+  ChangedFeature {
+    feature: id,
+    name: told.name,
+    change: change_views.view(catalog, told, change),
+    absorbed: parts.absorbed_by(catalog, before_any_tour(release), id),
+  }
 }
+
+// She knows just the game that she left.
+fn before_any_tour(release: Int) -> Player { Player(release, Interests { owns: [], wants: [] }) }
 
 // It names nothing that came and went since that release, and shows the net change.
 spec fn is_news_since(release: Int, item: ChangedFeature, catalog: Catalog) -> Bool {

@@ -21,11 +21,11 @@ test "the changes since she left are the net ones" with scenarios {
     expect listed.int_at("items.size") == 3
     expect listed.json_at("items.0")
       == `{"feature":"bow","name":"Longbow","change":{"type":"altered","renamed_from":"Bow",`
-        + `"values":{"damage":{"from":10,"to":15.5}}}}`
+        + `"values":{"damage":{"from":10,"to":15.5}}},"absorbed":[]}`
     expect listed.json_at("items.1")
-      == `{"feature":"glider","name":"Glider","change":{"type":"added","values":{}}}`
+      == `{"feature":"glider","name":"Glider","change":{"type":"added","values":{}},"absorbed":[]}`
     expect listed.json_at("items.2")
-      == `{"feature":"sling","name":"Sling","change":{"type":"removed"}}`
+      == `{"feature":"sling","name":"Sling","change":{"type":"removed"},"absorbed":[]}`
   })
 }
 
