@@ -4,6 +4,7 @@
 import ./change_views { Added, Altered, ChangeView, Merged, ShiftView }
 import ./features { Amount, Id, Name }
 import ./lessons { Direction, Lesson }
+import ./parts { Part }
 import ./player { Answer, Budget, Interests }
 import ./tour_views { LessonView, NewsView, StepView, TourView }
 import ./world { Game, Item, World, feature_ids }
@@ -12,6 +13,7 @@ import ./world { Game, Item, World, feature_ids }
 data Departure { name: Name, heir: Id? }
 
 pub type Mind {
+  last_release: Int,
   game_she_left: Game,
   believes: Game,
   believes_gone: Map<Id, Departure> = Map(),
@@ -26,7 +28,8 @@ pub type Mind {
 }
 
 pub fn Mind.new(world: World, last_release: Int) -> Mind {
-  Mind { game_she_left: world.history[last_release], believes: world.history[last_release] }
+  game = world.history[last_release]
+  Mind { last_release, game_she_left: game, believes: game }
 }
 
 pub fn Mind.may_hear_of(self, world: World, id: Id) -> Bool {
@@ -81,6 +84,15 @@ fn difference(believed: Item, item: Item) -> Altered {
 // One that has left the game goes by the name that she knew.
 pub fn Mind.name_of(self, world: World, id: Id) -> Name {
   world.game.get(id)?.name else @believes.get(id)?.name else @believes_gone[id].name
+}
+
+// What has been merged into a feature since she left and is part of it today, apart from what she
+// mustn't hear of.
+pub fn Mind.absorbed_by(self, world: World, heir: Id) -> List<Part> {
+  feature_ids.sorted()
+    .filter(id => id != heir and world.successor(id) == heir)
+    .filter(id => world.last_merged_in[id] > @last_release and @may_hear_of(world, id))
+    .map(id => Part { feature: id, name: @name_of(world, id) })
 }
 
 // This is README.md's table of topics.
@@ -284,6 +296,7 @@ fn Mind.view_of(self, world: World, stop: Stop) -> StepView {
       Lesson { title, body, .. } = world.lessons[id]
       LessonView { id, title, body, revised: @last_read.has(id) }
     }),
+    absorbed: @absorbed_by(world, feature),
   }
 }
 
@@ -342,6 +355,7 @@ fn Mind.check_is_true(self, world: World, step: StepView) {
   expect @may_hear_of(world, id)
   expect step.name == @name_of(world, id) and step.change == @news(world, id)
   expect step.change is not none or step.lesson is not none
+  expect step.absorbed == @absorbed_by(world, id)
 
   shown = step.lesson else return
   lesson = world.lessons[shown.id]

@@ -9,6 +9,7 @@ import ./edits { Edit }
 import ./features { Amount, Id, Name }
 import ./lessons { Body, Links, Topic }
 import ./mind { Mind, draw_budget, draw_features }
+import ./parts { Part }
 import ./player { Answer, Interests }
 import ./scenes { admin, sign_up, with_server }
 import ./tour_views { StepView, TourView, Turn }
@@ -232,14 +233,15 @@ fn Scene.list_features(edit self) {
   expect @list<ListedFeature>("/features?", Mind(@world, 0)) == expected
 }
 
-data ListedChange is Json { feature: Id, name: Name, change: ChangeView }
+data ListedChange is Json { feature: Id, name: Name, change: ChangeView, absorbed: List<Part> }
 
 fn Scene.list_changes(edit self) {
   last_release = @world.below(@world.history.size)
   mind = Mind(@world, last_release)
   expected = feature_ids.filter_map(id => {
     change = try mind.news(@world, id)
-    ListedChange { feature: id, name: mind.name_of(@world, id), change }
+    absorbed = mind.absorbed_by(@world, id)
+    ListedChange { feature: id, name: mind.name_of(@world, id), change, absorbed }
   })
 
   expect @list<ListedChange>("/changes?last_release={last_release}&", mind) == expected

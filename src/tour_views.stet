@@ -3,6 +3,7 @@ import json { Json }
 import ./catalog { Catalog }
 import ./change_views { ChangeView }
 import ./features { Id }
+import ./parts { Part }
 import ./planner
 import ./player { Player, Step, Stop }
 import ./rehearsal { Forecast }
@@ -31,6 +32,7 @@ pub data StepView {
   name: Text? = none,
   change: ChangeView? = none,
   lesson: LessonView? = none,
+  absorbed: List<Part>? = none,
   summary: List<NewsView>? = none,
 }
 
@@ -97,6 +99,7 @@ pub fn step_view(catalog: Catalog, player: Player, offer: Offer) -> StepView {
         revised = player.finished.has(edition.id)
         LessonView { id: edition.id, title: lesson.title, body: lesson.body, revised }
       }),
+      absorbed: parts.absorbed_by(catalog, player, step.feature),
     }
     :summary(summary) => StepView {
       id: offer.id,

@@ -22,6 +22,7 @@ pub type World {
   pub readonly history: List<Game> = [Map()],  // What was in it after each release.
   pub readonly for_everyone: Set<Id> = Set(),
   pub readonly lessons: Map<Id, Lesson> = Map(),
+  pub readonly last_merged_in: Map<Id, Int> = Map(),  // The release of each one's last merge.
   merged_into: Map<Id, Id> = Map(),
   ever_added: Set<Id> = Set(),
   namings: List<Naming> = [],
@@ -63,6 +64,7 @@ fn World.change_game(edit self) -> Edit {
   } else if roll <= 2 and other != id and @game.has(other) {
     _ = @game.swap_remove(id)
     @merged_into[id] = other
+    @last_merged_in[id] = @latest_release() + 1
     samples.merge(id, other)
   } else if roll <= 4 {
     name = @name_for(id)
