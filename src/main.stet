@@ -50,6 +50,7 @@ pub fn main() {
 
   http_config = http.Config {
     max_body: 65_536,
+    max_kept_response: 5_000_000,  // A step that lists every other feature can take 4.2 MB.
     staff_role: access.designer_role,
     logged_params: ["id"],  // The log shows each write's :id, so it mustn't be a secret.
   }

@@ -9,22 +9,25 @@ const batch = 200    // features in each release
 data TourState { id: Text, steps_left: Int, left_out: Int }
 data Lesson { id: Text }
 data News { feature: Text }
-data Step { id: Text, lesson: Lesson?, summary: List<News>? }
+data Part { feature: Text }
+data Step { id: Text, lesson: Lesson?, summary: List<News>?, absorbed: List<Part>? }
 data Turn is Json { tour: TourState, step: Step }
+data Change { absorbed: List<Part> }
+data Changes is Json { items: List<Change>, next: Text? }
 data Report is Json { started: Int, gave_up: Int }
 
 fn long_id(number: Int) -> Text { number.zero_pad(64) }
 
 fn id_list(from: Int, to: Int) -> List<Text> { List.filled_by(to - from, i => long_id(from + i)) }
 
-// Adds every feature, or changes its every value.
+// Adds every feature, or changes its every value. Each byte of a name takes six in JSON.
 fn publish_all(api: web.Client, kind: Str, amount: Int) {
   values = Map.of(id_list(0, 50), id => (id, amount))
   for first in 0..count by batch {
     changes = id_list(first, first + batch).map(id => {
       var change = json.object().put("type", kind).put("feature", id).put("values", values)
       if kind == "add" {
-        change = change.put("name", "n".repeat(120)).put("for_everyone", true)
+        change = change.put("name", "\u{1}".repeat(120)).put("for_everyone", true)
       }
 
       change.finish()
@@ -142,6 +145,36 @@ fn take_summaries(api: web.Client, left: Int) -> Turn {
   turn
 }
 
+// The last feature has absorbed all the others. Its step is the longest reply that a write can get,
+// and a retry still gets it again.
+fn tour_of_heir(api: web.Client, left: Int) {
+  body = json.object().put("owns", id_list(0, 1_000)).put("wants", id_list(1_000, 2_000))
+  first = api.post_json<Turn>("/tours", body.put("last_release", left).finish())
+  answer = web.Request {
+    method: "POST",
+    headers: [("idempotency-key", "heir")],
+    body: :json(json.object().put("step", first.step.id).put("answer", "got_it").finish()),
+  }
+
+  path: Url = "/tours/{first.tour.id}/answers"
+  reply = timed("the heir's step", () => api.request(path, answer))
+  check_absorbed(json.decode<Turn>(reply.body).step.absorbed else panic("the list is missing"))
+  if api.request(path, answer).body != reply.body { panic("a retry got another reply") }
+}
+
+// The heir is the last item of the last page.
+fn changes_with_heir(api: web.Client, left: Int) {
+  var from = ""
+  loop {
+    page = api.get_json<Changes>("/changes?limit=200&last_release={left}&from={from}")
+    from = page.next else return check_absorbed(page.items[page.items.size - 1].absorbed)
+  }
+}
+
+fn check_absorbed(parts: [Part]) {
+  if parts.map(part => part.feature) != id_list(0, count - 1) { panic("the list is wrong") }
+}
+
 fn got_it(api: web.Client, turn: Turn) -> Turn {
   answer = json.object().put("step", turn.step.id).put("answer", "got_it").finish()
   api.post_json<Turn>("/tours/{turn.tour.id}/answers", answer)
@@ -201,5 +234,7 @@ fn main() {
   timed("merging", () => merge_all(api))
   turn = timed("resuming", () => api.post_json<Turn>("/tours/{tour}/resume", "\{}"))
   if turn.tour.steps_left != count - 1 { panic("a merge is missing") }
+  tour_of_heir(api, left)
+  timed("25 pages of merges", () => changes_with_heir(api, left))
   server.stop(running)
 }
