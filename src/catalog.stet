@@ -199,6 +199,11 @@ pub fn Catalog.today(self, id: Id) -> Feature {
 
 // The merged features that are part of this one today, in order of id.
 pub fn Catalog.inherited_by(self, heir: Id) -> List<Text> {
+  claim every id: Text { result.has(id) == (@heirs.row(id) == heir) }
+  claim every at, id in result {
+    every earlier in 0..at { result[earlier] < id }
+  }
+
   @heirs.all_with_key(it => it.heir, heir).keys()
 }
 

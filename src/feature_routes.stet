@@ -90,7 +90,8 @@ fn changed_feature(catalog: Catalog, release: Int, id: Id) -> ChangedFeature? {
 // She knows just the game that she left.
 fn before_any_tour(release: Int) -> Player { Player(release, Interests { owns: [], wants: [] }) }
 
-// It names nothing that came and went since that release, and shows the net change.
+// It names nothing that came and went since that release, and shows the net change and what was
+// merged into the feature.
 spec fn is_news_since(release: Int, item: ChangedFeature, catalog: Catalog) -> Bool {
   (known, today) = (catalog.feature_at(item.feature, release), catalog.today(item.feature))
   (if catalog.has_live(item.feature) { item.name == today.name } else { known?.name == item.name })
@@ -99,4 +100,5 @@ spec fn is_news_since(release: Int, item: ChangedFeature, catalog: Catalog) -> B
     })
     and changes.between(known, today) is some(change)
     and change_views.shows(item.change, catalog, today, change)
+    and parts.are_parts_of(item.feature, item.absorbed, catalog, before_any_tour(release))
 }

@@ -220,6 +220,8 @@ fn offer_next(edit state: State, edit tx: Tx, id: Str, take tour: Tour, player: 
     (sent, offer) => sent is none and offer is none
   }
 
+  claim if result.step is some(sent) { tour_views.lists_parts(sent, state.catalog, player) }
+
   // It spends none of her budget, and the step is free just if the planner says so.
   claim state.budget(viewer, id) == old tour.budget and result.tour.budget == old tour.budget
   claim if state.offer(viewer, id) is some(offer) {

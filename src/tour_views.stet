@@ -87,6 +87,7 @@ pub fn step_view(catalog: Catalog, player: Player, offer: Offer) -> StepView {
   // So no route can send a step that was planned before an update, or for someone else.
   proved require planner.may_be_sent(offer.stop, catalog, player)
   claim result.id == offer.id and shows(result, offer.stop, catalog)
+  claim lists_parts(result, catalog, player)
 
   match offer.stop {
     :step(step) => StepView {
@@ -132,6 +133,13 @@ pub spec fn shows(view: StepView, stop: Stop, catalog: Catalog) -> Bool {
       and shown.size == summary.size
       and every at, step in summary { shows_news(shown[at], step, catalog) }
   }
+}
+
+// A step lists what was merged into its feature, and a summary has no list.
+pub spec fn lists_parts(view: StepView, catalog: Catalog, player: Player) -> Bool {
+  opaque
+  feature = view.feature else return view.absorbed is none
+  view.absorbed is some(listed) and parts.are_parts_of(feature, listed, catalog, player)
 }
 
 spec fn shows_news(view: NewsView, step: Step, catalog: Catalog) -> Bool {
