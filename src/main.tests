@@ -130,6 +130,8 @@ test "no reply or refusal tells a player that a feature came and went" {
     summed_up = answer(ann, summed_up)
     expect summed_up.text_at("step.summary.0.change.into") == "bow"
     _ = answer_with(ann, summed_up, `["axe"]`)
+    expect ann.post("/tours", `{"last_release":1,"owns":["bow"]}`).json_at("step.absorbed")
+      == `[{"feature":"axe","name":"Axe"}]`
     _ = ann.post("/tours", `{"last_release":4,"owns":["rocket"]}`)
     _ = ann.put("/tours/{turn.text_at("tour.id")}/interests", `{"owns":[],"wants":["rocket"]}`)
     worlds.also_get(List.filled_by(6, left => "/changes?limit=2&last_release={left}"))
