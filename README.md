@@ -51,7 +51,7 @@ Bodies are JSON. Every route but `/join`, `/login` and `/healthz` needs `Authori
 | Anyone | `POST /join`, `POST /login` | Takes a `name` and a `password`, and returns a `token` |
 | Player | `POST /logout`, `DELETE /me` | Ends the session, or deletes the account and its tours |
 | Player | `GET /features` | Lists what's in the game today |
-| Player | `GET /changes?last_played=DATE` | Lists every net change since then. It takes `last_release=N` instead, too |
+| Player | `GET /changes?last_played=DATE` | Lists every net change since then, each with its feature's `absorbed`. It takes `last_release=N` instead, too |
 | Player | `POST /tours` | Starts a tour from `last_played` or `last_release`, with `owns`, `wants` and optionally a `budget` |
 | Player | `POST /tours/:id/answers` | Takes the `step`'s id and an `answer`, with `features` if she wants more on a summary |
 | Player | `POST /tours/:id/resume` | Gets her current step, brought up to date |
@@ -99,13 +99,15 @@ Saving it gets 409 `unlisted_mention` if its title or body has a present or past
 - `knew_it` drops that feature's remaining lessons.
 - `tell_me_more` adds its basics and details. On a merge, it also counts for the feature that the step said it went into, even after a `knew_it` there.
 
+**What was merged into a feature** is in `absorbed`, on every step and every item of `GET /changes`. It lists the features that have been merged into that one since she left and are part of it today, however many merges away, as `{"feature", "name"}` in order of id. Each goes by the name that she knew, whether or not she owns or wants it. One that came and went while she was away is left out. The list is as of the reply, and isn't news: it adds no step or item, and a step keeps its id if only the list has changed.
+
 **A budget** is how many steps she has time for, from 0 to 100. Each answered step spends one, unless it's a summary or is free. A step is free if it's for something that she has asked more about, or is a prerequisite of that, and comes even when her budget is 0. With a budget, a tour goes in this order, though prerequisites still come first:
 1. What she has asked more about.
 2. What she wants.
 3. Its other features that have a lesson due.
 4. The rest, biggest news first. The size of news is the greatest |to − from| / |from| among its values. Bigger than any of those, and all tied, are being added, merged, removed or renamed, and a value that's new, dropped or was 0.
 
-**Summaries** bring the news that she's still owed, once her budget is 0 and no free step remains. One is a step whose `summary` lists up to 50 of `{"feature", "name", "change"}`, and whose own `feature`, `name`, `change` and `lesson` are null. Any other step's `summary` is null.
+**Summaries** bring the news that she's still owed, once her budget is 0 and no free step remains. One is a step whose `summary` lists up to 50 of `{"feature", "name", "change"}`, and whose own `feature`, `name`, `change`, `lesson` and `absorbed` are null. Any other step's `summary` is null.
 - Any answer counts as having been told all of it. `got_it` and `knew_it` just go on.
 - `tell_me_more` needs `features`, which lists one or more of the summary's, without repeats, in the order that she wants them. No other answer or step takes that.
 
@@ -148,6 +150,13 @@ The numbers are those of the rules in NOTES.md.
 
 **A summary has only news that she's owed (12).** All that's said above of a step's feature and change, under 1 and 2, holds for each item of a summary. Each item has a change, no feature is in it twice, and once she answers, it's what she last knew of them all.
 
+**What's listed under a feature is part of it today, and is listed once (13).**
+- The `absorbed` of a step or an item of `GET /changes` has just the features that are part of its own today, and that were there when she left or that this tour has told her of. So none of them came and went (1).
+- Each is there once, in order of id, under the name that she last knew.
+- The list is empty for a feature that has left the game, and a summary has none.
+
+That these are the ones that were merged since she left is only tested.
+
 **No route can save a change that breaks these (5, 6 and 7).** Each is also checked on every write.
 - A player changes only her own tours and answers.
 - Only designers change the game and its lessons, and a published release never changes.
@@ -166,9 +175,9 @@ The numbers are those of the rules in NOTES.md.
 An answered step is no longer on offer, so it can't be answered twice (7). A player has at most 20 tours.
 
 ### Only tested
-- **Against a model,** on random histories with updates in mid-tour: just which steps she's owed, their order, the size of news, what's in a summary, `steps_left`, `left_out`, and that a tour ends. It's played with budgets and without. The same model is played through the server's routes, with retries, crashes and days passing. That also checks that the two lists leave nothing out, that no reply has the id of a feature that she mustn't hear of, and the report's counts.
+- **Against a model,** on random histories with updates in mid-tour: just which steps she's owed, their order, the size of news, what's in a summary, `steps_left`, `left_out`, that `absorbed` goes by when each was merged and changes none of those (14), and that a tour ends. It's played with budgets and without. The same model is played through the server's routes, with retries, crashes and days passing. That also checks that the two lists leave nothing out, that no reply has the id of a feature that she mustn't hear of, and the report's counts.
 - **Against a plain search,** on random names that overlap: which lessons are refused for naming a feature that they don't list.
 - **By playing a scene in two worlds:** that no reply or refusal lets a player tell that a feature came and went, or that someone else has a tour, or lets a designer tell what's in one.
 - **By simulation and examples:** disk faults, answers that race, news that fills several summaries, the limits, which field a refusal names, and who may call each route.
 
-The largest game that the limits allow takes 0.1 to 0.3 s to plan a step, or about 0.3 s with a budget, during which other writes wait. They wait up to 0.2 s while a lesson that's all punctuation is searched for names, and 2 to 4 s while an account with 20 tours of 10,000 steps is deleted.
+The largest game that the limits allow takes 0.1 to 0.3 s to plan a step, or about 0.3 s with a budget, during which other writes wait. A step that lists every other feature takes no longer, and its reply is 1.2 MB, or 4.2 MB if every byte of their names has to be escaped. Writes wait up to 0.2 s while a lesson that's all punctuation is searched for names, and 2 to 4 s while an account with 20 tours of 10,000 steps is deleted.
