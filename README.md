@@ -121,37 +121,40 @@ The numbers are those of the rules in NOTES.md.
 
 ### Proved
 
-**Nothing that came and went is named (1).**
+Two terms are used below.
+- **What she last knew** of a feature is what this tour last told her of it, in a step or a summary that she answered. If there's none, it's the feature as it was when she left. `GET /changes` takes no account of her tours, and always goes by when she left.
+- **News** is how the feature today differs from that.
+
+**No feature that came and went is shown (1).** This doesn't cover a lesson's title and body, which can still name one.
 - A step's feature, each feature in its lesson's `mentions`, and each in a tour's `owns` and `wants` is in the game today, was there when she left, or is one that this tour has told her of.
 - `GET /changes` lists only features that are in the game today or were there when she left, and `GET /features` only those that are in it today.
-- The feature that a merge names is in the game today. One that has left goes by the name that she knew.
+- She's only told of a merge into a feature that's in the game today. A feature that has left goes by the name that she knew.
 - The refusal of something in `owns` or `wants` says where it is in the list, and is the same whatever feature it is.
 
 **A changed value is shown once (2).**
-- If she knew a feature and it's still there, a step or an item of `GET /changes` has each value that differs exactly once, from what she last knew to today's, and no value that's the same. A change that she has been told isn't news again.
-- What she last knew is what her last answered step on that feature said. If there's none, it's the feature as the last release to touch it before she left had left it.
+- If she knew a feature and it's still there, a step or an item of `GET /changes` has each value that differs exactly once, from what she last knew to today's, and no value that's the same.
+- Once she has answered a step, its change isn't news again in that tour.
 - Today's game is the one that the latest release left. A merged feature is part of the one that it went into, or if that has left too, of whatever that one is part of.
-- A tour doesn't end while there's news of a feature that she owns, wants or has been told of.
 
-**No lesson is repeated (3).** A step's lesson never has the same hash of its title and body as when she last answered it in that tour. Every route that sends a step plans it from all of the tour's saved answers, and saves that same step for her to answer.
+**No lesson is repeated (3).** A tour never gives her a lesson in the words that it had when she last answered it there, going by a hash of its title and body. Each step is planned from all of the tour's saved answers.
 
-**Prerequisites come first (4).** She doesn't still need any of a lesson's prerequisites, even one that's withheld. She needs the basics of a feature that's new to her if she hasn't had them, whatever they mention, unless she answered `knew_it` on that feature and hasn't asked for more since, or the lesson is retired. When she needs any other lesson is only tested, and so is that no more are withheld than have to be.
+**Prerequisites come first (4).** This is proved for a prerequisite that teaches the basics of a feature that's new to her. A lesson that lists it in `needs` never comes before it, even if it's withheld. She can skip it only if it's retired, or she answered `knew_it` on its feature and hasn't asked for more since. Any other prerequisite comes first if the tour judges that she still needs it, and that judgment is only tested.
 
 **A lesson on a rise or a fall is true for her (8).** If a step's lesson has a `direction`, its value existed when she left, and is higher today for `up`, or lower for `down`.
 
-**Withholding hides no change (9).** Whatever is withheld, a tour doesn't end while there's news of a feature in her `owns` or `wants`. For the feature that one of those was merged into, it's only tested.
+**Neither withholding nor a budget hides a change (9 and 10).** She's never sent a null `step` while there's news of a feature that she owns, wants or has been told of. A tour that finished before an update stays `finished` until she resumes it.
 
-**No budget hides a change (10).** Whatever her budget, a tour doesn't end while there's news of a feature in her `owns` or `wants`. For the feature that one of those was merged into, it's only tested.
-
-**She gets no more steps than her budget (11).**
-- An answer lowers her budget by exactly one, unless it's to a summary or a free step, which leaves it as it was. That's also checked on every write.
+**She gets no more steps than her budget (11).** These parts are proved:
+- A saved answer lowers her budget by exactly one, unless it's to a summary or a free step, which leaves it as it was. That's also checked on every write.
 - When her budget is 0, she's sent only summaries and free steps.
-- A free step is the news of a feature that she has asked more about, or of its heir, or is one of their lessons, or a prerequisite of one, however many links away. Which features she has asked about, which lessons are on one, and that every such step is free, are only tested.
+- A step is free only for a feature that she has asked more about, or the one that it's now part of. It has to be that feature's news, one of its lessons, or a prerequisite of one, however many links away.
 
-**A summary has only news that she's owed (12).** All that's said above of a step's feature and change, under 1 and 2, holds for each item of a summary. Each item has a change, no feature is in it twice, and once she answers, it's what she last knew of them all.
+It's only tested which features count as asked about, which lessons are on one, that every such step is free, and that nothing else, such as resuming, changes her budget.
+
+**A summary names nothing that came and went, and repeats no change (12).** All that's said of a step's feature and change, under 1 and 2, holds for each item of a summary. Each item has news, and no feature is in it twice.
 
 **What's listed under a feature is part of it today, and is listed once (13).**
-- The `absorbed` of a step or an item of `GET /changes` has just the features that are part of its own today, and that were there when she left or that this tour has told her of. So none of them came and went (1).
+- `absorbed` has exactly the features that are part of that one today and that she has heard of. She has heard of those that were in the game when she left and, in a tour, those that it has told her of.
 - Each is there once, in order of id, under the name that she last knew.
 - The list is empty for a feature that has left the game, and a summary has none.
 
@@ -163,13 +166,15 @@ That these are the ones that were merged since she left is only tested.
 - A saved answer is never changed, and goes only when its tour does.
 - A change adds at most one answer to a tour, and that's to the step that was on offer.
 
-**A tour's contents can be read only for its own player (5).** The report's counts come from indexes, which that doesn't cover.
+**A saved tour and its answers can be opened only for their own player (5).** That doesn't cover the report, whose counts can show what a lone player was sent and how she answered.
 
 ### Where the proofs stop
-- They're about the records that a reply is made from, and the calls that return. They don't cover writing the JSON, sign-in, or a panic, and they take the store's word for what its tables do.
-- They start from the saved history. That each kind of change in a release does what it says, which release a date stands for, and that a tour keeps the release, the interests, the budget and the answers that she gave, are only tested. So is how a lesson's hash is worked out.
+- **They don't say that she gets any lesson.** A tour with no lessons would meet them all. Which ones she's offered, and that no more are withheld than have to be, are only tested, and REVIEWS.md has a case where too many are.
+- **They don't cover all the news that she's owed.** It's only tested that she hears of features that are for everyone, of the one that hers was merged into, and of a feature's return or next merge once she has been told that it left. So is that `GET /changes` and `GET /features` leave nothing out, and that a tour keeps to the features that matter to her.
+- **They start from what's saved.** It's only tested that an accepted answer is saved as she gave it, and that a tour keeps the release, the interests and the budget that she gave. So are what each kind of change in a release does, which release a date stands for, and how a lesson's hash is worked out.
+- **They're about fresh replies.** A retry under an `idempotency-key` gets a stored copy of the first reply, which may be out of date.
+- They don't cover writing the JSON, signing in, who is made a designer, or a panic, and they trust the store.
 - What they say of merges and of today's game holds of a new server, and after every change that it makes. Nothing checks it in data that came from anywhere else.
-- They don't read a lesson's prose, and go by its `mentions`.
 
 ### Checked on every write, and not proved
 An answered step is no longer on offer, so it can't be answered twice (7). A player has at most 20 tours.
