@@ -42,3 +42,37 @@ Each of these was seen, and is within the rules as they're written.
 - **Stored data.** A folder from 60625e8 opened in mid-tour, with the same step id. A second server on one folder is refused. A journal that's cut short loses what was cut, with a line in the log, and an empty one is refused.
 - **Odd input.** The edges of numbers and dates, repeated and unknown fields, a NUL in a name, and forged cursors. No page's `next` named a feature that came and went.
 - **The limits.** 5,000 changes in a release, a chain of 5,000 lessons on one feature, a tour kept through 800 full summaries, and deleting an account with 20 large tours. No step that I timed took over 0.2 s.
+
+## 2027-01-08, a second review, at 39ceddc
+
+One more bug, which is small and rare, and was seen in the built server. The code hasn't changed since the review above, so its two bugs stand. The numbers go on from there.
+
+### Bug 3: a step on the heir of something that she asked about isn't free
+
+**Input.** Release 1 adds `bow` and `sling` (damage 5). Release 2 adds `glider`, and makes the sling's damage 6. The bow has the detail `arcs`, and the glider has the basics `gliding`, which needs it. A player starts with `{"last_release":1,"owns":["sling"],"wants":["glider"],"budget":0}`, and answers the summary with `tell_me_more` and `["sling"]`. Release 3 merges `sling` into `bow`. She resumes, and answers the merge with `got_it`. She then sets her budget to 1, and answers `got_it` again.
+
+**The right answer** is that `arcs` is free, so it comes after the merge, and her one step goes to `gliding`. NOTES.md says of a feature that she has asked more about: "If the feature is merged later, the steps on its heir are free." That's what she gets if release 3 also gives the bow a new value.
+
+**The program** ends her tour after the merge, with `left_out` 2. With a budget of 1 it sends `arcs`, a step on the bow, charges her for it, and ends without `gliding`.
+
+### For the owner to decide
+
+Each of these was seen, and is within the rules as they're written.
+
+7. **README.md's way to correct a feature's id does harm that it doesn't warn of.** A release adds `lancher`, named Launcher, and merges `sling` into it. Another, on the same day, removes it and adds `launcher`, as README.md says to.
+   - A player who left before both and owns the sling is told that it was removed, and never hears of the Launcher.
+   - Another feature's lesson, "Load it into the Launcher.", is refused with "names lancher, which isn't in `mentions`". That's the dead id, though a live feature has the same name. Once the designer lists it, the lesson is saved, and is withheld from anyone who never knew `lancher`.
+8. **An ordinary word can cost her a lesson.** If a feature named Jump came and went, README.md's own "Jump twice to open it." is refused until it lists `jump`, and is then withheld. Nothing tells the designer that she should have reworded it.
+9. **`knew_it` on a small change also drops lessons that she wants later, or that are written later.** She answers it to "damage 10 to 11", and then adds the bow to `wants`, but gets none of its basics. When the bow is later removed, she's told so without the new lesson "Claim your refund."
+10. **Updates blur who gave up, if her game resumes the tour at each launch.** She ignores a step on a value that's patched every five days, and stays `in_progress`, since each patch restarts the wait. And a player who finished, and then quits at a later update's news, moves from `finished` to `gave_up`.
+11. **A mistyped value in a release is published without warning.** Rebalancing `damge` to 15 tells players of a new value, and leaves `damage` at 10.
+
+### What else was tried, and found right
+
+- **Which lessons are due, their order, and what's charged,** which the review above left out. About 28,000 random tours through HTTP, with 160,000 answers, against a checker written for this review. They had releases, moved, rewritten and retired lessons, and new interests and budgets in mid-tour. It also checked summaries, step ids, `revised`, refused cycles and the report's counts. It took the behavior of bugs 1 and 2 as given, and found bug 3. A merge's step keeps its id when its `into_name` changes, which seems harmless.
+- **The order that she asks in.** 200 orders of a summary's features, of which two share an heir.
+- **Idle days,** on a simulated clock: a minute each side of a week, with new budgets, a summary, a refused answer, and an update that changes only `absorbed`.
+- **A restart while busy.** 24 players gave 7,200 answers through 19 kills, and none was lost or counted twice. No tour outlived an account that was deleted just before a kill, or while it was starting tours.
+- **Stored data.** Folders from 408a5e6, c7bfd28 and b45ec71 opened in mid-tour, with the same steps, retries and report as fresh ones. A folder behind a link opens too. A journal that can't grow gets 507, and the answer can be retried later. If the folder is swapped for a copy while in use, writes get 503, though one that came at once was accepted and isn't in the copy.
+- **Callers and input.** One idempotency key across players and tours, another tour's step id, the admin dismissing herself, `ADMIN_NAME` set to a player's name, numbers with exponents, and README.md's example.
+- **The limits.** A step took 0.2 s with 5,000 lessons that each mention 20 features that have left. Pages skip 4,990 features that came and went, and list 200 releases of 5,000 changes at once. Deleting an account with 20 tours of 100, 200 and 300 full summaries held up writes for 0.6, 1.3 and 2.2 s. That grows with each update that the tours go through, and I didn't go further.
