@@ -3,8 +3,8 @@ import json
 import tasks
 import server/scenarios { Reply, TestClient, day, kill, start, stored_rows, wait }
 import ./scenes {
-  admin, answer, answer_with, release, resume, save_archery_lessons, save_lesson, set_budget,
-  sign_up, with_server,
+  admin, answer, answer_with, finish, is_finished, label, labels, publish, release, resume,
+  save_archery_lessons, save_lesson, set_budget, sign_up, with_server,
 }
 
 with scenarios
@@ -32,10 +32,6 @@ const history: List<List<Text>> = [
   ],
 ]
 
-fn publish(designer: TestClient, changes: [Str]) {
-  expect release(designer, "2026-01-01", changes).status() == 201
-}
-
 fn save_glider_basics(designer: TestClient, id: Str, needs: Str) {
   lesson = `{"feature":"glider","topic":{"type":"basics"},"title":"T","body":"B","needs":["`
   expect designer.put("/lessons/{id}", lesson + needs + `"]}`).status() == 200
@@ -55,32 +51,6 @@ fn with_armory(scene: fn()) {
 fn begin(player: TestClient, budget: Str) -> Reply {
   interests = `"owns":["axe","club","sling"],"wants":["glider"]`
   player.post("/tours", `{"last_release":1,` + interests + `,"budget":` + budget + "}")
-}
-
-// A step's lesson, or else its feature, or a summary's features in brackets.
-fn label(turn: Reply) -> Text {
-  if turn.json_at("step.summary") != "null" {
-    count = turn.int_at("step.summary.size")
-    "[{List.filled_by(count, at => turn.text_at("step.summary.{at}.feature")).join(" ")}]"
-  } else if turn.json_at("step.lesson") != "null" {
-    turn.text_at("step.lesson.id")
-  } else {
-    turn.text_at("step.feature")
-  }
-}
-
-// Answers `got_it` to the end of the tour. The last of the turns has no step.
-fn finish(player: TestClient, first: Reply) -> List<Reply> {
-  var turns: List<Reply> = [first]
-  for _ in 0..first.int_at("tour.steps_left") { turns.push(answer(player, turns[turns.size - 1])) }
-  expect is_finished(turns[turns.size - 1])
-  turns
-}
-
-fn labels(turns: [Reply]) -> Text { turns[..turns.size - 1].map(turn => label(turn)).join(" ") }
-
-fn is_finished(turn: Reply) -> Bool {
-  turn.json_at("step") == "null" and turn.text_at("tour.status") == "finished"
 }
 
 // The tour's `budget`, `steps_left` and `left_out`.

@@ -26,6 +26,10 @@ pub fn release(designer: TestClient, date: Str, changes: [Str]) -> Reply {
   )
 }
 
+pub fn publish(designer: TestClient, changes: [Str]) {
+  expect release(designer, "2026-01-01", changes).status() == 201
+}
+
 // A server with three seasons. The jetpack comes and goes, and the axe's changes cancel.
 pub fn with_game(scene: fn()) {
   with_server(() => {
@@ -146,4 +150,30 @@ pub fn resume(player: TestClient, turn: Reply) -> Reply {
 
 pub fn set_budget(player: TestClient, turn: Reply, budget: Str) -> Reply {
   player.put("/tours/{turn.text_at("tour.id")}/budget", `{"budget":` + budget + "}")
+}
+
+// A step's lesson, or else its feature, or a summary's features in brackets.
+pub fn label(turn: Reply) -> Text {
+  if turn.json_at("step.summary") != "null" {
+    count = turn.int_at("step.summary.size")
+    "[{List.filled_by(count, at => turn.text_at("step.summary.{at}.feature")).join(" ")}]"
+  } else if turn.json_at("step.lesson") != "null" {
+    turn.text_at("step.lesson.id")
+  } else {
+    turn.text_at("step.feature")
+  }
+}
+
+// Answers `got_it` to the end of the tour. The last of the turns has no step.
+pub fn finish(player: TestClient, first: Reply) -> List<Reply> {
+  var turns: List<Reply> = [first]
+  for _ in 0..first.int_at("tour.steps_left") { turns.push(answer(player, turns[turns.size - 1])) }
+  expect is_finished(turns[turns.size - 1])
+  turns
+}
+
+pub fn labels(turns: [Reply]) -> Text { turns[..turns.size - 1].map(turn => label(turn)).join(" ") }
+
+pub fn is_finished(turn: Reply) -> Bool {
+  turn.json_at("step") == "null" and turn.text_at("tour.status") == "finished"
 }
