@@ -1,0 +1,55 @@
+// Which mentions cost a player a lesson, through the server's routes.
+import server/scenarios { TestClient }
+import ./scenes { admin, finish, labels, publish, release, sign_up, with_server }
+
+with scenarios
+
+const add_jetpack = `{"type":"add","feature":"jetpack","name":"Jetpack"}`
+const remove_jetpack = `{"type":"remove","feature":"jetpack"}`
+const merge_jetpack = `{"type":"merge","feature":"jetpack","into":"wings"}`
+
+// Release 2 removes or merges the jetpack. Release 3 adds the glider, whose first lesson names it.
+fn with_lost_jetpack(scene: fn()) {
+  departure = each(remove_jetpack, merge_jetpack)
+  with_server(() => {
+    dee = admin()
+    add_wings = `{"type":"add","feature":"wings","name":"Wings"}`
+    expect release(dee, "2025-01-01", [add_jetpack, add_wings]).status() == 201
+    expect release(dee, "2025-02-01", [departure]).status() == 201
+    publish(dee, [`{"type":"add","feature":"glider","name":"Glider"}`])
+    for (id, rest) in [
+      ("gliding", `"body":"Replaces the Jetpack.","mentions":["jetpack"]`),
+      ("diving", `"body":"Look down.","needs":["gliding"]`),
+    ] {
+      lesson = `{"feature":"glider","topic":{"type":"basics"},"title":"T",` + rest + "}"
+      expect dee.put("/lessons/{id}", lesson).status() == 200
+    }
+
+    scene()
+  })
+}
+
+// `left` is the JSON field that says when she left.
+fn glider_tour(player: TestClient, left: Str) -> Text {
+  labels(finish(player, player.post("/tours", `{"wants":["glider"],` + left + "}")))
+}
+
+test "a lesson may mention a feature that went before she left, though she can't pick it" {
+  with_lost_jetpack(() => {
+    ann = sign_up("ann")
+    expect glider_tour(ann, `"last_played":"2025-06-01"`) == "gliding diving"
+    expect [0, 1, 2, 3].map(left => glider_tour(ann, "\"last_release\":{left}"))
+      == ["glider", "gliding diving", "gliding diving", "gliding diving"]
+    expect ann.post("/tours", `{"last_release":2,"owns":["jetpack"]}`).status() == 409
+    expect ann.post("/tours", `{"last_release":2,"wants":["jetpack"]}`).status() == 409
+  })
+}
+
+test "a lesson is withheld if that feature came back for part of a release that she missed" {
+  with_lost_jetpack(() => {
+    publish(admin(), [add_jetpack, remove_jetpack])
+    ann = sign_up("ann")
+    expect [1, 2, 3, 4].map(left => glider_tour(ann, "\"last_release\":{left}"))
+      == ["gliding diving", "glider", "", "gliding diving"]
+  })
+}
