@@ -36,9 +36,20 @@ pub fn Mind.may_hear_of(self, world: World, id: Id) -> Bool {
   world.game.has(id) or @game_she_left.has(id) or @told_about.has(id)
 }
 
-// No part of a reply has the id, or any name, of a feature that she mustn't hear of.
-pub fn Mind.check_words(self, world: World, reply: Str) {
-  expect feature_ids.all(id => @may_hear_of(world, id) or not reply.lower_ascii().contains(id))
+fn Mind.came_and_went(self, world: World, id: Id) -> Bool {
+  not @game_she_left.has(id)
+    and world.last_added_in.get(id) is some(release)
+    and release > @last_release
+    and not world.game.has(id)
+    and not @told_about.has(id)
+}
+
+// No part of a reply has the id, or any name, of a feature that came and went. Only its lesson's
+// body may have one that went before she left.
+pub fn Mind.check_words(self, world: World, reply: Str, lesson: LessonView? = none) {
+  expect not feature_ids.any(id => @came_and_went(world, id) and reply.lower_ascii().contains(id))
+  rest: Text = if lesson is some(shown) { reply.replace(shown.body, "") } else { reply }
+  expect feature_ids.all(id => @may_hear_of(world, id) or not rest.lower_ascii().contains(id))
 }
 
 pub fn Mind.draw_interests(self, edit world: World) -> Interests {
@@ -133,11 +144,11 @@ fn Mind.still_needs(self, world: World, id: Id) -> Bool {
     and @last_read.get(id) != (lesson.title, lesson.body)
 }
 
-// She needs it, but it names what she mustn't hear of, or builds on a lesson that's withheld.
+// She needs it, but it names what came and went, or builds on a lesson that's withheld.
 fn Mind.is_withheld(self, world: World, id: Id) -> Bool {
   lesson = world.lessons[id]
   @still_needs(world, id)
-    and (lesson.mentions.any(other => not @may_hear_of(world, other))
+    and (lesson.mentions.any(other => @came_and_went(world, other))
       or lesson.needs.any(needed => @is_withheld(world, needed)))
 }
 

@@ -318,6 +318,9 @@ fn Guide.is_needed(self, id: Id) -> Bool {
 
 // Whether she may hear of each feature that a lesson mentions.
 fn Guide.may_read(self, id: Id) -> Bool {
+  claim @catalog.lessons.row(id) is some(lesson)
+    and result == every other in lesson.mentions { not @player.came_and_went(@catalog, other) }
+
   @catalog.lesson(id).mentions.all(other => @player.may_hear_of(@catalog, other))
 }
 

@@ -104,6 +104,14 @@ pub spec fn Player.has_missed(self, catalog: Catalog, id: Id) -> Bool {
   not catalog.has_live(id) and not @has_heard_of(catalog, id)
 }
 
+// She has missed the feature, and it has been in the game since she left. A release can do nothing
+// to an absent feature without adding it first.
+pub spec fn Player.came_and_went(self, catalog: Catalog, id: Id) -> Bool {
+  @has_missed(catalog, id) and any at: Int {
+    at > @last_release and catalog.versions.row((id, at)) is not none
+  }
+}
+
 pub fn Player.has_finished(self, id: Id, lesson: Lesson) -> Bool {
   @finished.get(id) is some(wording) and wording == lesson.wording()
 }

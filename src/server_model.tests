@@ -41,8 +41,8 @@ fn Visit.check_tour(self, world: World, tour: TourView) {
 
 // Checks the reply to a write, whose step is then the one on offer.
 fn Visit.take_turn(edit self, world: World, reply: Reply) {
-  @mind.check_words(world, reply.body)
   turn = json.decode<Turn>(reply.body)
+  @mind.check_words(world, reply.body, turn.step?.lesson)
   if @on_offer is some(step) and turn.step?.id != step.id { @spent.push(step.id) }
   expect not @spent.any(id => turn.step?.id == id)
   if @has_quit or turn.step?.id != @on_offer?.id { @idle_days = 0 }

@@ -22,9 +22,9 @@ pub type World {
   pub readonly history: List<Game> = [Map()],  // What was in it after each release.
   pub readonly for_everyone: Set<Id> = Set(),
   pub readonly lessons: Map<Id, Lesson> = Map(),
+  pub readonly last_added_in: Map<Id, Int> = Map(),   // The last release that added each one.
   pub readonly last_merged_in: Map<Id, Int> = Map(),  // The release of each one's last merge.
   merged_into: Map<Id, Id> = Map(),
-  ever_added: Set<Id> = Set(),
   namings: List<Naming> = [],
 }
 
@@ -88,7 +88,7 @@ fn World.add(edit self, id: Id) -> Edit {
   for_everyone = @one_in(4)
   if for_everyone { @for_everyone.add(id) } else { _ = @for_everyone.swap_remove(id) }
   _ = @merged_into.swap_remove(id)
-  @ever_added.add(id)
+  @last_added_in[id] = @latest_release() + 1
   @namings.push(Naming { feature: id, name: item.name })
   @game[id] = item
   :add(Add { feature: id, name: item.name, values: item.values, for_everyone })
@@ -123,7 +123,7 @@ pub fn World.write_lesson(edit self) -> Writing {
   if @one_in(3) { lesson.body = @pick<lessons.Body>(["Body", "Other words"]) }
 
   listed = listed_by(lesson)
-  is_valid = @ever_added.has_all(Set.of(listed))
+  is_valid = listed.all(feature => @last_added_in.has(feature))
     and not @leads_to(lesson.needs, id)
     and naming.unlisted_in(lesson.title, @namings, listed).is_empty()
     and naming.unlisted_in(lesson.body, @namings, listed).is_empty()
