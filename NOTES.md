@@ -26,12 +26,13 @@
 - A tour fixes which release she left at when it starts, so record the whole history before players arrive.
 - A release can't be dated in the future, or before the latest one.
 - Values are numbers, and are compared exactly, so 1.5 and 1.50 are the same.
+- A feature came and went if it wasn't in the game when she left, has been added since, is gone today, and her tour hasn't told her of it. That holds even if it lasted only part of a release, or had also been in the game long before. A lesson's mention doesn't count as telling her.
 - A feature that left and came back is compared with what she knew. What had been merged into it comes back with it.
 - Whether a feature is for everyone goes by the last time that it was added.
 - A feature that was merged into one that has since been removed is shown as removed. One that has left goes by the name that she knew.
 - `absorbed` lists the features that were merged into one since she left and are part of it today, however many merges away. Each has to be one that was in the game when she left, or that her tour has told her of, and goes by the name that she last knew. So a step may list one that `GET /changes` doesn't.
 - A repeat under an `idempotency-key` gets the first reply, with `absorbed` as it was then.
-- She can own or want only features that she knew or that are in the game today. Her interest passes to whatever one is merged into.
+- She can own or want only features that she knew or that are in the game today, so not one that went before she left. Her interest passes to whatever one is merged into.
 - A tour with no budget takes what she has asked more about, then what's for everyone, then what she owns, then what she wants. A prerequisite comes early if a lesson needs it, or if it carries its feature's news.
 - A tour with a budget takes what she has asked more about, then what she wants, then its other features that have a lesson due, then the rest, biggest news first. Within the first three groups, and in ties, the order is that of a tour with no budget. A lesson that's only there as a prerequisite counts as due.
 - Each answered step spends one of her budget, unless it's a summary or was free when it was last sent. A step is free if it's offered for something that she has asked more about, or as a prerequisite of that. That includes later news of the feature, until she answers `knew_it` on it. If the feature is merged later, the steps on its heir are free.

@@ -81,7 +81,7 @@ Bodies are JSON. Every route but `/join`, `/login` and `/healthz` needs `Authori
 - The mistaken release stays in the history, with its name and date. A feature's mistyped name stays one of its past names.
 - A feature's id can't be changed. Remove that feature and add the right one, which is news to anyone who knew the first.
 
-**A lesson** has a `feature`, a `topic`, a `title` and a `body`. It may list its prerequisites in `needs`. It has to list the other features that its words name in `mentions`, and is withheld from a player for whom one of those came and went. If she'd otherwise need it, so are the lessons that build on it, but she still hears their features' news.
+**A lesson** has a `feature`, a `topic`, a `title` and a `body`. It may list its prerequisites in `needs`. It has to list the other features that its words name in `mentions`, and is withheld from a player if one of those came and went while she was away. If she'd otherwise need it, so are the lessons that build on it, but she still hears their features' news. A feature that went before she left, and hasn't been back, withholds nothing.
 
 Saving it gets 409 `unlisted_mention` if its title or body has a present or past name of a feature, gone or not, that isn't its own, its topic's `into`, or in `mentions`. The message gives that feature's id. A name matches whatever its ASCII case, with no ASCII letter or digit next to it, unless it's all or part of a listed feature's name there. Only saving checks this, so **plurals, nicknames and names given later get through,** as do lessons that were saved before there was this check.
 
@@ -126,7 +126,8 @@ Two terms are used below.
 - **News** is how the feature today differs from that.
 
 **No feature that came and went is shown (1).** This doesn't cover a lesson's title and body, which can still name one.
-- A step's feature, each feature in its lesson's `mentions`, and each in a tour's `owns` and `wants` is in the game today, was there when she left, or is one that this tour has told her of.
+- A step's feature, and each in a tour's `owns` and `wants`, is in the game today, was there when she left, or is one that this tour has told her of.
+- So is each feature in its lesson's `mentions`, unless no release since she left has touched it. No other mention counts against a lesson.
 - `GET /changes` lists only features that are in the game today or were there when she left, and `GET /features` only those that are in it today.
 - She's only told of a merge into a feature that's in the game today. A feature that has left goes by the name that she knew.
 - The refusal of something in `owns` or `wants` says where it is in the list, and is the same whatever feature it is.
@@ -169,7 +170,7 @@ That these are the ones that were merged since she left is only tested.
 **A saved tour and its answers can be opened only for their own player (5).** That doesn't cover the report, whose counts can show what a lone player was sent and how she answered.
 
 ### Where the proofs stop
-- **They don't say that she gets any lesson.** A tour with no lessons would meet them all. Which ones she's offered, and that no more are withheld than have to be, are only tested, and REVIEWS.md has a case where too many are.
+- **They don't say that she gets any lesson.** A tour with no lessons would meet them all. Which ones she's offered, and that no more are withheld than have to be, are only tested.
 - **They don't cover all the news that she's owed.** It's only tested that she hears of features that are for everyone, of the one that hers was merged into, and of a feature's return or next merge once she has been told that it left. So is that `GET /changes` and `GET /features` leave nothing out, and that a tour keeps to the features that matter to her.
 - **They start from what's saved.** It's only tested that an accepted answer is saved as she gave it, and that a tour keeps the release, the interests and the budget that she gave. So are what each kind of change in a release does, which release a date stands for, and how a lesson's hash is worked out.
 - **They're about fresh replies.** A retry under an `idempotency-key` gets a stored copy of the first reply, which may be out of date.

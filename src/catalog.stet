@@ -163,6 +163,17 @@ pub fn Catalog.feature_at(self, id: Id, release: Int) -> Feature? {
   none
 }
 
+pub fn Catalog.was_touched_after(self, id: Id, release: Int) -> Bool {
+  claim result == any at: Int { at > release and @versions.row((id, at)) is not none }
+
+  for row in @versions.all().under(id).after((id, release)).limit(1) {
+    prove @versions.row((id, row.key().1)) is not none
+    return true
+  }
+
+  false
+}
+
 pub spec fn Catalog.had_live(self, id: Id, release: Int) -> Bool {
   any at: Int {
     @last_touched(id, release, at) and @versions.row((id, at))?.fate is some(:live)

@@ -120,14 +120,12 @@ pub spec fn is_fit_for(step: Step, catalog: Catalog, player: Player) -> Bool {
         and not lesson.is_retired
         and edition.wording == lesson.wording()
         and player.finished.get(edition.id) != edition.wording
-        and every other in lesson.mentions {
-          catalog.is_live(other) or player.knows(catalog, other) is not none
-        }
+        and every other in lesson.mentions { not player.came_and_went(catalog, other) }
     }
 }
 
-// She has missed neither its feature nor one that its lesson mentions, and a merge leads into
-// today's game. This reads the tables itself, so that it shares no lookup with the code.
+// She hasn't missed its feature, its lesson mentions none that came and went, and a merge leads
+// into today's game. This reads the tables itself, so that it shares no lookup with the code.
 pub spec fn names_nothing_missed(step: Step, catalog: Catalog, player: Player) -> Bool {
   opaque
   not player.has_missed(catalog, step.feature)
@@ -139,7 +137,7 @@ pub spec fn is_safe_lesson(id: Id, catalog: Catalog, player: Player) -> Bool {
   catalog.lessons.row(id) is some(lesson)
     and not player.has_missed(catalog, lesson.feature)
     and (if lesson.topic is :merged(merged) { catalog.has_live(merged.into) })
-    and every other in lesson.mentions { not player.has_missed(catalog, other) }
+    and every other in lesson.mentions { not player.came_and_went(catalog, other) }
 }
 
 spec fn was_asked_for(step: Step, catalog: Catalog, player: Player) -> Bool {
@@ -316,12 +314,12 @@ fn Guide.is_needed(self, id: Id) -> Bool {
   lesson.topic.applies(today, change, wants_basics: pace is :deep or @wanted.has(lesson.feature))
 }
 
-// Whether she may hear of each feature that a lesson mentions.
+// This is false just if the lesson mentions a feature that came and went.
 fn Guide.may_read(self, id: Id) -> Bool {
   claim @catalog.lessons.row(id) is some(lesson)
     and result == every other in lesson.mentions { not @player.came_and_went(@catalog, other) }
 
-  @catalog.lesson(id).mentions.all(other => @player.may_hear_of(@catalog, other))
+  @catalog.lesson(id).mentions.all(other => @player.may_read_of(@catalog, other))
 }
 
 spec fn Guide.builds_on(self, id: Id, needed: Id) -> Bool {

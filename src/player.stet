@@ -88,11 +88,18 @@ pub fn Player.knows(self, catalog: Catalog, id: Id) -> Feature? {
   @told.get(id) else catalog.feature_at(id, @last_release)
 }
 
-// This is false of a feature that came and went without her.
+// This is false of a feature that came and went without her, and of one that went before she left.
 pub fn Player.may_hear_of(self, catalog: Catalog, id: Id) -> Bool {
   claim result == not @has_missed(catalog, id)
 
   catalog.is_live(id) or @knows(catalog, id) is not none
+}
+
+// A lesson's words may also name a feature that went before she left, and hasn't been back.
+pub fn Player.may_read_of(self, catalog: Catalog, id: Id) -> Bool {
+  claim result == not @came_and_went(catalog, id)
+
+  @may_hear_of(catalog, id) or not catalog.was_touched_after(id, @last_release)
 }
 
 pub spec fn Player.has_heard_of(self, catalog: Catalog, id: Id) -> Bool {
