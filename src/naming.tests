@@ -10,7 +10,7 @@ import ./samples
 // A name that a feature has had at some time.
 pub data Naming { feature: Id, name: Name }
 
-data Match { feature: Id, start: Int, end: Int }
+pub data Match { feature: Id, start: Int, end: Int }
 
 fn is_in_word(byte: u8?) -> Bool { byte is some('a'..='z' | 'A'..='Z' | '0'..='9') }
 
@@ -29,15 +29,13 @@ fn matches(text: [u8], namings: [Naming]) -> List<Match> {
   found
 }
 
-// The features that the text names, other than within the name of one that's listed.
-pub fn unlisted_in(text: Str, namings: [Naming], listed: [Id]) -> List<Id> {
+// Where the text names a feature, other than within the name of one that's listed.
+pub fn unlisted_in(text: Str, namings: [Naming], listed: [Id]) -> List<Match> {
   found = matches(text, namings)
   allowed = found.filter(it => listed.has(it.feature))
-  found
-    .filter(
-      inner => not allowed.any(outer => outer.start <= inner.start and inner.end <= outer.end)
-    )
-    .map(inner => inner.feature)
+  found.filter(
+    inner => not allowed.any(outer => outer.start <= inner.start and inner.end <= outer.end)
+  )
 }
 
 // None of these is part of a word in a refusal.
@@ -80,6 +78,12 @@ fn draw_game(edit rng: random.Rng, edit namings: List<Naming>) -> Catalog {
   game
 }
 
+// Of the features that have had one name, a refusal gives one that's in the game, if any is.
+fn may_be_blamed(blamed: Match, at_fault: [Match], game: Catalog) -> Bool {
+  namesakes = at_fault.filter(it => it.start == blamed.start and it.end == blamed.end)
+  game.is_live(blamed.feature) or not namesakes.any(it => game.is_live(it.feature))
+}
+
 fn try_saving(edit rng: random.Rng, edit game: Catalog, namings: [Naming]) {
   (feature, into) = (pick(edit rng, ids), pick(edit rng, ids))
   parts = pieces + namings.map(naming => "{naming.name}")
@@ -98,7 +102,8 @@ fn try_saving(edit rng: random.Rng, edit game: Catalog, namings: [Naming]) {
   game.save_lesson("new", lesson) catch e {
     expect e.status == 409 and e.code == "unlisted_mention"
     expect error.field_of(e) == if in_title.is_empty() { "body" } else { "title" }
-    expect at_fault.any(id => e.public_message().contains(id))
+    blamed = at_fault.filter(it => e.public_message().contains(it.feature))
+    expect blamed.any(it => may_be_blamed(it, at_fault, game))
     return
   }
 
