@@ -79,11 +79,15 @@ Bodies are JSON. Every route but `/join`, `/login` and `/healthz` needs `Authori
 - A player who left between the two is told that the value fell from 150, and gets any lesson on a fall to 15. That includes one who gives the mistaken release as her `last_release`, or whose tour settled on it before the correction came.
 - A player whose tour has already told her of 150 is told that it has changed to 15.
 - The mistaken release stays in the history, with its name and date. A feature's mistyped name stays one of its past names.
-- A feature's id can't be changed. Remove that feature and add the right one, which is news to anyone who knew the first.
+
+**To correct a feature's id,** which can't be changed, publish a release that adds the right feature, with the same name, values and `for_everyone`, and merges the wrong one into it. Then save its lessons again with the right id, and any others that have it in `mentions` or as their topic's `into`.
+- A player who never knew the wrong one never hears of it. To her, the right one was added, unless she left after the correction, and whatever had been merged into the wrong one was merged into the right one.
+- A player who knew the wrong one is told that it was merged into the right one, and that the right one was added, with its basics. Her interest in it passes to the right one.
+- Don't remove the wrong one, or all that was merged into it is shown as removed. If you already have, add it again and merge it, in one release.
 
 **A lesson** has a `feature`, a `topic`, a `title` and a `body`. It may list its prerequisites in `needs`. It has to list the other features that its words name in `mentions`, and is withheld from a player if one of those came and went while she was away. If she'd otherwise need it, so are the lessons that build on it, but she still hears their features' news. A feature that went before she left, and hasn't been back, withholds nothing.
 
-Saving it gets 409 `unlisted_mention` if its title or body has a present or past name of a feature, gone or not, that isn't its own, its topic's `into`, or in `mentions`. The message gives that feature's id. A name matches whatever its ASCII case, with no ASCII letter or digit next to it, unless it's all or part of a listed feature's name there. Only saving checks this, so **plurals, nicknames and names given later get through,** as do lessons that were saved before there was this check.
+Saving it gets 409 `unlisted_mention` if its title or body has a present or past name of a feature, gone or not, that isn't its own, its topic's `into`, or in `mentions`. The message gives that feature's id. Where several have had the name, it gives one that's in the game today, if any is. A name matches whatever its ASCII case, with no ASCII letter or digit next to it, unless it's all or part of a listed feature's name there. Only saving checks this, so **plurals, nicknames and names given later get through,** as do lessons that were saved before there was this check.
 
 | The topic's `type` | Other fields | It's offered if |
 |-|-|-|

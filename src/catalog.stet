@@ -362,14 +362,20 @@ fn Catalog.check_names_are_listed(self, field: Str, text: Str, listed: [Id]) {
   fail conflict(field, reason, "unlisted_mention")
 }
 
-// Returns a feature that has had this name, which is in lower case. A preferred one comes first.
+// Returns a feature that has had this name, which is in lower case. A preferred one comes first,
+// and then one that's in the game, since listing one that has left can get a lesson withheld.
 fn Catalog.ever_named(self, name: Str, preferred: [Id]) -> Id? {
   for row in @releases.all_by(it => it.names).under(name).limit(1) {
-    return preferred.first_where(id => @releases.count_by(it => it.names, (name, id)) > 0)
+    return preferred.first_where(id => @has_had_name(id, name))
+      else @latest.all().keys().first_where(id => @has_had_name(id, name) and @is_live(id))
       else row.walk_key().1
   }
 
   none
+}
+
+fn Catalog.has_had_name(self, id: Id, name: Str) -> Bool {
+  @releases.count_by(it => it.names, (name, id)) > 0
 }
 
 pub fn Catalog.retire_lesson(edit self, id: Id) {
