@@ -12,6 +12,9 @@ import ./world { Game, Item, World, feature_ids }
 // `heir` is none if it was removed.
 data Departure { name: Name, heir: Id? }
 
+// What one of her answers said of how much she wants on a feature.
+data Remark { feature: Id, answer: Answer, is_on_summary: Bool }
+
 pub type Mind {
   last_release: Int,
   game_she_left: Game,
@@ -19,10 +22,11 @@ pub type Mind {
   believes_gone: Map<Id, Departure> = Map(),
   told_about: Set<Id> = Set(),
   last_read: Map<Id, (Text, Text)> = Map(),  // Each lesson's title and body.
+  remarks: List<Remark> = [],  // Those that still count. The next three follow from them.
   waved_away: Set<Id> = Set(),
   asked_about: Set<Id> = Set(),
   paced: Set<Id> = Set(),  // What she has waved away or asked about, earliest first.
-  pub interests: Interests = Interests { owns: [], wants: [] },
+  pub readonly interests: Interests = Interests { owns: [], wants: [] },
   pub budget: Budget? = none,
   pub readonly is_offer_free: Bool = false,
 }
@@ -55,6 +59,18 @@ pub fn Mind.check_words(self, world: World, reply: Str, lesson: LessonView? = no
 pub fn Mind.draw_interests(self, edit world: World) -> Interests {
   choices = feature_ids.filter(id => @may_hear_of(world, id))
   Interests { owns: world.some_of(choices), wants: world.some_of(choices) }
+}
+
+// It's as if she had never said that she knew what she now wants, or what that's part of.
+pub fn Mind.change_interests(edit self, edit world: World) {
+  wanted_before = @shown_picks(world, @interests.wants)
+  @interests = @draw_interests(edit world)
+  newly_wanted = with_heirs(world, @interests.wants.filter(id => not wanted_before.has(id)))
+
+  (@waved_away, @asked_about, @paced) = (Set(), Set(), Set())
+  for remark in replace(edit @remarks, []) {
+    if remark.answer is not :knew_it or not newly_wanted.has(remark.feature) { @say(remark) }
+  }
 }
 
 pub fn draw_budget(edit world: World) -> Budget? {
@@ -391,12 +407,9 @@ pub fn Mind.answer(edit self, step: StepView, answer: Answer, features: [Id] = [
   }
 
   if step.lesson is some(lesson) { @last_read[lesson.id] = (lesson.title, lesson.body) }
-  if answer is :got_it { return }
-  if answer is :tell_me_more and @believes_gone.get(id)?.heir is some(heir) {
-    @set_pace(heir, answer)
+  if answer is not :got_it {
+    @set_pace(Remark { feature: id, answer, is_on_summary: false })
   }
-
-  @set_pace(id, answer)
 }
 
 fn Mind.answer_summary(edit self, summary: [NewsView], features: [Id]) {
@@ -405,22 +418,27 @@ fn Mind.answer_summary(edit self, summary: [NewsView], features: [Id]) {
     @believe(item.feature, Name.of(item.name) else panic("a summary has a bad name"), item.change)
   }
 
-  for id in reverse features {
-    if @believes_gone.get(id)?.heir is some(heir) { @ask_first(copy heir) }
-    @ask_first(id)
+  for feature in reverse features {
+    @set_pace(Remark { feature, answer: :tell_me_more, is_on_summary: true })
   }
 }
 
-fn Mind.ask_first(edit self, id: Id) {
-  @paced.retain(other => other != id)
-  @set_pace(id, :tell_me_more)
+fn Mind.set_pace(edit self, remark: Remark) {
+  if remark.answer is :tell_me_more and @believes_gone.get(remark.feature)?.heir is some(heir) {
+    @say(Remark { ..remark, feature: heir })
+  }
+
+  @say(remark)
 }
 
-fn Mind.set_pace(edit self, id: Id, answer: Answer) {
+fn Mind.say(edit self, remark: Remark) {
+  id = remark.feature
+  @remarks.push(remark)
+  if remark.is_on_summary { @paced.retain(other => other != id) }
   @paced.add(id)
   _ = @waved_away.swap_remove(id)
   _ = @asked_about.swap_remove(id)
-  if answer is :knew_it { @waved_away.add(id) } else { @asked_about.add(id) }
+  if remark.answer is :knew_it { @waved_away.add(id) } else { @asked_about.add(id) }
 }
 
 fn Mind.believe(edit self, id: Id, name: Name, change: ChangeView) {

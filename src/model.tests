@@ -50,7 +50,7 @@ fn play(edit world: World, has_budgets: Bool) {
   for _ in 0..16 { write_lesson(edit world, edit catalog) }
 
   var mind = Mind(world, last_release), answers = List<Answered>()
-  mind.interests = mind.draw_interests(edit world)
+  mind.change_interests(edit world)
   var ann = Player(last_release, mind.interests)
 
   // Updates come while she's reading, and between her steps. She leaves some steps unanswered.
@@ -63,7 +63,7 @@ fn play(edit world: World, has_budgets: Bool) {
     for _ in 0..world.pick([0, 0, 1, 2]) { change_game(edit world, edit catalog) }
     for _ in 0..world.pick([0, 0, 1, 4]) { write_lesson(edit world, edit catalog) }
     if world.one_in(5) {
-      mind.interests = mind.draw_interests(edit world)
+      mind.change_interests(edit world)
       ann = Player(last_release, mind.interests)
       for answered in answers { answered.replay(edit ann) }
     } else if next is some((stop, shown)) {

@@ -92,7 +92,7 @@ fn with_interests(take body: json.Writer, interests: Interests) -> Text {
 }
 
 fn Visit.change_interests(edit self, edit world: World) {
-  @mind.interests = @mind.draw_interests(edit world)
+  @mind.change_interests(edit world)
   @take_turn(
     world,
     @player.put(@path("/interests"), with_interests(json.object(), @mind.interests)),
@@ -191,7 +191,7 @@ fn Scene.start_tour(edit self) {
   }
 
   var mind = Mind(@world, last_release)
-  mind.interests = mind.draw_interests(edit @world)
+  mind.change_interests(edit @world)
   if @has_budgets { mind.budget = draw_budget(edit @world) }
   if mind.budget is some(budget) { body = body.put("budget", budget) }
   player = @world.pick(@players)
