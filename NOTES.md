@@ -4,9 +4,9 @@
 - **Is a feature that was added and then merged, all while she was away, listed in `absorbed`?** No. The ticket that added the list would have it there, but it came and went, so rule 1 wins. What she knew is still listed if it got there by way of such a feature. The other choice is to make `absorbed` an exception to rule 1.
 
 ## Rules that must always hold
-1. I never hear of a feature that came and went while I was away.
+1. I never hear of a feature that came and went while I was away, and no other mention costs me a lesson.
 2. A value that changed is shown to me once, from what I last knew to what it is today, and not at all if those are the same.
-3. I'm never given a lesson again unless its words have changed, whatever is published during my tour.
+3. I'm never given a lesson again unless its words have changed, whatever is published during my tour and however I change my interests.
 4. I'm never given a lesson before a prerequisite that I still need, even one that's withheld from me.
 5. Nobody else can read or change my tours. Designers see only counts.
 6. Only designers change the game's history and its lessons, and a published release never changes.
@@ -41,10 +41,12 @@
 - `features` of null counts as not sent. An answer to a replaced step gets 409 `stale_step` before its list is compared with the step.
 - `PUT /tours/:id/budget` needs `budget`, so leaving it out gets 400 and doesn't lift it.
 - If an update has come since her step was sent, `steps_left` and `left_out` are those that she'd get by resuming.
-- A prerequisite is skipped, along with its own prerequisites, if it doesn't apply to her, is retired, was had in today's words, or is on a feature that she answered `knew_it` to.
+- A prerequisite is skipped, along with its own prerequisites, if it doesn't apply to her, is retired, was had in today's words, or is on a feature where her `knew_it` stands.
 - Any other prerequisite that's withheld holds back the lessons that need it, and those that need them, until the obstacle goes. They aren't in `steps_left`, and nor is a prerequisite that was only there for them.
 - A step counts as had once she answers it. Her answer applies to the step as she was sent it, even if an update has come since. If resuming, new interests or a new budget have replaced that step, the answer gets 409 `stale_step`.
 - `tell_me_more` reaches a merge's heir from any step on the merge, including a lesson whose `change` is null. The report counts the answer once, under that step.
+- A feature is new to `wants` if it isn't in the list that her tour shows. So where that shows an heir in place of a pick that came and went, sending it back takes back no `knew_it`.
+- A `knew_it` that new interests have taken back stays so if she drops the feature again. If she had asked for more before that answer, her asking counts again, with its details and free steps. A tour that was saved before this rule gets it from its next change of interests.
 - Once a tour has told her about a feature, it tells her of later changes to it, even after `knew_it`. Lessons on changes go only by the game that she left.
 - A lesson's `direction` goes by when she left too. If she left at 10, was told of 15, and it then becomes 12, her step shows 15 to 12 and has the lesson on the rise to 12.
 - A feature's past names include one that it had for only part of a release. A lesson is refused for an unlisted name only if nothing else is wrong with it, and the title is blamed before the body.

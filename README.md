@@ -103,6 +103,8 @@ Saving it gets 409 `unlisted_mention` if its title or body has a present or past
 - `knew_it` drops that feature's remaining lessons.
 - `tell_me_more` adds its basics and details. On a merge, it also counts for the feature that the step said it went into, even after a `knew_it` there.
 
+**Wanting a feature takes back `knew_it`.** When new interests put a feature in `wants` that wasn't there just before, her earlier `knew_it` answers on it, and on the one that it's then part of, count as `got_it` from then on. The report still counts them as she gave them. Sending the same `wants` again, reordering it or changing `owns` takes nothing back, and a later `knew_it` drops lessons as usual.
+
 **What was merged into a feature** is in `absorbed`, on every step and every item of `GET /changes`. It lists the features that have been merged into that one since she left and are part of it today, however many merges away, as `{"feature", "name"}` in order of id. Each goes by the name that she knew, whether or not she owns or wants it. One that came and went while she was away is left out. The list is as of the reply, and isn't news: it adds no step or item, and a step keeps its id if only the list has changed.
 
 **A budget** is how many steps she has time for, from 0 to 100. Each answered step spends one, unless it's a summary or is free. A step is free if it's for something that she has asked more about, or is a prerequisite of that, and comes even when her budget is 0. With a budget, a tour goes in this order, though prerequisites still come first:
@@ -143,7 +145,7 @@ Two terms are used below.
 
 **No lesson is repeated (3).** A tour never gives her a lesson in the words that it had when she last answered it there, going by a hash of its title and body. Each step is planned from all of the tour's saved answers.
 
-**Prerequisites come first (4).** This is proved for a prerequisite that teaches the basics of a feature that's new to her. A lesson that lists it in `needs` never comes before it, even if it's withheld. She can skip it only if it's retired, or she answered `knew_it` on its feature and hasn't asked for more since. Any other prerequisite comes first if the tour judges that she still needs it, and that judgment is only tested.
+**Prerequisites come first (4).** This is proved for a prerequisite that teaches the basics of a feature that's new to her. A lesson that lists it in `needs` never comes before it, even if it's withheld. She can skip it only if it's retired, or she answered `knew_it` on its feature and hasn't taken that back, by asking for more or by new interests. Which answers new interests take back is only tested. Any other prerequisite comes first if the tour judges that she still needs it, and that judgment is only tested.
 
 **A lesson on a rise or a fall is true for her (8).** If a step's lesson has a `direction`, its value existed when she left, and is higher today for `up`, or lower for `down`.
 

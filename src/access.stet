@@ -67,11 +67,11 @@ pub fn player(state: State, viewer: Viewer, id: Str, tour: Tour) -> Player {
 
   var found = Player(tour.last_release, tour.interests)
   for position in 0..state.answers.count_under((viewer.id(), id)) {
-    invariant progress.has_replayed(found, state, viewer, id, position)
+    invariant progress.has_replayed(found, state, viewer, id, tour, position)
 
     stored = state.answers.get((viewer.id(), id, position)) else panic("her answers have no gaps")
     answered = viewer.read(stored) else panic("the answers under her id are hers")
-    answered.replay(edit found)
+    tour.as_counted(answered, position).replay(edit found)
   }
 
   found

@@ -51,7 +51,14 @@ fn play(edit world: World, has_budgets: Bool) {
 
   var mind = Mind(world, last_release), answers = List<Answered>()
   mind.change_interests(edit world)
-  var ann = Player(last_release, mind.interests)
+  var tour = Tour {
+    last_release,
+    interests: mind.interests,
+    offer: none,
+    active_at: Moment.epoch(),
+  }
+
+  var ann = Player(last_release, tour.interests)
 
   // Updates come while she's reading, and between her steps. She leaves some steps unanswered.
   for _ in 0..world.below(12) {
@@ -64,8 +71,9 @@ fn play(edit world: World, has_budgets: Bool) {
     for _ in 0..world.pick([0, 0, 1, 4]) { write_lesson(edit world, edit catalog) }
     if world.one_in(5) {
       mind.change_interests(edit world)
-      ann = Player(last_release, mind.interests)
-      for answered in answers { answered.replay(edit ann) }
+      tour.change_interests(mind.interests, catalog, ann, answers.size)
+      ann = Player(last_release, tour.interests)
+      for position, answered in answers { tour.as_counted(answered, position).replay(edit ann) }
     } else if next is some((stop, shown)) {
       answer = world.pick(Answer.all)
       answered = Answered { stop, answer, features: draw_features(edit world, shown, answer) }

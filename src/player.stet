@@ -119,6 +119,20 @@ pub spec fn Player.came_and_went(self, catalog: Catalog, id: Id) -> Bool {
   }
 }
 
+// A new feature that she picked may have gone before the tour got to it. Its heir, if it has one,
+// takes its place, so that she can always send these back as her interests.
+pub fn Player.current_picks(self, catalog: Catalog, picks: [Id]) -> List<Id> {
+  claim if catalog.is_consistent() {
+    every id in result { not @has_missed(catalog, id) }
+  }
+
+  current = picks.filter_map(id => {
+    if @may_hear_of(catalog, id) { id } else { catalog.heirs.get(id) }
+  })
+
+  Set.of(current).keys()
+}
+
 pub fn Player.has_finished(self, id: Id, lesson: Lesson) -> Bool {
   @finished.get(id) is some(wording) and wording == lesson.wording()
 }

@@ -11,14 +11,21 @@ pub spec fn is_of(player: Player, state: State, viewer: Viewer, id: Str, tour: T
   opaque
   player.last_release == tour.last_release
     and player.interests == tour.interests
-    and has_replayed(player, state, viewer, id, count(state, viewer, id))
+    and has_replayed(player, state, viewer, id, tour, count(state, viewer, id))
 }
 
 pub spec fn count(state: State, viewer: Viewer, id: Str) -> Int {
   state.answers.count_in(:under((viewer.id(), id)))
 }
 
-pub spec fn has_replayed(player: Player, state: State, viewer: Viewer, id: Str, end: Int) -> Bool {
+pub spec fn has_replayed(
+  player: Player,
+  state: State,
+  viewer: Viewer,
+  id: Str,
+  tour: Tour,
+  end: Int,
+) -> Bool {
   (every lesson: Id {
     player.finished.get(lesson) == last_read(lesson, state, viewer, id, end)
   })
@@ -26,7 +33,7 @@ pub spec fn has_replayed(player: Player, state: State, viewer: Viewer, id: Str, 
       identical(player.told.get(feature), last_told(feature, state, viewer, id, end))
     }
     and every feature: Id {
-      player.has_waved_away(feature) == said_she_knew(feature, state, viewer, id, end)
+      player.has_waved_away(feature) == said_she_knew(feature, state, viewer, id, tour, end)
     }
 }
 
@@ -53,9 +60,18 @@ pub spec fn last_told(feature: Id, state: State, viewer: Viewer, id: Str, end: I
   last_told(feature, state, viewer, id, end - 1)
 }
 
-// Whether she answered `knew_it` on the feature before `end`, and hasn't asked for more since.
-pub spec fn said_she_knew(feature: Id, state: State, viewer: Viewer, id: Str, end: Int) -> Bool {
+// Whether she answered `knew_it` on the feature before `end`, and has neither asked for more nor
+// come to want it since.
+pub spec fn said_she_knew(
+  feature: Id,
+  state: State,
+  viewer: Viewer,
+  id: Str,
+  tour: Tour,
+  end: Int,
+) -> Bool {
   if end <= 0 { return false }
+  if tour.wanted_after.get(feature) is some(given) and end <= given { return false }
   if answered_at(state, viewer, id, end - 1) is some(answered) {
     match answered.stop {
       :step(step) => if step.sets_pace(answered.answer, feature) {
@@ -65,7 +81,7 @@ pub spec fn said_she_knew(feature: Id, state: State, viewer: Viewer, id: Str, en
     }
   }
 
-  said_she_knew(feature, state, viewer, id, end - 1)
+  said_she_knew(feature, state, viewer, id, tour, end - 1)
 }
 
 spec fn answered_at(state: State, viewer: Viewer, id: Str, position: Int) -> Answered? {

@@ -142,7 +142,13 @@ fn set_interests(caller: SignedIn<Text>, request: Request, id: Str, new: NewInte
   database.write(request, caller, (state, tx) => {
     viewer = access.writer_for(tx)
     var tour = access.tour(state, viewer, id)
-    tour.interests = Interests { owns: new.owns, wants: new.wants }
+    tour.change_interests(
+      Interests { owns: new.owns, wants: new.wants },
+      state.catalog,
+      access.player(state, viewer, id, tour),
+      state.answers.count_under((tx.user_id, id)),
+    )
+
     player = access.player(state, viewer, id, tour)
     check_interests(state.catalog, player)
     http.json_of(200, offer_next(edit state, edit tx, id, tour, player))

@@ -55,8 +55,8 @@ pub fn tour_view(
     id,
     status: tour.status(),
     last_release: tour.last_release,
-    owns: current_picks(catalog, player, tour.interests.owns),
-    wants: current_picks(catalog, player, tour.interests.wants),
+    owns: player.current_picks(catalog, tour.interests.owns),
+    wants: player.current_picks(catalog, tour.interests.wants),
     steps_left: forecast.steps_left,
     budget: tour.budget,
     left_out: forecast.left_out,
@@ -67,20 +67,6 @@ pub spec fn has_only_known_picks(view: TourView, catalog: Catalog, player: Playe
   opaque
   (every id in view.owns { not player.has_missed(catalog, id) })
     and every id in view.wants { not player.has_missed(catalog, id) }
-}
-
-// A new feature that she picked may have gone before the tour got to it. Its heir, if it has one,
-// takes its place, so that she can always send these back as her interests.
-fn current_picks(catalog: Catalog, player: Player, picks: [Id]) -> List<Id> {
-  claim if catalog.is_consistent() {
-    every id in result { not player.has_missed(catalog, id) }
-  }
-
-  current = picks.filter_map(id => {
-    if player.may_hear_of(catalog, id) { id } else { catalog.heirs.get(id) }
-  })
-
-  Set.of(current).keys()
 }
 
 pub fn step_view(catalog: Catalog, player: Player, offer: Offer) -> StepView {

@@ -2,6 +2,7 @@
 import error
 import server/private_rows { Private }
 import server/store
+import ./catalog { Catalog }
 import ./features { Id }
 import ./player { Answer, Budget, Interests, Player, Step, Stop }
 
@@ -43,6 +44,38 @@ pub data Tour {
   stalled_at: Moment? = none,
 
   budget: Budget? = none,  // What's left of it, if she has one.
+
+  // How many answers she had given when new interests last made her want each feature, or one that
+  // was then part of it. Any `knew_it` on it among those counts as `got_it`.
+  wanted_after: Map<Id, Int> = Map(),
+}
+
+pub fn Tour.change_interests(
+  edit self,
+  take interests: Interests,
+  catalog: Catalog,
+  player: Player,
+  answer_count: Int,
+) {
+  // This is the list as she's shown it, since that's what she sends back to leave it as it is.
+  wanted_before = Set.of(player.current_picks(catalog, @interests.wants))
+  for id in interests.wants {
+    if wanted_before.has(id) { continue }
+    @wanted_after[id] = answer_count
+    if catalog.heirs.get(id) is some(heir) { @wanted_after[heir] = answer_count }
+  }
+
+  @interests = interests
+}
+
+// Returns the answer at this position as it counts now. The saved one stays as she gave it.
+pub fn Tour.as_counted(self, take answered: Answered, position: Int) -> Answered {
+  is_taken_back = answered.answer is :knew_it
+    and answered.stop is :step(step)
+    and @wanted_after.get(step.feature) is some(count)
+    and position < count
+  if is_taken_back { answered.answer = :got_it }
+  answered
 }
 
 // When the wait began after which the report counts her as having given up.
