@@ -284,3 +284,44 @@ test "the report has one row for all summaries, where each answer counts once" {
     expect dee.get("/report").int_at("steps.0.gave_up") == 2
   })
 }
+
+// She asks about the sling, which is then merged into the bow. The bow has no news, and the
+// glider's lesson needs its detail. `wants` is JSON.
+fn resume_after_late_merge(player: TestClient, wants: Str) -> Reply {
+  dee = admin()
+  publish(dee, [
+    `{"type":"add","feature":"bow","name":"Bow"}`,
+    `{"type":"add","feature":"sling","name":"Sling","values":{"damage":5}}`,
+  ])
+
+  publish(dee, [
+    `{"type":"add","feature":"glider","name":"Glider"}`,
+    `{"type":"rebalance","feature":"sling","values":{"damage":6}}`,
+  ])
+
+  save_lesson(dee, "arcs", "bow", "detail")
+  save_glider_basics(dee, "gliding", needs: "arcs")
+  summary =
+    player.post("/tours", `{"last_release":1,"owns":["sling"],"budget":0,"wants":` + wants + "}")
+  expect is_finished(answer_with(player, summary, `["sling"]`))
+  publish(dee, [`{"type":"merge","feature":"sling","into":"bow"}`])
+  resume(player, summary)
+}
+
+test "a lesson that's due on the heir of what she asked about is free, even with no news" {
+  with_server(() => {
+    ann = sign_up("ann")
+    turns = finish(ann, resume_after_late_merge(ann, wants: `["glider"]`))
+    expect labels(turns) == "sling arcs"
+    expect turns.map(turn => counts(turn)) == ["0 2 1", "0 1 1", "0 0 1"]
+    expect labels(finish(ann, set_budget(ann, turns[0], "1"))) == "gliding"
+  })
+}
+
+test "being the heir of what she asked about makes no lesson due" {
+  with_server(() => {
+    ann = sign_up("ann")
+    turns = finish(ann, resume_after_late_merge(ann, wants: "[]"))
+    expect labels(turns) == "sling" and counts(turns[1]) == "0 0 0"
+  })
+}
