@@ -209,14 +209,17 @@ type Stop = (Id, Id?)
 
 // The steps that she's owed on these features. Each one's news is among them, whatever carries it:
 // a lesson of its own, or else one that's owed as a prerequisite, or else a step with no lesson.
+// So is every lesson that's due on one that she has asked about.
 fn Mind.steps_owed(self, world: World, features: [Id]) -> List<Stop> {
   whole_tour = @lessons_owed(world, @subjects(world))
   var stops = List<Stop>(), owed = @lessons_owed(world, features)
   for id in Set.of(features) {
-    if @news(world, id) is none or not @lessons_owed(world, [id]).is_empty() { continue }
-    carriers = whole_tour.filter(lesson => world.lessons[lesson].feature == id)
-    if carriers.is_empty() { stops.push((id, none)) }
-    for lesson in carriers { @owe(world, lesson, edit owed) }
+    due = whole_tour.filter(lesson => world.lessons[lesson].feature == id)
+    needs_carrier = @news(world, id) is not none and @lessons_owed(world, [id]).is_empty()
+    if needs_carrier and due.is_empty() { stops.push((id, none)) }
+    if needs_carrier or @has_asked_about(world, id) {
+      for lesson in due { @owe(world, lesson, edit owed) }
+    }
   }
 
   for id in owed { stops.push((world.lessons[id].feature, id)) }
@@ -277,6 +280,7 @@ fn Mind.stop_for(self, world: World, feature: Id, due: Set<Id>) -> Stop? {
   })
 
   if own.first_where(id => @is_chosen(world, id)) is some(id) { return toward(world, id, due) }
+  if @has_asked_about(world, feature) and own.first() is some(id) { return toward(world, id, due) }
   if @news(world, feature) is none { return none }
   if own.first() is some(carrier) { toward(world, carrier, due) } else { (feature, none) }
 }

@@ -80,6 +80,12 @@ fn play(edit world: World, has_budgets: Bool) {
       answers.push(answered)
       answered.replay(edit ann)
       mind.answer(shown, answer, answered.features)
+
+      // Chance alone would seldom merge something that she has asked about.
+      asked = answered.features.first() else shown.feature
+      if answer is :tell_me_more and asked is some(id) and world.one_in(2) {
+        samples.publish(edit catalog, world.release_merging(id))
+      }
     }
   }
 

@@ -40,6 +40,11 @@ pub fn plan(catalog: Catalog, player: Player, budget: Budget? = none) -> Plan {
     result.next is some(:step(step)) and was_asked_for(step, catalog, player)
   }
 
+  // No step on what she has asked about, or on its heir, spends her budget.
+  claim if budget is not none and result.next is some(:step(step)) {
+    result.is_free or not has_asked_about(step.feature, catalog, player)
+  }
+
   guide = Guide(catalog, player)
   subjects = guide.subjects()
 

@@ -55,6 +55,15 @@ pub fn World.release(edit self) -> List<Edit> {
   changes
 }
 
+// Makes a release that just merges this feature into another, if it can.
+pub fn World.release_merging(edit self, id: Id) -> List<Edit> {
+  others = @game.keys().filter(other => other != id)
+  var changes = List<Edit>()
+  if @game.has(id) and not others.is_empty() { changes.push(@merge(id, @pick(others))) }
+  @history.push(@game)
+  changes
+}
+
 fn World.change_game(edit self) -> Edit {
   (id, other, roll) = (@pick(feature_ids), @pick(feature_ids), @below(8))
   if not @game.has(id) { return @add(id) }
@@ -62,10 +71,7 @@ fn World.change_game(edit self) -> Edit {
     _ = @game.swap_remove(id)
     samples.remove(id)
   } else if roll <= 2 and other != id and @game.has(other) {
-    _ = @game.swap_remove(id)
-    @merged_into[id] = other
-    @last_merged_in[id] = @latest_release() + 1
-    samples.merge(id, other)
+    @merge(id, other)
   } else if roll <= 4 {
     name = @name_for(id)
     @game[id].name = name
@@ -74,6 +80,13 @@ fn World.change_game(edit self) -> Edit {
   } else {
     @rebalance(id)
   }
+}
+
+fn World.merge(edit self, id: Id, into: Id) -> Edit {
+  _ = @game.swap_remove(id)
+  @merged_into[id] = into
+  @last_merged_in[id] = @latest_release() + 1
+  samples.merge(id, into)
 }
 
 fn World.name_for(edit self, id: Id) -> Name {
