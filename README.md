@@ -155,8 +155,9 @@ Two terms are used below.
 - A saved answer lowers her budget by exactly one, unless it's to a summary or a free step, which leaves it as it was. That's also checked on every write.
 - When her budget is 0, she's sent only summaries and free steps.
 - A step is free only for a feature that she has asked more about, or the one that it's now part of. It has to be that feature's news, one of its lessons, or a prerequisite of one, however many links away.
+- Every step on such a feature is free.
 
-It's only tested which features count as asked about, which lessons are on one, that every such step is free, and that nothing else, such as resuming, changes her budget.
+It's only tested which features count as asked about, that their prerequisites on other features are free, and that nothing else, such as resuming, changes her budget.
 
 **A summary names nothing that came and went, and repeats no change (12).** All that's said of a step's feature and change, under 1 and 2, holds for each item of a summary. Each item has news, and no feature is in it twice.
 

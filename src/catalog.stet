@@ -389,6 +389,10 @@ pub fn Catalog.lesson(self, id: Id) -> Lesson {
 
 // The ids of a feature's lessons, in the order that they're taught.
 pub fn Catalog.lessons_on(self, feature: Str) -> List<Id> {
+  claim every id: Id {
+    result.has(id) == (@lessons.row(id) is some(lesson) and lesson.feature == feature)
+  }
+
   @lessons.all_by(it => it.feature).under(feature).keys()
 }
 

@@ -216,7 +216,7 @@ type Guide {
 fn Guide.new(catalog: Catalog, player: Player) -> Guide {
   claim every id in player.interests.owns { result.followed.has(id) }
   claim every id in player.interests.wants { result.followed.has(id) }
-  claim every id in result.asked { has_asked_about(id, catalog, player) }
+  claim every id: Id { result.asked.has(id) == has_asked_about(id, catalog, player) }
 
   Interests { owns, wants } = player.interests
   for_everyone = catalog.for_everyone().filter(id => player.may_hear_of(catalog, id))
@@ -235,7 +235,10 @@ fn Guide.new(catalog: Catalog, player: Player) -> Guide {
 
 // An interest in a feature passes to the one that it was merged into.
 fn with_heirs(catalog: Catalog, ids: [Id]) -> Set<Id> {
-  claim every id in ids { result.has(id) }
+  claim every id in ids {
+    result.has(id) and if catalog.heirs.row(id) is some(heir) { result.has(heir) }
+  }
+
   claim every id in result {
     ids.has(id) or any other in ids { catalog.heirs.row(other) == id }
   }
@@ -416,9 +419,15 @@ spec fn Guide.may_come_next(self, step: Step) -> Bool {
     }
 }
 
+// One of these steps is on the feature.
+spec fn Guide.has_step_on(self, feature: Id, untaught: Set<Id>, lessons: Set<Id>) -> Bool {
+  untaught.has(feature) or any id in lessons { @catalog.lessons.row(id)?.feature == feature }
+}
+
 fn Guide.first_step(self, subjects: [Id], untaught: Set<Id>, lessons: Set<Id>) -> Step? {
   proved require @is_owed(untaught, lessons)
   claim if result is some(step) { @may_come_next(step) }
+  claim if result is some(step) { @has_step_on(step.feature, untaught, lessons) }
   claim if result is none {
     every feature in subjects {
       not untaught.has(feature) and every id in @candidates(feature) { not lessons.has(id) }
@@ -438,6 +447,7 @@ fn Guide.first_step(self, subjects: [Id], untaught: Set<Id>, lessons: Set<Id>) -
 fn Guide.first_step_for(self, features: [Id], untaught: Set<Id>, lessons: Set<Id>) -> Step? {
   proved require @is_owed(untaught, lessons)
   claim if result is some(step) { @may_come_next(step) }
+  claim if result is some(step) { @has_step_on(step.feature, untaught, lessons) }
   claim if result is some(step) {
     any feature in features { is_for(step, feature, @catalog) }
   }
@@ -448,10 +458,16 @@ fn Guide.first_step_for(self, features: [Id], untaught: Set<Id>, lessons: Set<Id
     }
   }
 
+  claim if result is none {
+    every feature in features {
+      if @asked.has(feature) { not @has_step_on(feature, untaught, lessons) }
+    }
+  }
+
   for feature in features {
     if untaught.has(feature) { return @step(feature, none) }
     own_lesson = @candidates(feature).first_where(id => lessons.has(id))
-    if (own_lesson else @carrier(feature, lessons)) is some(goal) {
+    if (own_lesson else @early_lesson(feature, lessons)) is some(goal) {
       prove @catalog.lessons_on(feature).has(goal)
       return @step_toward(goal, lessons)
     }
@@ -462,7 +478,7 @@ fn Guide.first_step_for(self, features: [Id], untaught: Set<Id>, lessons: Set<Id
 
 fn Guide.step_toward(self, goal: Id, lessons: Set<Id>) -> Step {
   proved require @is_owed(Set(), lessons) and lessons.has(goal)
-  claim @may_come_next(result)
+  claim @may_come_next(result) and @has_step_on(result.feature, Set(), lessons)
   claim result.lesson is some(edition) and rests_on(goal, edition.id, @catalog)
 
   id = @first_toward(goal, lessons)
@@ -483,12 +499,12 @@ fn Guide.summary(self, order: Set<Id>, news: Map<Id, NewsSize>) -> Stop? {
   :summary(features.keys().first_items(max_summary_size).map(id => @step(id, none)))
 }
 
-// The first of the tour's lessons on a feature that has news. If that's only there as a
-// prerequisite of something later, it comes early, so that the news doesn't wait for it.
-fn Guide.carrier(self, feature: Id, lessons: Set<Id>) -> Id? {
+// The first of the tour's lessons on a feature that she has asked about, or that has news. If it's
+// only there as a prerequisite of something later, it comes early, so that neither waits for that.
+fn Guide.early_lesson(self, feature: Id, lessons: Set<Id>) -> Id? {
   claim if result is some(id) { lessons.has(id) and @catalog.lessons_on(feature).has(id) }
 
-  if @news(feature) is none { return none }
+  if not @asked.has(feature) and @news(feature) is none { return none }
   @catalog.lessons_on(feature).first_where(id => lessons.has(id))
 }
 

@@ -296,3 +296,16 @@ test "a rewritten lesson comes again, and is counted, even if it has moved to an
   game.retire_lesson("casting")
   expect tour(game, ann) == ["aiming"]
 }
+
+test "a prerequisite on the heir of what she asked about comes before the rest of her tour" {
+  var game = game_with(
+    [add("axe"), add("bow"), add("sling")],
+    [set("axe", "power", 1), set("sling", "power", 1), add("wand")],
+  )
+  game.save_lesson("arcs", lesson("bow", :detail))
+  game.save_lesson("casting", lesson("wand", :basics, ["arcs"]))
+  var ann = returning(["sling", "axe"], ["wand"])
+  expect advance(game, edit ann, :tell_me_more).feature == "sling"
+  publish(edit game, [merge("sling", "bow")])
+  expect tour(game, ann) == ["SLING", "arcs", "AXE", "casting"]
+}

@@ -45,6 +45,12 @@ fn Rehearsal.visit(edit self, feature: Id) {
     if @goals.has(id) and @lessons.has(id) { @work_toward(id, feature) }
   }
 
+  if @asked.has(feature) {
+    for id in lessons {
+      if @lessons.has(id) { @work_toward(id, feature) }
+    }
+  }
+
   if not @news.has(feature) or not @has_time_for(feature) { return }
   match lessons.first_where(id => @lessons.has(id)) {
     some(carrier) => @work_toward(carrier, feature)
@@ -56,7 +62,8 @@ fn Rehearsal.visit(edit self, feature: Id) {
 // put off again if a prerequisite carries it first.
 fn Rehearsal.work_toward(edit self, lesson: Id, purpose: Id) {
   var path: List<Id> = [lesson]
-  while @has_time_for(purpose) and (@goals.has(lesson) or @news.has(purpose)) {
+  is_only_carrier = not @goals.has(lesson) and not @asked.has(purpose)
+  while @has_time_for(purpose) and (not is_only_carrier or @news.has(purpose)) {
     id = path.pop() else return
     if @lessons[id].first_where(needed => @lessons.has(needed)) is some(first) {
       path.extend([id, first])
