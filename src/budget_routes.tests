@@ -325,3 +325,28 @@ test "being the heir of what she asked about makes no lesson due" {
     expect labels(turns) == "sling" and counts(turns[1]) == "0 0 0"
   })
 }
+
+test "after knew_it on a merge's heir, its news is no longer free" {
+  with_server(() => {
+    (dee, ann) = (admin(), sign_up("ann"))
+    publish(dee, [
+      `{"type":"add","feature":"bow","name":"Bow","values":{"damage":10}}`,
+      `{"type":"add","feature":"sling","name":"Sling"}`,
+    ])
+
+    publish(dee, [
+      `{"type":"merge","feature":"sling","into":"bow"}`,
+      `{"type":"rebalance","feature":"bow","values":{"damage":11}}`,
+    ])
+
+    save_lesson(dee, "archery", "bow", "basics")
+    first = ann.post("/tours", `{"last_release":1,"owns":["sling"],"budget":0}`)
+    archery = answer_with(ann, first, `["sling"]`)
+    expect label(archery) == "archery" and is_finished(answer(ann, archery, "knew_it"))
+
+    publish(dee, [`{"type":"rebalance","feature":"bow","values":{"damage":12}}`])
+    summary = resume(ann, first)
+    expect labels(finish(ann, summary)) == "[bow]"
+    expect summary.json_at("step.summary.0.change.values") == `{"damage":{"from":11,"to":12}}`
+  })
+}

@@ -309,3 +309,17 @@ test "a prerequisite on the heir of what she asked about comes before the rest o
   publish(edit game, [merge("sling", "bow")])
   expect tour(game, ann) == ["SLING", "arcs", "AXE", "casting"]
 }
+
+test "an heir that she said she knew keeps its usual place, until she asks about the merge" {
+  var game = game_with(
+    [add("axe"), add("bow"), add("sling")],
+    [set("bow", "power", 1), set("sling", "power", 1)],
+  )
+  var ann = returning(["axe", "bow", "sling"])
+  expect advance(game, edit ann, :knew_it).feature == "bow"
+  expect advance(game, edit ann, :tell_me_more).feature == "sling"
+  publish(edit game, [merge("sling", "bow"), set("axe", "power", 2), set("bow", "power", 2)])
+  expect tour(game, ann) == ["SLING", "AXE", "BOW"]
+  expect advance(game, edit ann, :tell_me_more).feature == "sling"
+  expect tour(game, ann) == ["BOW", "AXE"]
+}
