@@ -175,9 +175,17 @@ fn with_heirs(world: World, ids: [Id]) -> List<Id> {
 // The features that she follows, in the groups that a tour takes in turn.
 fn Mind.followed(self, world: World) -> List<List<Id>> {
   for_everyone = world.for_everyone.keys().filter(id => @may_hear_of(world, id))
-  [@asked_about.keys(), for_everyone, copy @interests.owns, copy @interests.wants].map(
-    group => with_heirs(world, group)
-  )
+  usual = [for_everyone, copy @interests.owns, copy @interests.wants]
+  [@asked(world)] + usual.map(group => with_heirs(world, group))
+}
+
+// What she has asked more about, latest first, each with its heir unless she said that she knew it.
+fn Mind.asked(self, world: World) -> List<Id> {
+  @paced.keys()
+    .reversed()
+    .filter(id => @asked_about.has(id))
+    .flat_map(id => with_heirs(world, [id]))
+    .filter(id => not @waved_away.has(id))
 }
 
 // The lessons that she's owed on these features, with their prerequisites.
@@ -239,12 +247,10 @@ fn Mind.revisited(self, world: World) -> List<Id> {
 
 // The features of her tour, in the order that it takes them if she has no budget.
 fn Mind.usual_order(self, world: World) -> List<Id> {
-  asked = @paced.keys().reversed().filter(id => @asked_about.has(id))
   for_everyone = feature_ids.filter(id => world.for_everyone.has(id) and @may_hear_of(world, id))
-  followed = (asked + for_everyone + @interests.owns + @interests.wants).flat_map(
-    id => with_heirs(world, [id])
-  )
-  Set.of(followed + @told_about.keys()).keys()
+  followed =
+    (for_everyone + @interests.owns + @interests.wants).flat_map(id => with_heirs(world, [id]))
+  Set.of(@asked(world) + followed + @told_about.keys()).keys()
 }
 
 // A float is exact enough for the few amounts that a World has.
@@ -259,9 +265,7 @@ fn size_of(news: ChangeView?) -> F64 {
   size
 }
 
-fn Mind.has_asked_about(self, world: World, id: Id) -> Bool {
-  with_heirs(world, @asked_about.keys()).has(id)
-}
+fn Mind.has_asked_about(self, world: World, id: Id) -> Bool { @asked(world).has(id) }
 
 fn Mind.order_with_budget(self, world: World, due: Set<Id>) -> List<Id> {
   @usual_order(world).sorted_by(id => {

@@ -45,6 +45,11 @@ pub fn plan(catalog: Catalog, player: Player, budget: Budget? = none) -> Plan {
     result.is_free or not has_asked_about(step.feature, catalog, player)
   }
 
+  // Whatever she has asked about, nothing that she has waved away gets past her budget.
+  claim if result.is_free and result.next is some(:step(step)) {
+    not player.has_waved_away(step.feature)
+  }
+
   guide = Guide(catalog, player)
   subjects = guide.subjects()
 
