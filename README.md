@@ -107,7 +107,7 @@ Saving it gets 409 `unlisted_mention` if its title or body has a present or past
 
 **What was merged into a feature** is in `absorbed`, on every step and every item of `GET /changes`. It lists the features that have been merged into that one since she left and are part of it today, however many merges away, as `{"feature", "name"}` in order of id. Each goes by the name that she knew, whether or not she owns or wants it. One that came and went while she was away is left out. The list is as of the reply, and isn't news: it adds no step or item, and a step keeps its id if only the list has changed.
 
-**A budget** is how many steps she has time for, from 0 to 100. Each answered step spends one, unless it's a summary or is free. A step is free if it's for something that she has asked more about, or is a prerequisite of that, and comes even when her budget is 0. With a budget, a tour goes in this order, though prerequisites still come first:
+**A budget** is how many steps she has time for, from 0 to 100. Each answered step spends one, unless it's a summary or is free. A step is free if it's for something that she has asked more about, or is a prerequisite of that, and comes even when her budget is 0. While her `knew_it` on a feature stands, it has no free steps and takes its usual place, whatever was merged into it. With a budget, a tour goes in this order, though prerequisites still come first:
 1. What she has asked more about.
 2. What she wants.
 3. Its other features that have a lesson due.
@@ -155,7 +155,7 @@ Two terms are used below.
 - A saved answer lowers her budget by exactly one, unless it's to a summary or a free step, which leaves it as it was. That's also checked on every write.
 - When her budget is 0, she's sent only summaries and free steps.
 - A step is free only for a feature that she has asked more about, or the one that it's now part of. It has to be that feature's news, one of its lessons, or a prerequisite of one, however many links away.
-- Every step on such a feature is free.
+- Every step on such a feature is free, unless her `knew_it` on it stands, and then none is.
 
 It's only tested which features count as asked about, that their prerequisites on other features are free, and that nothing else, such as resuming, changes her budget.
 

@@ -58,10 +58,14 @@ pub fn plan(catalog: Catalog, player: Player, budget: Budget? = none) -> Plan {
   lessons = guide.due_lessons(goals)
 
   // A feature's first lesson carries its news, which otherwise takes a step of its own.
-  taught = Set.of(lessons.map(id => catalog.lesson(id).feature))
+  taught = guide.taught_by(lessons)
   time = budget else {
-    untaught = Set.of(subjects.filter(id => not taught.has(id) and guide.news(id) is not none))
+    untaught = guide.untaught(subjects, taught)
     next = guide.first_step(subjects, untaught, lessons).map(step => Stop.step(step))
+    prove if next is none {
+      every id in subjects { guide.news(id) is none }
+    }
+
     return Plan {
       next,
       forecast: Forecast { steps_left: lessons.size + untaught.size, left_out: 0 },
@@ -74,8 +78,10 @@ pub fn plan(catalog: Catalog, player: Player, budget: Budget? = none) -> Plan {
   order = order_with_budget(leading, news)
 
   free = guide.first_step_for(guide.asked.keys(), untaught, lessons)
+  is_free = free is not none
   step = free else if time > 0 { guide.first_step(order.keys(), untaught, lessons) } else { none }
   prove if step is some(chosen) { may_be_shown(chosen, catalog, player) }
+  prove if not is_free and step is some(chosen) { not guide.asked.has(chosen.feature) }
   next = step.map(it => Stop.step(it)) else guide.summary(order, news)
   rehearsal = Rehearsal {
     catalog,
@@ -87,7 +93,7 @@ pub fn plan(catalog: Catalog, player: Player, budget: Budget? = none) -> Plan {
     budget: time,
   }
 
-  Plan { next, is_free: free is not none, forecast: rehearsal.forecast() }
+  Plan { next, is_free, forecast: rehearsal.forecast() }
 }
 
 // After the leading features comes the biggest news. Ties stay in the order that they were in.
@@ -156,8 +162,11 @@ spec fn was_asked_for(step: Step, catalog: Catalog, player: Player) -> Bool {
   }
 }
 
-// She has asked more about the feature, or about one that's part of it today.
+// She has asked more about the feature, or about one that's part of it today, and no `knew_it` on
+// it stands.
 spec fn has_asked_about(id: Id, catalog: Catalog, player: Player) -> Bool {
+  opaque
+  if player.has_waved_away(id) { return false }
   player.pace(id) is :deep or any other: Id {
     player.pace(other) is :deep and catalog.heirs.row(other) == id
   }
@@ -222,20 +231,22 @@ fn Guide.new(catalog: Catalog, player: Player) -> Guide {
   claim every id in player.interests.owns { result.followed.has(id) }
   claim every id in player.interests.wants { result.followed.has(id) }
   claim every id: Id { result.asked.has(id) == has_asked_about(id, catalog, player) }
+  claim every id in result.asked { not player.has_waved_away(id) }
 
   Interests { owns, wants } = player.interests
   for_everyone = catalog.for_everyone().filter(id => player.may_hear_of(catalog, id))
+  asked = asked_about(catalog, player)
+  followed = asked.union(with_heirs(catalog, for_everyone + owns + wants))
+  Guide { catalog, player, followed, asked, wanted: with_heirs(catalog, wants) }
+}
 
-  // What she has just asked about goes first.
+// What she has just asked about goes first, with its heir unless she said that she knew that.
+fn asked_about(catalog: Catalog, player: Player) -> Set<Id> {
+  claim every id: Id { result.has(id) == has_asked_about(id, catalog, player) }
+
   deepened = player.paces.keys().filter(id => player.pace(id) is :deep).reversed()
-  followed = with_heirs(catalog, deepened + for_everyone + owns + wants)
-  Guide {
-    catalog,
-    player,
-    followed,
-    asked: with_heirs(catalog, deepened),
-    wanted: with_heirs(catalog, wants),
-  }
+  prove every id: Id { deepened.has(id) == (player.pace(id) is :deep) }
+  with_heirs(catalog, deepened).filter(id => player.pace(id) is not :brief)
 }
 
 // An interest in a feature passes to the one that it was merged into.
@@ -269,6 +280,27 @@ fn Guide.subjects(self) -> List<Id> {
 // What she doesn't yet know about a feature.
 fn Guide.news(self, id: Id) -> Change? {
   changes.between(@player.knows(@catalog, id), @catalog.today(id))
+}
+
+spec fn Guide.teaches(self, lessons: Set<Id>, feature: Id) -> Bool {
+  opaque
+  any id in lessons { @catalog.lessons.row(id)?.feature == feature }
+}
+
+fn Guide.taught_by(self, lessons: Set<Id>) -> Set<Id> {
+  claim every feature: Id { result.has(feature) == @teaches(lessons, feature) }
+
+  Set.of(lessons.map(id => @catalog.lesson(id).feature))
+}
+
+// Those of these features that have news, and no lesson to carry it.
+fn Guide.untaught(self, features: [Id], taught: Set<Id>) -> Set<Id> {
+  claim every id in result { @news(id) is not none }
+  claim every id in features {
+    taught.has(id) or (@news(id) returns _ and (result.has(id) or @news(id) is none))
+  }
+
+  Set.of(features.filter(id => not taught.has(id) and @news(id) is not none))
 }
 
 // The size of the news of each of these features that has any.
@@ -426,7 +458,7 @@ spec fn Guide.may_come_next(self, step: Step) -> Bool {
 
 // One of these steps is on the feature.
 spec fn Guide.has_step_on(self, feature: Id, untaught: Set<Id>, lessons: Set<Id>) -> Bool {
-  untaught.has(feature) or any id in lessons { @catalog.lessons.row(id)?.feature == feature }
+  untaught.has(feature) or @teaches(lessons, feature)
 }
 
 fn Guide.first_step(self, subjects: [Id], untaught: Set<Id>, lessons: Set<Id>) -> Step? {
@@ -436,6 +468,12 @@ fn Guide.first_step(self, subjects: [Id], untaught: Set<Id>, lessons: Set<Id>) -
   claim if result is none {
     every feature in subjects {
       not untaught.has(feature) and every id in @candidates(feature) { not lessons.has(id) }
+    }
+  }
+
+  claim if result is none {
+    every feature in subjects {
+      @news(feature) is none or not @has_step_on(feature, untaught, lessons)
     }
   }
 
@@ -454,6 +492,10 @@ fn Guide.first_step_for(self, features: [Id], untaught: Set<Id>, lessons: Set<Id
   claim if result is some(step) { @may_come_next(step) }
   claim if result is some(step) { @has_step_on(step.feature, untaught, lessons) }
   claim if result is some(step) {
+    features.has(step.feature) or not @player.has_waved_away(step.feature)
+  }
+
+  claim if result is some(step) {
     any feature in features { is_for(step, feature, @catalog) }
   }
 
@@ -465,7 +507,9 @@ fn Guide.first_step_for(self, features: [Id], untaught: Set<Id>, lessons: Set<Id
 
   claim if result is none {
     every feature in features {
-      if @asked.has(feature) { not @has_step_on(feature, untaught, lessons) }
+      if @asked.has(feature) or @news(feature) is not none {
+        not @has_step_on(feature, untaught, lessons)
+      }
     }
   }
 
@@ -484,6 +528,7 @@ fn Guide.first_step_for(self, features: [Id], untaught: Set<Id>, lessons: Set<Id
 fn Guide.step_toward(self, goal: Id, lessons: Set<Id>) -> Step {
   proved require @is_owed(Set(), lessons) and lessons.has(goal)
   claim @may_come_next(result) and @has_step_on(result.feature, Set(), lessons)
+  claim not @player.has_waved_away(result.feature)
   claim result.lesson is some(edition) and rests_on(goal, edition.id, @catalog)
 
   id = @first_toward(goal, lessons)
