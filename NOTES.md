@@ -1,7 +1,7 @@
 # Notes
 
 ## Open questions about the spec
-- **Is a feature that was added and then merged, all while she was away, listed in `absorbed`?** No. The ticket that added the list would have it there, but it came and went, so rule 1 wins. What she knew is still listed if it got there by way of such a feature. The other choice is to make `absorbed` an exception to rule 1.
+None.
 
 ## Rules that must always hold
 1. I never hear of a feature that came and went while I was away, and no other mention costs me a lesson.
@@ -31,6 +31,7 @@
 - Whether a feature is for everyone goes by the last time that it was added.
 - A feature that was merged into one that has since been removed is shown as removed. One that has left goes by the name that she knew.
 - `absorbed` lists the features that were merged into one since she left and are part of it today, however many merges away. Each has to be one that was in the game when she left, or that her tour has told her of, and goes by the name that she last knew. So a step may list one that `GET /changes` doesn't.
+- A feature that was added and merged while she was away isn't in `absorbed`, since it came and went. What she knew is still listed if it got there by way of such a feature.
 - A repeat under an `idempotency-key` gets the first reply, with `absorbed` as it was then.
 - She can own or want only features that she knew or that are in the game today, so not one that went before she left. Her interest passes to whatever one is merged into.
 - A tour with no budget takes what she has asked more about, then what's for everyone, then what she owns, then what she wants. A prerequisite comes early if a lesson needs it, or if it carries its feature's news.
