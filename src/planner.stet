@@ -80,6 +80,8 @@ pub fn plan(catalog: Catalog, player: Player, budget: Budget? = none) -> Plan {
   free = guide.first_step_for(guide.asked.keys(), untaught, lessons)
   is_free = free is not none
   step = free else if time > 0 { guide.first_step(order.keys(), untaught, lessons) } else { none }
+
+  // These keep the proof of this function within its limit.
   prove if step is some(chosen) { may_be_shown(chosen, catalog, player) }
   prove if not is_free and step is some(chosen) { not guide.asked.has(chosen.feature) }
   next = step.map(it => Stop.step(it)) else guide.summary(order, news)
