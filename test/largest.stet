@@ -137,6 +137,16 @@ fn tour_with_budget(api: web.Client, left: Int) {
   check_forecast(turn, (count - 1_001) + 1_000 / 50, 1_000)
 }
 
+// She comes to want every feature in turn, so her tour has to remember when for each of them.
+fn want_everything(api: web.Client, tour: Str) {
+  for first in 0..count by 1_000 {
+    body = json.object().put("owns", id_list(0, 1_000)).put("wants", id_list(first, first + 1_000))
+    change = web.Request { method: "PUT", body: :json(body.finish()) }
+    reply = timed("changing interests", () => api.request("/tours/{tour}/interests", change))
+    check_forecast(json.decode<Turn>(reply.body), 1, count)
+  }
+}
+
 // Takes a tour that's all summaries, until two are left.
 fn take_summaries(api: web.Client, left: Int) -> Turn {
   body = json.object().put("last_release", left).put("budget", 0).finish()
@@ -205,6 +215,7 @@ fn main() {
   timed("punctuation", () => save_punctuation(api))
   timed("lessons", () => save_lessons(api))
   check_forecast(timed("the last summary", () => got_it(api, summed_up)), 1, count)
+  want_everything(api, summed_up.tour.id)
 
   interests = json.object().put("owns", id_list(0, 1_000)).put("wants", id_list(1_000, 2_000))
   var turn = timed(
