@@ -36,7 +36,7 @@ None.
 - She can own or want only features that she knew or that are in the game today, so not one that went before she left. Her interest passes to whatever one is merged into.
 - A tour with no budget takes what she has asked more about, then what's for everyone, then what she owns, then what she wants. A prerequisite comes early if a lesson needs it, or if it carries its feature's news.
 - A tour with a budget takes what she has asked more about, then what she wants, then its other features that have a lesson due, then the rest, biggest news first. Within the first three groups, and in ties, the order is that of a tour with no budget. A lesson that's only there as a prerequisite counts as due.
-- Each answered step spends one of her budget, unless it's a summary or was free when it was last sent. A step is free if it's offered for something that she has asked more about, or as a prerequisite of that. That includes later news of the feature, until she answers `knew_it` on it. If the feature is merged later, its heir's news is free, and so is any lesson that's due on the heir, even just as a prerequisite. Those come with what she has asked about, with a budget or without. The merge doesn't count as asking for more on the heir.
+- Each answered step spends one of her budget, unless it's a summary or was free when it was last sent. A step is free if it's offered for something that she has asked more about, or as a prerequisite of that. That includes later news of the feature, until she answers `knew_it` on it. If the feature is merged later, and no `knew_it` stands on its heir, the heir's news is free, and so is any lesson that's due on the heir, even just as a prerequisite. Those come with what she has asked about, with a budget or without. The merge doesn't count as asking for more on the heir.
 - Once her budget is 0 and no free step remains, the news that she's owed comes in summaries of 50, in the same order. They leave out a feature that she'd only have met through a prerequisite, or through a rewritten lesson that has moved there. Prerequisites don't change a summary's order.
 - Any answer to a summary counts as having been told all of it, and drops no lesson. The features that she asks more about there come in the order that she gave, each followed by the one that it was merged into.
 - `features` of null counts as not sent. An answer to a replaced step gets 409 `stale_step` before its list is compared with the step.

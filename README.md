@@ -133,7 +133,7 @@ Two terms are used below.
 
 **No feature that came and went is shown (1).** This doesn't cover a lesson's title and body, which can still name one.
 - A step's feature, and each in a tour's `owns` and `wants`, is in the game today, was there when she left, or is one that this tour has told her of.
-- So is each feature in its lesson's `mentions`, unless no release since she left has touched it. No other mention counts against a lesson.
+- So is each feature in its lesson's `mentions`, unless it went before she left and hasn't been back. A lesson's mentions pass the tour's check just if that holds of each. That she then gets the lesson is only tested.
 - `GET /changes` lists only features that are in the game today or were there when she left, and `GET /features` only those that are in it today.
 - She's only told of a merge into a feature that's in the game today. A feature that has left goes by the name that she knew.
 - The refusal of something in `owns` or `wants` says where it is in the list, and is the same whatever feature it is.
@@ -155,7 +155,7 @@ Two terms are used below.
 - A saved answer lowers her budget by exactly one, unless it's to a summary or a free step, which leaves it as it was. That's also checked on every write.
 - When her budget is 0, she's sent only summaries and free steps.
 - A step is free only for a feature that she has asked more about, or the one that it's now part of. It has to be that feature's news, one of its lessons, or a prerequisite of one, however many links away.
-- Every step on such a feature is free, unless her `knew_it` on it stands, and then none is.
+- While she has a budget, every step on such a feature is free, unless her `knew_it` on it stands, and then none is.
 
 It's only tested which features count as asked about, that their prerequisites on other features are free, and that nothing else, such as resuming, changes her budget.
 
@@ -189,8 +189,8 @@ An answered step is no longer on offer, so it can't be answered twice (7). A pla
 
 ### Only tested
 - **Against a model,** on random histories with updates in mid-tour: just which steps she's owed, their order, the size of news, what's in a summary, `steps_left`, `left_out`, that `absorbed` goes by when each was merged and changes none of those (14), and that a tour ends. It's played with budgets and without. The same model is played through the server's routes, with retries, crashes and days passing. That also checks that the two lists leave nothing out, that no reply has the id of a feature that she mustn't hear of, and the report's counts.
-- **Against a plain search,** on random names that overlap: which lessons are refused for naming a feature that they don't list.
+- **Against a plain search,** on random names that overlap: which lessons are refused for naming a feature that they don't list, and which feature the refusal gives.
 - **By playing a scene in two worlds:** that no reply or refusal lets a player tell that a feature came and went, or that someone else has a tour, or lets a designer tell what's in one.
-- **By simulation and examples:** disk faults, answers that race, news that fills several summaries, the limits, which field a refusal names, and who may call each route.
+- **By simulation and examples:** disk faults, answers that race, news that fills several summaries, correcting a feature's id, the limits, which field a refusal names, and who may call each route.
 
-The largest game that the limits allow takes 0.1 to 0.3 s to plan a step, or about 0.3 s with a budget, during which other writes wait. A step that lists every other feature takes no longer, and its reply is 1.2 MB, or 4.2 MB if every byte of their names has to be escaped. Writes wait up to 0.2 s while a lesson that's all punctuation is searched for names, and 2 to 4 s while an account with 20 tours of 10,000 steps is deleted.
+The largest game that the limits allow takes 0.1 to 0.3 s to plan a step, or up to 0.4 s with a budget, during which other writes wait. A step that lists every other feature takes no longer, and its reply is 1.2 MB, or 4.2 MB if every byte of their names has to be escaped. Writes wait up to 0.2 s while a lesson that's all punctuation is searched for names, and 2 to 4 s while an account with 20 tours of 10,000 steps is deleted.

@@ -1,5 +1,7 @@
 # Reviews
 
+Bugs 1 to 3 have since been fixed, as have point 7 and the part of point 9 on `wants`. Point 3 is settled as it stands.
+
 ## 2027-01-08, at 7c9926d
 
 Two bugs, of which the second is small. Both were seen in the built server.
