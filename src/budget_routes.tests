@@ -3,8 +3,9 @@ import json
 import tasks
 import server/scenarios { Reply, TestClient, day, kill, start, stored_rows, wait }
 import ./scenes {
-  admin, answer, answer_with, finish, is_finished, label, labels, publish, release, resume,
-  save_archery_lessons, save_lesson, set_budget, sign_up, with_server,
+  admin, answer, answer_with, basics, damage_topic, detail, finish, is_finished, label, labels,
+  lesson_on, publish, release, resume, save_archery_lessons, save_lesson, set_budget, sign_up,
+  with_server,
 }
 
 with scenarios
@@ -32,17 +33,12 @@ const history: List<List<Text>> = [
   ],
 ]
 
-fn save_glider_basics(designer: TestClient, id: Str, needs: Str) {
-  lesson = `{"feature":"glider","topic":{"type":"basics"},"title":"T","body":"B","needs":["`
-  expect designer.put("/lessons/{id}", lesson + needs + `"]}`).status() == 200
-}
-
 fn with_armory(scene: fn()) {
   with_server(() => {
     dee = admin()
     for changes in history { expect release(dee, "2026-01-01", changes).status() == 201 }
-    save_lesson(dee, "gliding", "glider", "basics")
-    save_glider_basics(dee, "diving", needs: "gliding")
+    save_lesson(dee, "gliding", basics("glider"))
+    save_lesson(dee, "diving", basics("glider").put("needs", ["gliding"]))
     save_archery_lessons(dee)
     scene()
   })
@@ -146,10 +142,9 @@ test "an update while she reads a summary is news from what it said" {
 test "a prerequisite spends her budget, and a feature with a lesson due leads the rest" {
   with_armory(() => {
     (dee, ann) = (admin(), sign_up("ann"))
-    chop = `{"feature":"axe","topic":{"type":"rebalanced","value":"damage","to":102},`
-    expect dee.put("/lessons/chop", chop + `"title":"T","body":"B"}`).status() == 200
-    save_lesson(dee, "wind", "map", "detail")
-    save_glider_basics(dee, "gliding", needs: "wind")
+    save_lesson(dee, "chop", lesson_on("axe", damage_topic().put("to", 102)))
+    save_lesson(dee, "wind", detail("map"))
+    save_lesson(dee, "gliding", basics("glider").put("needs", ["wind"]))
 
     turns = finish(ann, begin(ann, "1"))
     expect labels(turns) == "wind [glider axe sling bow club]" and counts(turns[0]) == "1 2 3"
@@ -299,8 +294,8 @@ fn resume_after_late_merge(player: TestClient, wants: Str) -> Reply {
     `{"type":"rebalance","feature":"sling","values":{"damage":6}}`,
   ])
 
-  save_lesson(dee, "arcs", "bow", "detail")
-  save_glider_basics(dee, "gliding", needs: "arcs")
+  save_lesson(dee, "arcs", detail("bow"))
+  save_lesson(dee, "gliding", basics("glider").put("needs", ["arcs"]))
   summary =
     player.post("/tours", `{"last_release":1,"owns":["sling"],"budget":0,"wants":` + wants + "}")
   expect is_finished(answer_with(player, summary, `["sling"]`))
@@ -339,7 +334,7 @@ test "after knew_it on a merge's heir, its news is no longer free" {
       `{"type":"rebalance","feature":"bow","values":{"damage":11}}`,
     ])
 
-    save_lesson(dee, "archery", "bow", "basics")
+    save_lesson(dee, "archery", basics("bow"))
     first = ann.post("/tours", `{"last_release":1,"owns":["sling"],"budget":0}`)
     archery = answer_with(ann, first, `["sling"]`)
     expect label(archery) == "archery" and is_finished(answer(ann, archery, "knew_it"))

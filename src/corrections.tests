@@ -1,6 +1,8 @@
 // What players and designers see after a feature's mistyped id has been corrected.
 import server/scenarios { Reply, TestClient }
-import ./scenes { admin, finish, labels, publish, save_lesson, sign_up, with_server }
+import ./scenes {
+  admin, basics, finish, labels, publish, put_lesson, save_lesson, sign_up, with_server,
+}
 
 with scenarios
 
@@ -36,7 +38,7 @@ test "a mistyped id that's merged into the right one is shown only to a player w
     ann = sign_up("ann")
     check_sling_tour(ann)
 
-    save_lesson(admin(), "loading", "launcher", "basics")
+    save_lesson(admin(), "loading", basics("launcher"))
     turns = finish(ann, ann.post("/tours", `{"last_release":2,"owns":["lancher"]}`))
     expect labels(turns) == "lancher loading" and turns[0].text_at("step.change.into") == "launcher"
     expect turns[1].text_at("step.change.type") == "added"
@@ -50,19 +52,13 @@ test "a mistyped id that was removed can be added again and merged" {
   })
 }
 
-// `mentions` is JSON.
-fn put_dart_basics(mentions: Str) -> Reply {
-  lesson = `{"feature":"dart","topic":{"type":"basics"},"title":"T",`
-    + `"body":"Load it into the Launcher.","mentions":`
-  admin().put("/lessons/darts", lesson + mentions + "}")
-}
-
 test "a lesson that names a corrected feature is refused with the right id" {
   with_correction(each(merge_typo, remove_typo), () => {
-    refused = put_dart_basics("[]")
+    (dee, darts) = (admin(), basics("dart").put("body", "Load it into the Launcher."))
+    refused = put_lesson(dee, "darts", darts.put("mentions", List<Text>()))
     expect refused.status() == 409 and refused.text_at("error") == "unlisted_mention"
     expect refused.text_at("message").contains("launcher") and not refused.contains("lancher")
-    expect put_dart_basics(`["launcher"]`).status() == 200
-    expect put_dart_basics(`["lancher"]`).status() == 200
+    save_lesson(dee, "darts", darts.put("mentions", ["launcher"]))
+    save_lesson(dee, "darts", darts.put("mentions", ["lancher"]))
   })
 }

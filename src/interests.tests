@@ -2,8 +2,8 @@
 import json
 import server/scenarios { Reply, TestClient, kill, start }
 import ./scenes {
-  admin, answer, finish, is_finished, label, labels, publish, resume, save_lesson, sign_up,
-  with_server,
+  admin, answer, basics, detail, finish, is_finished, label, labels, publish, resume, save_lesson,
+  sign_up, with_server,
 }
 
 with scenarios
@@ -22,10 +22,8 @@ fn with_bow_tour(scene: fn(TestClient, Reply)) {
       `{"type":"add","feature":"dart","name":"Dart"}`,
     ])
 
-    save_lesson(dee, "aiming", "bow", "basics")
-    drawing =
-      `{"feature":"bow","topic":{"type":"basics"},"title":"T","body":"B","needs":["aiming"]}`
-    expect dee.put("/lessons/drawing", drawing).status() == 200
+    save_lesson(dee, "aiming", basics("bow"))
+    save_lesson(dee, "drawing", basics("bow").put("needs", ["aiming"]))
     scene(ann, ann.post("/tours", `{"last_release":1,"owns":["bow"]}`))
   })
 }
@@ -97,7 +95,7 @@ test "sending back the wants that her tour shows takes nothing back" {
 
 test "a knew_it that's taken back no longer cancels her asking for more" {
   with_bow_tour((ann, change) => {
-    save_lesson(admin(), "arcs", "bow", "detail")
+    save_lesson(admin(), "arcs", detail("bow"))
     expect is_finished(answer(ann, answer(ann, change, "tell_me_more"), "knew_it"))
     expect want(ann, change, ["bow"]).int_at("tour.steps_left") == 2
     expect labels(finish(ann, want(ann, change, []))) == "drawing arcs"

@@ -1,20 +1,23 @@
 import json
 import server/scenarios { Reply }
-import ./scenes { admin, put_damage_lesson, sign_up, with_game, with_winding_game }
+import ./scenes {
+  admin, basics, damage_topic, lesson_on, put_lesson, save_lesson, sign_up, with_game,
+  with_winding_game,
+}
 
 with scenarios
 
-const bow_lesson = `{"feature":"bow","topic":{"type":"rebalanced","value":"damage","to":15.5},"title":"Ouch","body":"Aim once."}`
+fn bow_lesson() -> json.Writer { lesson_on("bow", damage_topic().put("to", 15.5)) }
 
 test "a designer saves a lesson, retires it and brings it back" {
   with_game(() => {
     dee = admin()
-    expect dee.put("/lessons/ouch", bow_lesson).status() == 200
+    expect put_lesson(dee, "ouch", bow_lesson()).status() == 200
     expect dee.get("/lessons/ouch").json_at("topic")
       == `{"type":"rebalanced","value":"damage","to":15.5}`
     expect dee.delete("/lessons/ouch").status() == 204
     expect dee.get("/lessons").json_at("items.0.retired") == "true"
-    expect dee.put("/lessons/ouch", bow_lesson).json_at("retired") == "false"
+    expect put_lesson(dee, "ouch", bow_lesson()).json_at("retired") == "false"
     expect dee.delete("/lessons/other").status() == 404
   })
 }
@@ -22,11 +25,11 @@ test "a designer saves a lesson, retires it and brings it back" {
 test "a player can't read or write the lessons" {
   with_game(() => {
     ann = sign_up("ann")
-    expect admin().put("/lessons/ouch", bow_lesson).status() == 200
+    expect put_lesson(admin(), "ouch", bow_lesson()).status() == 200
     replies = [
       ann.get("/lessons"),
       ann.get("/lessons/ouch"),
-      ann.put("/lessons/ouch", bow_lesson),
+      put_lesson(ann, "ouch", bow_lesson()),
       ann.delete("/lessons/ouch"),
     ]
     expect replies.all(reply => reply.status() == 403)
@@ -35,32 +38,23 @@ test "a player can't read or write the lessons" {
 
 test "a direction is up or down, and leads to a number" {
   with_winding_game(() => {
-    dee = admin()
-    for outcome in [
-      `"to":12,"direction":"sideways"`,
-      `"to":12,"direction":"Up"`,
-      `"to":12,"direction":1`,
-      `"direction":"up"`,
-      `"to":null,"direction":"down"`,
+    (dee, to_12) = (admin(), damage_topic().put("to", 12))
+    for bad in [
+      to_12.put("direction", "sideways"),
+      to_12.put("direction", "Up"),
+      to_12.put("direction", 1),
+      damage_topic().put("direction", "up"),
+      damage_topic().raw("to", "null").put("direction", "down"),
     ] {
-      refused = put_damage_lesson(dee, "hits", outcome)
+      refused = put_lesson(dee, "hits", lesson_on("bow", bad))
       expect refused.status() == 400 and refused.text_at("field") == "topic.direction"
     }
 
     expect dee.get("/lessons/hits").status() == 404
-    expect put_damage_lesson(dee, "hits", `"to":12,"direction":"up"`).status() == 200
+    save_lesson(dee, "hits", lesson_on("bow", to_12.put("direction", "up")))
     expect dee.get("/lessons/hits").json_at("topic")
       == `{"type":"rebalanced","value":"damage","to":12,"direction":"up"}`
   })
-}
-
-fn put_basics(feature: Str, title: Str, body: Str, mentions: List<Text> = []) -> Reply {
-  lesson =
-    json.object().put("feature", feature).object("topic", json.object().put("type", "basics"))
-  admin().put(
-    "/lessons/new",
-    lesson.put("title", title).put("body", body).put("mentions", mentions).finish(),
-  )
 }
 
 fn blames(reply: Reply, field: Str, feature: Str) -> Bool {
@@ -72,22 +66,24 @@ fn blames(reply: Reply, field: Str, feature: Str) -> Bool {
 
 test "a lesson that names a feature, by any name that it has had, must list it" {
   with_winding_game(() => {
-    body = "Replaces the Jetpack."
-    expect blames(put_basics("glider", "Gliding", body), "body", "jetpack")
-    expect blames(put_basics("glider", "After the rocket pack", body), "title", "jetpack")
-    expect admin().get("/lessons/new").status() == 404
+    (dee, in_body) = (admin(), basics("glider").put("body", "Replaces the Jetpack."))
+    in_both = in_body.put("title", "After the rocket pack")
+    expect blames(put_lesson(dee, "gliding", in_body), "body", "jetpack")
+    expect blames(put_lesson(dee, "gliding", in_both), "title", "jetpack")
+    expect dee.get("/lessons/gliding").status() == 404
 
-    expect put_basics("glider", "Gliding", body, ["jetpack"]).status() == 200
-    expect put_basics("glider", "After the rocket pack", body, ["jetpack"]).status() == 200
-    expect put_basics("glider", "Gliding", "Mind your elbow.").status() == 200
+    save_lesson(dee, "gliding", in_body.put("mentions", ["jetpack"]))
+    save_lesson(dee, "gliding", in_both.put("mentions", ["jetpack"]))
+    save_lesson(dee, "gliding", basics("glider").put("body", "Mind your elbow."))
   })
 }
 
 test "a name doesn't count where it's part of a listed feature's name" {
   with_winding_game(() => {
-    expect put_basics("firebow", "Burning", "The Fire Bow burns.").status() == 200
-    body = "The Fire Bow outranges the Bow."
-    expect blames(put_basics("firebow", "Burning", body), "body", "bow")
-    expect put_basics("firebow", "Burning", body, ["bow"]).status() == 200
+    dee = admin()
+    save_lesson(dee, "burning", basics("firebow").put("body", "The Fire Bow burns."))
+    comparison = basics("firebow").put("body", "The Fire Bow outranges the Bow.")
+    expect blames(put_lesson(dee, "burning", comparison), "body", "bow")
+    save_lesson(dee, "burning", comparison.put("mentions", ["bow"]))
   })
 }

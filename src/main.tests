@@ -4,8 +4,8 @@ import server/request_search
 import server/scenarios { Reply, TestClient, anonymous, day, stored_rows, wait }
 import server/two_worlds
 import ./scenes {
-  admin, answer, answer_with, log_in, put_damage_lesson, release, save_lesson, sign_up, start_tour,
-  with_game, with_server,
+  admin, answer, answer_with, basics, damage_topic, detail, lesson_on, log_in, release, save_lesson,
+  sign_up, start_tour, with_game, with_server,
 }
 
 with scenarios
@@ -30,13 +30,10 @@ fn set_up_customer(name: Str) -> Customer {
   _ = release(dee, "2027-01-01", one_of_each_change)
   _ = dee.put("/designers/{name}", "")
   _ = dee.delete("/designers/{name}")
-  save_lesson(dee, "gliding", "glider", "basics")
-  _ = dee.put(
-    "/lessons/stunts",
-    `{"feature":"glider","topic":{"type":"detail"},"title":"Stunts",`
-      + `"body":"Roll.","needs":["gliding"],"mentions":["bow"]}`,
-  )
-  _ = put_damage_lesson(dee, "harder", `"to":15.5,"direction":"up"`)
+  save_lesson(dee, "gliding", basics("glider"))
+  save_lesson(dee, "stunts", detail("glider").put("needs", ["gliding"]).put("mentions", ["bow"]))
+  rise = damage_topic().put("to", 15.5).put("direction", "up")
+  save_lesson(dee, "harder", lesson_on("bow", rise))
   _ = player.get("/changes?last_release=1")
   _ = player.post("/tours", `{"last_played":"2026-02-01","wants":["glider"]}`)
   tour = answer(player, start_tour(player), "tell_me_more").text_at("tour.id")

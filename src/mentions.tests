@@ -1,6 +1,8 @@
 // Which mentions cost a player a lesson, through the server's routes.
 import server/scenarios { TestClient }
-import ./scenes { admin, finish, labels, publish, release, sign_up, with_server }
+import ./scenes {
+  admin, basics, finish, labels, publish, release, save_lesson, sign_up, with_server,
+}
 
 with scenarios
 
@@ -17,14 +19,9 @@ fn with_lost_jetpack(scene: fn()) {
     expect release(dee, "2025-01-01", [add_jetpack, add_wings]).status() == 201
     expect release(dee, "2025-02-01", [departure]).status() == 201
     publish(dee, [`{"type":"add","feature":"glider","name":"Glider"}`])
-    for (id, rest) in [
-      ("gliding", `"body":"Replaces the Jetpack.","mentions":["jetpack"]`),
-      ("diving", `"body":"Look down.","needs":["gliding"]`),
-    ] {
-      lesson = `{"feature":"glider","topic":{"type":"basics"},"title":"T",` + rest + "}"
-      expect dee.put("/lessons/{id}", lesson).status() == 200
-    }
-
+    gliding = basics("glider").put("body", "Replaces the Jetpack.").put("mentions", ["jetpack"])
+    save_lesson(dee, "gliding", gliding)
+    save_lesson(dee, "diving", basics("glider").put("needs", ["gliding"]))
     scene()
   })
 }

@@ -1,7 +1,9 @@
 // What was merged into a feature, through the server's routes.
 import json
 import server/scenarios { Reply, TestClient }
-import ./scenes { admin, answer, answer_with, release, resume, save_lesson, sign_up, with_server }
+import ./scenes {
+  admin, answer, answer_with, basics, release, resume, save_lesson, sign_up, with_server,
+}
 
 with scenarios
 
@@ -41,9 +43,8 @@ fn with_launcher(scene: fn()) {
   with_server(() => {
     dee = admin()
     for changes in history { expect release(dee, "2026-01-01", changes).status() == 201 }
-    save_lesson(dee, "aiming", "launcher", "basics")
-    loading = `{"feature":"launcher","topic":{"type":"basics"},"title":"T","body":"B",`
-    expect dee.put("/lessons/loading", loading + `"needs":["aiming"]}`).status() == 200
+    save_lesson(dee, "aiming", basics("launcher"))
+    save_lesson(dee, "loading", basics("launcher").put("needs", ["aiming"]))
     scene()
   })
 }

@@ -1,7 +1,7 @@
 // Spoils one field of a request that works, and checks that the refusal names that field.
 import json
 import server/scenarios
-import ./scenes { admin, save_lesson, with_game }
+import ./scenes { admin, basics, save_lesson, with_game }
 
 with scenarios
 
@@ -64,7 +64,7 @@ test "a refusal names the field that's at fault" {
   spoiler = each(spoilers())
   with_game(() => {
     dee = admin()
-    save_lesson(dee, "archery", "bow", "basics")
+    save_lesson(dee, "archery", basics("bow"))
     var spoiled = copy good
     expect spoiled.put(field, json.decode<json.Tree>(spoiler))
     reply = sample.send(dee, spoiled)

@@ -1,7 +1,7 @@
 import server/scenarios { Reply, day, wait }
 import ./scenes {
-  admin, answer, resume, save_archery_lessons, save_lesson, sign_up, start_sling_tour, start_tour,
-  with_game, with_winding_game,
+  admin, answer, lesson_on, resume, save_archery_lessons, save_lesson, sign_up, start_sling_tour,
+  start_tour, topic, with_game, with_winding_game,
 }
 
 with scenarios
@@ -13,7 +13,7 @@ fn totals(reply: Reply) -> List<Int> {
 
 test "the report puts first the step where most players give up" {
   with_game(() => {
-    save_lesson(admin(), "goodbye", "sling", "removed")
+    save_lesson(admin(), "goodbye", lesson_on("sling", topic("removed")))
     (ann, bo, cy) = (sign_up("ann"), sign_up("bo"), sign_up("cy"))
     _ = answer(ann, answer(ann, answer(ann, start_tour(ann))))
     quitter = answer(bo, start_tour(bo), "knew_it")
@@ -46,7 +46,7 @@ test "the report puts first the step where most players give up" {
 test "a retired lesson stays in the report, and a deleted account leaves it" {
   with_game(() => {
     (dee, ann) = (admin(), sign_up("ann"))
-    save_lesson(dee, "goodbye", "sling", "removed")
+    save_lesson(dee, "goodbye", lesson_on("sling", topic("removed")))
     _ = answer(ann, start_tour(ann))
     _ = dee.delete("/lessons/goodbye")
     expect totals(dee.get("/report")) == [1, 0, 0, 1]

@@ -94,27 +94,33 @@ const winding_history: List<List<Text>> = [
   ],
 ]
 
-// Tries to save a lesson on the bow's damage. `outcome` is the rest of its topic's JSON.
-pub fn put_damage_lesson(designer: TestClient, id: Str, outcome: Str) -> Reply {
-  topic = `{"type":"rebalanced","value":"damage",` + outcome + "}"
-  designer.put(
-    "/lessons/{id}",
-    `{"feature":"bow","title":"Hits","body":"Aim.","topic":` + topic + "}",
-  )
+pub fn topic(kind: Str) -> json.Writer { json.object().put("type", kind) }
+
+pub fn damage_topic() -> json.Writer { topic("rebalanced").put("value", "damage") }
+
+// Begins a lesson's JSON. Add to it as in `basics("bow").put("needs", ["aiming"])`.
+pub fn lesson_on(feature: Str, take about: json.Writer) -> json.Writer {
+  json.object().put("feature", feature).object("topic", about)
 }
 
-// Saves a lesson whose title is its id.
-pub fn save_lesson(designer: TestClient, id: Str, feature: Str, topic: Str, body: Str = "Try it.") {
-  lesson = json.object().put("feature", feature).object("topic", json.object().put("type", topic))
-  expect designer.put("/lessons/{id}", lesson.put("title", id).put("body", body).finish()).status()
-    == 200
+pub fn basics(feature: Str) -> json.Writer { lesson_on(feature, topic("basics")) }
+
+pub fn detail(feature: Str) -> json.Writer { lesson_on(feature, topic("detail")) }
+
+// Tries to save a lesson. One that has its own title or body keeps it, since a Writer takes the
+// first value that it's given for a name.
+pub fn put_lesson(designer: TestClient, id: Str, take lesson: json.Writer) -> Reply {
+  designer.put("/lessons/{id}", lesson.put("title", id).put("body", "Try it.").finish())
+}
+
+pub fn save_lesson(designer: TestClient, id: Str, take lesson: json.Writer) {
+  expect put_lesson(designer, id, lesson).status() == 200
 }
 
 // The bow's basics, and a detail that needs them.
 pub fn save_archery_lessons(designer: TestClient) {
-  save_lesson(designer, "archery", "bow", "basics")
-  arcs = `{"feature":"bow","topic":{"type":"detail"},"title":"T","body":"B","needs":["archery"]}`
-  expect designer.put("/lessons/arcs", arcs).status() == 200
+  save_lesson(designer, "archery", basics("bow"))
+  save_lesson(designer, "arcs", detail("bow").put("needs", ["archery"]))
 }
 
 // In the winding game, its only step is the sling's merge.

@@ -1,15 +1,15 @@
 import tasks
 import server/scenarios { TestClient, kill, start }
 import ./scenes {
-  admin, answer, put_damage_lesson, release, resume, save_archery_lessons, save_lesson, sign_up,
-  start_sling_tour, start_tour, with_game, with_winding_game,
+  admin, answer, basics, damage_topic, detail, lesson_on, release, resume, save_archery_lessons,
+  save_lesson, sign_up, start_sling_tour, start_tour, with_game, with_winding_game,
 }
 
 with scenarios
 
 test "a tour starts with its first step, and can be listed and deleted" {
   with_game(() => {
-    save_lesson(admin(), "gliding", "glider", "basics")
+    save_lesson(admin(), "gliding", basics("glider"))
     ann = sign_up("ann")
     started = ann.post("/tours", `{"last_played":"2026-02-01","owns":["axe"],"wants":["glider"]}`)
     expect started.status() == 201 and started.int_at("tour.steps_left") == 1
@@ -58,7 +58,7 @@ test "nobody else can read, answer or delete a tour, not even a designer" {
 
 test "a whole tour, with a crash partway" {
   with_game(() => {
-    save_lesson(admin(), "stunts", "glider", "detail")
+    save_lesson(admin(), "stunts", detail("glider"))
     ann = sign_up("ann")
     bow = start_tour(ann)
     sling = answer(ann, bow)
@@ -80,19 +80,19 @@ test "a whole tour, with a crash partway" {
 test "an update while she's reading doesn't repeat the lesson, unless it rewrites it" {
   with_game(() => {
     (dee, ann) = (admin(), sign_up("ann"))
-    save_lesson(dee, "archery", "bow", "basics")
+    save_lesson(dee, "archery", basics("bow"))
     reading = ann.post("/tours", `{"last_release":1,"wants":["bow"]}`)
     expect reading.text_at("step.lesson.id") == "archery"
 
     _ = release(dee, "2027-03-01", [`{"type":"rebalance","feature":"bow","values":{"damage":10}}`])
-    save_lesson(dee, "archery", "bow", "basics")
+    save_lesson(dee, "archery", basics("bow"))
     news = answer(ann, reading)
     expect news.json_at("step.lesson") == "null"
     expect news.json_at("step.change")
       == `{"type":"altered","values":{"damage":{"from":15.5,"to":10}}}`
     expect answer(ann, news).json_at("step") == "null"
 
-    save_lesson(dee, "archery", "bow", "basics", body: "Aim higher.")
+    save_lesson(dee, "archery", basics("bow").put("body", "Aim higher."))
     expect resume(ann, news).json_at("step.lesson")
       == `{"id":"archery","title":"archery","body":"Aim higher.","revised":true}`
   })
@@ -172,8 +172,9 @@ test "she can quit, and come back to the same step" {
 test "she gets the lesson on the way that a value went for her" {
   with_winding_game(() => {
     (dee, ann) = (admin(), sign_up("ann"))
-    expect put_damage_lesson(dee, "harder", `"to":12,"direction":"up"`).status() == 200
-    expect put_damage_lesson(dee, "softer", `"to":12,"direction":"down"`).status() == 200
+    to_12 = damage_topic().put("to", 12)
+    save_lesson(dee, "harder", lesson_on("bow", to_12.put("direction", "up")))
+    save_lesson(dee, "softer", lesson_on("bow", to_12.put("direction", "down")))
 
     rose = ann.post("/tours", `{"last_release":1,"owns":["bow"]}`)
     expect rose.json_at("step.change.values") == `{"damage":{"from":10,"to":12}}`
@@ -187,17 +188,6 @@ test "she gets the lesson on the way that a value went for her" {
 
     expect ann.post("/tours", `{"last_release":2,"owns":["bow"]}`).json_at("step") == "null"
   })
-}
-
-fn save_flying_lessons(designer: TestClient) {
-  for (id, links) in [
-    ("gliding", `"mentions":["jetpack"]`),
-    ("diving", `"needs":["gliding"]`),
-    ("landing", `"needs":["diving"]`),
-  ] {
-    lesson = `{"feature":"glider","topic":{"type":"basics"},"title":"T","body":"B",` + links + "}"
-    expect designer.put("/lessons/{id}", lesson).status() == 200
-  }
 }
 
 // Answers `got_it` to the end of the tour, and returns each step's lesson.
@@ -214,7 +204,9 @@ fn lessons_from(player: TestClient, take turn: scenarios.Reply) -> List<Text> {
 test "lessons wait for a prerequisite that's withheld, and come back once it's retired" {
   with_winding_game(() => {
     (dee, ann) = (admin(), sign_up("ann"))
-    save_flying_lessons(dee)
+    save_lesson(dee, "gliding", basics("glider").put("mentions", ["jetpack"]))
+    save_lesson(dee, "diving", basics("glider").put("needs", ["gliding"]))
+    save_lesson(dee, "landing", basics("glider").put("needs", ["diving"]))
     knew_jetpack = ann.post("/tours", `{"last_release":2,"wants":["glider"]}`)
     expect lessons_from(ann, knew_jetpack) == ["gliding", "diving", "landing"]
 
