@@ -3,13 +3,10 @@ import ./catalog { Catalog }
 import ./features { Id }
 import ./lessons { Lesson }
 import ./planner { plan }
-import ./player { Budget, Interests, Picks, Player, Stop }
+import ./player { Budget, Player, Stop }
 import ./rehearsal { Forecast }
-import ./samples { add, game_with, lesson, merge, publish, rename, set }
+import ./samples { add, game_with, lesson, merge, publish, rename, returning, set }
 import ./tours { Answered }
-
-// She left after release 1.
-fn returning(owns: Picks, wants: Picks = []) -> Player { Player(1, Interests { owns, wants }) }
 
 // A step's lesson, or else its feature's name, or a summary's names in brackets.
 fn label(stop: Stop) -> Text {

@@ -3,9 +3,9 @@ import json
 import tasks
 import server/scenarios { Reply, TestClient, day, kill, start, stored_rows, wait }
 import ./scenes {
-  admin, answer, answer_with, basics, damage_topic, detail, finish, is_finished, label, labels,
-  lesson_on, publish, release, resume, save_archery_lessons, save_lesson, set_budget, sign_up,
-  with_server,
+  admin, answer, answer_with, basics, damage_topic, detail, finish, give_up, is_finished, label,
+  labels, lesson_on, publish, resume, save_archery_lessons, save_lesson, set_budget, sign_up,
+  tour_path, with_server,
 }
 
 with scenarios
@@ -36,7 +36,7 @@ const history: List<List<Text>> = [
 fn with_armory(scene: fn()) {
   with_server(() => {
     dee = admin()
-    for changes in history { expect release(dee, "2026-01-01", changes).status() == 201 }
+    for changes in history { publish(dee, changes) }
     save_lesson(dee, "gliding", basics("glider"))
     save_lesson(dee, "diving", basics("glider").put("needs", ["gliding"]))
     save_archery_lessons(dee)
@@ -79,7 +79,7 @@ test "a budget is a whole number from 0 to 100" {
         and is_refused(set_budget(ann, turn, bad), "budget")
     }
 
-    expect is_refused(ann.put("/tours/{turn.text_at("tour.id")}/budget", `{}`), "budget")
+    expect is_refused(ann.put("{tour_path(turn)}/budget", `{}`), "budget")
     expect set_budget(sign_up("bo"), turn, "1").status() == 404
     expect resume(ann, turn).body == turn.body
   })
@@ -111,7 +111,7 @@ test "lessons that didn't fit come when she raises or lifts her budget" {
     ann = sign_up("ann")
     summary = begin(ann, "0")
     expect label(summary) == "[glider sling bow club map axe]" and counts(summary) == "0 1 2"
-    expect ann.get("/tours/{summary.text_at("tour.id")}").body == summary.json_at("tour")
+    expect ann.get(tour_path(summary)).body == summary.json_at("tour")
     expect is_finished(answer(ann, summary, "knew_it"))
 
     kill()
@@ -191,7 +191,7 @@ test "a new budget takes back a quit, and replaces the step only if another is d
   with_armory(() => {
     ann = sign_up("ann")
     gliding = begin(ann, "3")
-    _ = ann.post("/tours/{gliding.text_at("tour.id")}/quit", "")
+    _ = give_up(ann, gliding)
     same = set_budget(ann, gliding, "5")
     expect same.json_at("step") == gliding.json_at("step")
       and same.text_at("tour.status") == "active"
@@ -263,7 +263,7 @@ test "a missing, bad or misplaced list of features is refused, and changes nothi
 test "the report has one row for all summaries, where each answer counts once" {
   with_armory(() => {
     (dee, ann, bo) = (admin(), sign_up("ann"), sign_up("bo"))
-    _ = ann.post("/tours/{begin(ann, "0").text_at("tour.id")}/quit", "")
+    _ = give_up(ann, begin(ann, "0"))
     expect is_finished(answer_with(bo, begin(bo, "0"), `["club","axe"]`))
     expect dee.get("/report").body
       == `{"started":2,"finished":1,"gave_up":1,"in_progress":0,"steps":[`

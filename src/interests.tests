@@ -3,7 +3,7 @@ import json
 import server/scenarios { Reply, TestClient, kill, start }
 import ./scenes {
   admin, answer, basics, detail, finish, is_finished, label, labels, publish, resume, save_lesson,
-  sign_up, with_server,
+  sign_up, tour_path, with_server,
 }
 
 with scenarios
@@ -30,7 +30,7 @@ fn with_bow_tour(scene: fn(TestClient, Reply)) {
 
 fn want(player: TestClient, turn: Reply, wants: List<Text>, owns: List<Text> = ["bow"]) -> Reply {
   body = json.object().put("owns", owns).put("wants", wants).finish()
-  player.put("/tours/{turn.text_at("tour.id")}/interests", body)
+  player.put("{tour_path(turn)}/interests", body)
 }
 
 fn merge_into_bow(feature: Str) {

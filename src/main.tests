@@ -5,7 +5,7 @@ import server/scenarios { Reply, TestClient, anonymous, day, stored_rows, wait }
 import server/two_worlds
 import ./scenes {
   admin, answer, answer_with, basics, damage_topic, detail, lesson_on, log_in, release, save_lesson,
-  sign_up, start_tour, with_game, with_server,
+  sign_up, start_tour, tour_path, with_game, with_server,
 }
 
 with scenarios
@@ -96,7 +96,7 @@ test "a designer can't tell what Ann owns and wants, or when she left" {
       () => ann.post("/tours", `{"last_release":2,"owns":["bow"]}`),
     )
 
-    _ = dee.get("/tours/{turn.text_at("tour.id")}")
+    _ = dee.get(tour_path(turn))
   })
 }
 
@@ -130,7 +130,7 @@ test "no reply or refusal tells a player that a feature came and went" {
     expect ann.post("/tours", `{"last_release":1,"owns":["bow"]}`).json_at("step.absorbed")
       == `[{"feature":"axe","name":"Axe"}]`
     _ = ann.post("/tours", `{"last_release":4,"owns":["rocket"]}`)
-    _ = ann.put("/tours/{turn.text_at("tour.id")}/interests", `{"owns":[],"wants":["rocket"]}`)
+    _ = ann.put("{tour_path(turn)}/interests", `{"owns":[],"wants":["rocket"]}`)
     worlds.also_get(List.filled_by(6, left => "/changes?limit=2&last_release={left}"))
     worlds.also_get(["/features?limit=1"])
   })

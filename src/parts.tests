@@ -1,11 +1,11 @@
 import ./edits { Edit }
 import ./player { Interests }
-import ./samples { add, game_with, merge, remove, rename }
+import ./samples { add, game_with, merge, remove, rename, returning }
 
 // She left after release 1, which had the axe, bow and sling. Each change is a later release.
 fn in_axe_after(changes: [Edit]) -> List<Text> {
   game = game_with([add("sling"), add("bow"), add("axe")], changes)
-  absorbed_by(game, Player(1, Interests { owns: [], wants: [] }), "axe").map(part => part.name)
+  absorbed_by(game, returning([]), "axe").map(part => part.name)
 }
 
 test in_axe_after {

@@ -2,7 +2,8 @@
 import json
 import server/scenarios { Reply, TestClient }
 import ./scenes {
-  admin, answer, answer_with, basics, release, resume, save_lesson, sign_up, with_server,
+  admin, answer, answer_with, basics, is_finished, label, publish, resume, save_lesson, sign_up,
+  with_server,
 }
 
 with scenarios
@@ -35,14 +36,10 @@ const dart = `{"feature":"dart","name":"Dart"}`
 const net = `{"feature":"net","name":"Net"}`
 const sling = `{"feature":"sling","name":"Sling"}`
 
-fn publish(designer: TestClient, changes: [Str]) {
-  expect release(designer, "2026-01-01", changes).status() == 201
-}
-
 fn with_launcher(scene: fn()) {
   with_server(() => {
     dee = admin()
-    for changes in history { expect release(dee, "2026-01-01", changes).status() == 201 }
+    for changes in history { publish(dee, changes) }
     save_lesson(dee, "aiming", basics("launcher"))
     save_lesson(dee, "loading", basics("launcher").put("needs", ["aiming"]))
     scene()
@@ -77,13 +74,8 @@ fn want_launcher(player: TestClient, left: Int = 2, budget: Int? = none) -> Repl
   player.post("/tours", body.finish())
 }
 
-// A step's lesson, or else its feature, and what it lists.
-fn shown(turn: Reply) -> Text {
-  label = if turn.json_at("step.lesson") == "null" { "step.feature" } else { "step.lesson.id" }
-  "{turn.text_at(label)} {turn.json_at("step.absorbed")}"
-}
-
-fn is_finished(turn: Reply) -> Bool { turn.text_at("tour.status") == "finished" }
+// A step's label, and what it lists.
+fn shown(turn: Reply) -> Text { "{label(turn)} {turn.json_at("step.absorbed")}" }
 
 test "every step on a feature has the list, even one with no change" {
   with_launcher(() => {

@@ -1,9 +1,6 @@
 import ./lessons { Direction, Lesson, Topic }
-import ./player { Answer, Interests, Picks }
-import ./samples { add, amount, game_with, lesson, merge, publish, remove, rename, set }
-
-// She left after release 1.
-fn returning(owns: Picks, wants: Picks = []) -> Player { Player(1, Interests { owns, wants }) }
+import ./player { Answer, Interests }
+import ./samples { add, amount, game_with, lesson, merge, publish, remove, rename, returning, set }
 
 // Takes one step, and returns it.
 fn advance(game: Catalog, edit ann: Player, answer: Answer = :got_it) -> Step {
@@ -23,7 +20,11 @@ fn finish(game: Catalog, edit ann: Player) -> List<Text> {
   names
 }
 
-fn tour(game: Catalog, take ann: Player) -> List<Text> { finish(game, edit ann) }
+// The rest of her tour, once she has given these answers to its next steps.
+fn tour(game: Catalog, take ann: Player, answers: [Answer] = []) -> List<Text> {
+  for answer in answers { _ = advance(game, edit ann, answer) }
+  finish(game, edit ann)
+}
 
 test "a tour has what changed for everyone, then what she owns, then what she wants" {
   game = game_with(
@@ -224,10 +225,7 @@ fn game_with_lessons() -> Catalog {
 }
 
 fn rest_after(answers: [Answer]) -> List<Text> {
-  game = game_with_lessons()
-  var ann = returning(["bow"], ["wand"])
-  for answer in answers { _ = advance(game, edit ann, answer) }
-  tour(game, ann)
+  tour(game_with_lessons(), returning(["bow"], ["wand"]), answers)
 }
 
 test rest_after {
@@ -260,10 +258,7 @@ fn game_with_merge() -> Catalog {
 
 // She's told of the bow's change, and then gets the merge's two lessons.
 fn rest_of_merge_after(answers: [Answer]) -> List<Text> {
-  game = game_with_merge()
-  var ann = returning(["bow", "sling"])
-  for answer in answers { _ = advance(game, edit ann, answer) }
-  tour(game, ann)
+  tour(game_with_merge(), returning(["bow", "sling"]), answers)
 }
 
 test rest_of_merge_after {

@@ -1,7 +1,7 @@
 import server/scenarios { Reply, day, wait }
 import ./scenes {
-  admin, answer, lesson_on, resume, save_archery_lessons, save_lesson, sign_up, start_sling_tour,
-  start_tour, topic, with_game, with_winding_game,
+  admin, answer, give_up, lesson_on, resume, save_archery_lessons, save_lesson, sign_up,
+  start_sling_tour, start_tour, topic, tour_path, with_game, with_winding_game,
 }
 
 with scenarios
@@ -17,7 +17,7 @@ test "the report puts first the step where most players give up" {
     (ann, bo, cy) = (sign_up("ann"), sign_up("bo"), sign_up("cy"))
     _ = answer(ann, answer(ann, answer(ann, start_tour(ann))))
     quitter = answer(bo, start_tour(bo), "knew_it")
-    _ = bo.post("/tours/{quitter.text_at("tour.id")}/quit", "")
+    _ = give_up(bo, quitter)
     idler = answer(cy, start_tour(cy), "tell_me_more")
 
     wait(day * 6)
@@ -90,7 +90,7 @@ test "she gives up by ignoring a step, even if her game resumes the tour every d
 test "new interests restart the wait only if they change the step or take back a quit" {
   with_winding_game(() => {
     (dee, ann) = (admin(), sign_up("ann"))
-    path = "/tours/{start_sling_tour(ann).text_at("tour.id")}"
+    path = tour_path(start_sling_tour(ann))
     wait(day * 7)
     _ = ann.put("{path}/interests", `{"owns":["sling"],"wants":["glider"]}`)
     expect totals(dee.get("/report")) == [1, 0, 1, 0]

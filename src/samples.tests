@@ -4,6 +4,7 @@ import ./catalog { Catalog, Release }
 import ./edits { Add, Edit, Merge, Rebalance, Remove, Rename }
 import ./features { Amount, Id, Name }
 import ./lessons { Lesson, Links, Topic }
+import ./player { Interests, Picks, Player }
 
 pub fn amount(whole: Int) -> Amount {
   Amount { number: features.Millionths.units(whole * 1_000_000) }
@@ -43,3 +44,6 @@ pub fn game_with(launch: [Edit], later: [Edit] = []) -> Catalog {
 pub fn lesson(feature: Id, topic: Topic, needs: Links = []) -> Lesson {
   Lesson { feature, topic, title: "Title", body: "Body", needs, mentions: [] }
 }
+
+// She left after release 1.
+pub fn returning(owns: Picks, wants: Picks = []) -> Player { Player(1, Interests { owns, wants }) }

@@ -67,7 +67,7 @@ const season_3 = [
 pub fn with_winding_game(scene: fn()) {
   with_server(() => {
     dee = admin()
-    for changes in winding_history { expect release(dee, "2026-01-01", changes).status() == 201 }
+    for changes in winding_history { publish(dee, changes) }
     scene()
   })
 }
@@ -133,10 +133,12 @@ pub fn start_tour(player: TestClient) -> Reply {
   player.post("/tours", `{"last_release":1,"owns":["bow","axe","sling"],"wants":["glider"]}`)
 }
 
+pub fn tour_path(turn: Reply) -> Text { "/tours/{turn.text_at("tour.id")}" }
+
 // Answers the step that was sent in `turn`.
 pub fn answer(player: TestClient, turn: Reply, given: Str = "got_it") -> Reply {
   body = json.object().put("step", turn.text_at("step.id")).put("answer", given).finish()
-  player.post("/tours/{turn.text_at("tour.id")}/answers", body)
+  player.post("{tour_path(turn)}/answers", body)
 }
 
 // `features` is JSON.
@@ -147,15 +149,19 @@ pub fn answer_with(
   given: Str = "tell_me_more",
 ) -> Reply {
   body = `{"step":` + turn.json_at("step.id") + `,"answer":"` + given + `","features":` + features
-  player.post("/tours/{turn.text_at("tour.id")}/answers", body + "}")
+  player.post("{tour_path(turn)}/answers", body + "}")
 }
 
 pub fn resume(player: TestClient, turn: Reply) -> Reply {
-  player.post("/tours/{turn.text_at("tour.id")}/resume", "")
+  player.post("{tour_path(turn)}/resume", "")
+}
+
+pub fn give_up(player: TestClient, turn: Reply) -> Reply {
+  player.post("{tour_path(turn)}/quit", "")
 }
 
 pub fn set_budget(player: TestClient, turn: Reply, budget: Str) -> Reply {
-  player.put("/tours/{turn.text_at("tour.id")}/budget", `{"budget":` + budget + "}")
+  player.put("{tour_path(turn)}/budget", `{"budget":` + budget + "}")
 }
 
 // A step's lesson, or else its feature, or a summary's features in brackets.

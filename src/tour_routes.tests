@@ -1,8 +1,9 @@
 import tasks
-import server/scenarios { TestClient, kill, start }
+import server/scenarios { kill, start }
 import ./scenes {
-  admin, answer, basics, damage_topic, detail, lesson_on, release, resume, save_archery_lessons,
-  save_lesson, sign_up, start_sling_tour, start_tour, with_game, with_winding_game,
+  admin, answer, basics, damage_topic, detail, finish, give_up, labels, lesson_on, release, resume,
+  save_archery_lessons, save_lesson, sign_up, start_sling_tour, start_tour, tour_path, with_game,
+  with_winding_game,
 }
 
 with scenarios
@@ -139,7 +140,7 @@ test "whatever fails, an accepted answer is kept and a retry doesn't count twice
 test "new interests change what's left, and repeat nothing" {
   with_game(() => {
     ann = sign_up("ann")
-    path = "/tours/{answer(ann, start_tour(ann)).text_at("tour.id")}/interests"
+    path = "{tour_path(answer(ann, start_tour(ann)))}/interests"
     expect ann.put(path, `{"owns":["bow"],"wants":[]}`).text_at("tour.status") == "finished"
     turn = ann.put(path, `{"owns":["bow"],"wants":["glider"]}`)
     expect turn.text_at("step.name") == "Glider" and turn.int_at("tour.steps_left") == 1
@@ -162,9 +163,8 @@ test "she can quit, and come back to the same step" {
   with_game(() => {
     ann = sign_up("ann")
     turn = start_tour(ann)
-    path = "/tours/{turn.text_at("tour.id")}"
-    expect ann.post("{path}/quit", "").status() == 204
-    expect ann.get(path).text_at("status") == "quit"
+    expect give_up(ann, turn).status() == 204
+    expect ann.get(tour_path(turn)).text_at("status") == "quit"
     expect resume(ann, turn).body == turn.body
   })
 }
@@ -190,17 +190,6 @@ test "she gets the lesson on the way that a value went for her" {
   })
 }
 
-// Answers `got_it` to the end of the tour, and returns each step's lesson.
-fn lessons_from(player: TestClient, take turn: scenarios.Reply) -> List<Text> {
-  var lessons = List<Text>()
-  while turn.json_at("step") != "null" {
-    lessons.push(turn.text_at("step.lesson.id"))
-    turn = answer(player, turn)
-  }
-
-  lessons
-}
-
 test "lessons wait for a prerequisite that's withheld, and come back once it's retired" {
   with_winding_game(() => {
     (dee, ann) = (admin(), sign_up("ann"))
@@ -208,7 +197,7 @@ test "lessons wait for a prerequisite that's withheld, and come back once it's r
     save_lesson(dee, "diving", basics("glider").put("needs", ["gliding"]))
     save_lesson(dee, "landing", basics("glider").put("needs", ["diving"]))
     knew_jetpack = ann.post("/tours", `{"last_release":2,"wants":["glider"]}`)
-    expect lessons_from(ann, knew_jetpack) == ["gliding", "diving", "landing"]
+    expect labels(finish(ann, knew_jetpack)) == "gliding diving landing"
 
     news = ann.post("/tours", `{"last_release":1,"wants":["glider"]}`)
     expect news.int_at("tour.steps_left") == 1 and news.json_at("step.lesson") == "null"
@@ -232,7 +221,6 @@ test "asking for more about a merge teaches the feature that it went into" {
     expect merge.json_at("step.change") == `{"type":"merged","into":"bow","into_name":"Bow"}`
     expect answer(ann, merge).json_at("step") == "null"
     expect answer(ann, start_sling_tour(ann), "knew_it").json_at("step") == "null"
-    expect lessons_from(ann, answer(ann, start_sling_tour(ann), "tell_me_more"))
-      == ["archery", "arcs"]
+    expect labels(finish(ann, answer(ann, start_sling_tour(ann), "tell_me_more"))) == "archery arcs"
   })
 }
