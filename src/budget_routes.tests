@@ -3,9 +3,9 @@ import json
 import tasks
 import server/scenarios { Reply, TestClient, day, kill, start, stored_rows, wait }
 import ./scenes {
-  admin, answer, answer_with, basics, damage_topic, detail, finish, give_up, is_finished, label,
-  labels, lesson_on, publish, resume, save_archery_lessons, save_lesson, set_budget, sign_up,
-  tour_path, with_server,
+  admin, answer, answer_with, basics, counts, damage_topic, detail, finish, give_up, is_finished,
+  label, labels, lesson_on, publish, resume, save_archery_lessons, save_lesson, set_budget,
+  set_damage, sign_up, tour_path, with_server,
 }
 
 with scenarios
@@ -47,11 +47,6 @@ fn with_armory(scene: fn()) {
 fn begin(player: TestClient, budget: Str) -> Reply {
   interests = `"owns":["axe","club","sling"],"wants":["glider"]`
   player.post("/tours", `{"last_release":1,` + interests + `,"budget":` + budget + "}")
-}
-
-// The tour's `budget`, `steps_left` and `left_out`.
-fn counts(turn: Reply) -> Text {
-  ["budget", "steps_left", "left_out"].map(name => turn.json_at("tour.{name}")).join(" ")
 }
 
 fn is_refused(reply: Reply, field: Str) -> Bool {
@@ -339,7 +334,7 @@ test "after knew_it on a merge's heir, its news is no longer free" {
     archery = answer_with(ann, first, `["sling"]`)
     expect label(archery) == "archery" and is_finished(answer(ann, archery, "knew_it"))
 
-    publish(dee, [`{"type":"rebalance","feature":"bow","values":{"damage":12}}`])
+    set_damage(dee, "bow", 12)
     summary = resume(ann, first)
     expect labels(finish(ann, summary)) == "[bow]"
     expect summary.json_at("step.summary.0.change.values") == `{"damage":{"from":11,"to":12}}`

@@ -2,8 +2,8 @@
 import json
 import server/scenarios { Reply, TestClient, kill, start }
 import ./scenes {
-  admin, answer, basics, detail, finish, is_finished, label, labels, publish, resume, save_lesson,
-  sign_up, tour_path, with_server,
+  admin, answer, basics, counts, detail, finish, is_finished, label, labels, publish, resume,
+  save_lesson, sign_up, tour_path, with_bow_damage, with_server,
 }
 
 with scenarios
@@ -99,5 +99,21 @@ test "a knew_it that's taken back no longer cancels her asking for more" {
     expect is_finished(answer(ann, answer(ann, change, "tell_me_more"), "knew_it"))
     expect want(ann, change, ["bow"]).int_at("tour.steps_left") == 2
     expect labels(finish(ann, want(ann, change, []))) == "drawing arcs"
+  })
+}
+
+test "the lessons that wanting a feature brings back spend her budget" {
+  with_bow_damage(11, () => {
+    (dee, ann) = (admin(), sign_up("ann"))
+    for id in ["aiming", "drawing"] { save_lesson(dee, id, basics("bow")) }
+    change = ann.post("/tours", `{"last_release":1,"owns":["bow"],"budget":2}`)
+    aiming = want(ann, answer(ann, change, "knew_it"), ["bow"])
+    expect label(aiming) == "aiming" and counts(aiming) == "1 1 1"
+
+    kill()
+    start([])
+    expect resume(ann, aiming).body == aiming.body
+    end = answer(ann, aiming)
+    expect is_finished(end) and counts(end) == "0 0 1"
   })
 }

@@ -1,8 +1,8 @@
 import json
 import server/scenarios { Reply }
 import ./scenes {
-  admin, basics, damage_topic, lesson_on, put_lesson, save_lesson, sign_up, with_game,
-  with_winding_game,
+  admin, basics, damage_topic, lesson_on, publish, put_lesson, save_lesson, sign_up, with_game,
+  with_server, with_winding_game,
 }
 
 with scenarios
@@ -85,5 +85,26 @@ test "a name doesn't count where it's part of a listed feature's name" {
     comparison = basics("firebow").put("body", "The Fire Bow outranges the Bow.")
     expect blames(put_lesson(dee, "burning", comparison), "body", "bow")
     save_lesson(dee, "burning", comparison.put("mentions", ["bow"]))
+  })
+}
+
+test "a name is found in any ASCII case, but not with other spacing, apostrophes or accents" {
+  with_server(() => {
+    dee = admin()
+    publish(dee, [
+      `{"type":"add","feature":"glider","name":"Glider"}`,
+      `{"type":"add","feature":"hook","name":"Grappling Hook"}`,
+      `{"type":"add","feature":"mark","name":"Hunter's Mark"}`,
+      `{"type":"add","feature":"epee","name":"Épée"}`,
+    ])
+
+    gliding = basics("glider").put("title", "T")
+    for (body, id) in [("grappling hook", "hook"), ("Hunter's Mark", "mark"), ("Épée", "epee")] {
+      expect blames(put_lesson(dee, "gliding", gliding.put("body", body)), "body", id)
+    }
+
+    for body in ["Grappling\nHook", "Hunter’s Mark", "épée"] {
+      save_lesson(dee, "gliding", gliding.put("body", body))
+    }
   })
 }

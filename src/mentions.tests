@@ -1,7 +1,8 @@
 // Which mentions cost a player a lesson, through the server's routes.
 import server/scenarios { TestClient }
 import ./scenes {
-  admin, basics, finish, labels, publish, release, save_lesson, sign_up, with_server,
+  admin, basics, finish, is_finished, label, labels, publish, put_lesson, release, resume,
+  save_lesson, sign_up, with_server,
 }
 
 with scenarios
@@ -48,5 +49,23 @@ test "a lesson is withheld if that feature came back for part of a release that 
     ann = sign_up("ann")
     expect [1, 2, 3, 4].map(left => glider_tour(ann, "\"last_release\":{left}"))
       == ["gliding diving", "glider", "", "gliding diving"]
+  })
+}
+
+test "listing a feature for an ordinary word gets a lesson withheld, until it's reworded" {
+  with_server(() => {
+    (dee, ann) = (admin(), sign_up("ann"))
+    publish(dee, [`{"type":"add","feature":"glider","name":"Glider"}`])
+    publish(dee, [`{"type":"add","feature":"jump","name":"Jump"}`])
+    publish(dee, [`{"type":"remove","feature":"jump"}`])
+    jumping = basics("glider").put("body", "Jump twice.")
+    expect put_lesson(dee, "gliding", jumping).status() == 409
+    save_lesson(dee, "gliding", jumping.put("mentions", ["jump"]))
+    empty = ann.post("/tours", `{"last_release":1,"wants":["glider"]}`)
+    expect is_finished(empty) and empty.int_at("tour.left_out") == 0
+
+    save_lesson(dee, "gliding", basics("glider").put("body", "Leap twice."))
+    gliding = resume(ann, empty)
+    expect label(gliding) == "gliding" and gliding.json_at("step.lesson.revised") == "false"
   })
 }

@@ -1,15 +1,11 @@
-import server/scenarios { Reply, day, wait }
+import server/scenarios { day, wait }
 import ./scenes {
-  admin, answer, give_up, lesson_on, resume, save_archery_lessons, save_lesson, sign_up,
-  start_sling_tour, start_tour, topic, tour_path, with_game, with_winding_game,
+  admin, answer, give_up, is_finished, lesson_on, publish, resume, save_archery_lessons,
+  save_lesson, sign_up, start_sling_tour, start_tour, topic, totals, tour_path, with_bow_damage,
+  with_game, with_winding_game,
 }
 
 with scenarios
-
-// How many tours were started, finished, given up and are in progress.
-fn totals(reply: Reply) -> List<Int> {
-  ["started", "finished", "gave_up", "in_progress"].map(name => reply.int_at(name))
-}
 
 test "the report puts first the step where most players give up" {
   with_game(() => {
@@ -101,5 +97,23 @@ test "new interests restart the wait only if they change the step or take back a
     _ = ann.post("{path}/quit", "")
     _ = ann.put("{path}/interests", `{"owns":[],"wants":["glider"]}`)
     expect totals(dee.get("/report")) == [1, 0, 0, 1]
+  })
+}
+
+test "an update, even a mistyped one, reopens a finished tour only once she resumes it" {
+  with_bow_damage(20, () => {
+    (dee, ann) = (admin(), sign_up("ann"))
+    end = answer(ann, ann.post("/tours", `{"last_release":1,"owns":["bow"]}`))
+    expect is_finished(end) and give_up(ann, end).status() == 204
+
+    publish(dee, [`{"type":"rebalance","feature":"bow","values":{"damge":25}}`])
+    shown = ann.get(tour_path(end))
+    expect shown.text_at("status") == "finished" and shown.int_at("steps_left") == 1
+    expect totals(dee.get("/report")) == [1, 1, 0, 0]
+
+    expect resume(ann, end).json_at("step.change.values") == `{"damge":{"from":null,"to":25}}`
+    expect totals(dee.get("/report")) == [1, 0, 0, 1]
+    _ = give_up(ann, end)
+    expect totals(dee.get("/report")) == [1, 0, 1, 0]
   })
 }

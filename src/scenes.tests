@@ -94,6 +94,21 @@ const winding_history: List<List<Text>> = [
   ],
 ]
 
+pub fn set_damage(designer: TestClient, feature: Str, to: Int) {
+  change = json.object().put("type", "rebalance").put("feature", feature)
+  publish(designer, [change.object("values", json.object().put("damage", to)).finish()])
+}
+
+// A server whose game has only a bow. Its damage was 10 in release 1, and is this in release 2.
+pub fn with_bow_damage(damage: Int, scene: fn()) {
+  with_server(() => {
+    dee = admin()
+    publish(dee, [`{"type":"add","feature":"bow","name":"Bow","values":{"damage":10}}`])
+    set_damage(dee, "bow", damage)
+    scene()
+  })
+}
+
 pub fn topic(kind: Str) -> json.Writer { json.object().put("type", kind) }
 
 pub fn damage_topic() -> json.Writer { topic("rebalanced").put("value", "damage") }
@@ -188,4 +203,14 @@ pub fn labels(turns: [Reply]) -> Text { turns[..turns.size - 1].map(turn => labe
 
 pub fn is_finished(turn: Reply) -> Bool {
   turn.json_at("step") == "null" and turn.text_at("tour.status") == "finished"
+}
+
+// The tour's `budget`, `steps_left` and `left_out`.
+pub fn counts(turn: Reply) -> Text {
+  ["budget", "steps_left", "left_out"].map(name => turn.json_at("tour.{name}")).join(" ")
+}
+
+// How many tours were started, finished, given up and are in progress.
+pub fn totals(reply: Reply) -> List<Int> {
+  ["started", "finished", "gave_up", "in_progress"].map(name => reply.int_at(name))
 }

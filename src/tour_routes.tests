@@ -1,8 +1,9 @@
 import tasks
 import server/scenarios { kill, start }
 import ./scenes {
-  admin, answer, basics, damage_topic, detail, finish, give_up, labels, lesson_on, release, resume,
-  save_archery_lessons, save_lesson, sign_up, start_sling_tour, start_tour, tour_path, with_game,
+  admin, answer, basics, damage_topic, detail, finish, give_up, is_finished, label, labels,
+  lesson_on, publish, release, resume, save_archery_lessons, save_lesson, set_damage, sign_up,
+  start_sling_tour, start_tour, tour_path, with_bow_damage, with_game, with_server,
   with_winding_game,
 }
 
@@ -108,6 +109,44 @@ test "resuming after an update replaces a step that's out of date" {
     expect fresh.text_at("step.name") == "Bow"
     expect fresh.json_at("step.change") == `{"type":"merged","into":"axe","into_name":"Axe"}`
     expect answer(ann, stale).status() == 409 and answer(ann, fresh).status() == 200
+  })
+}
+
+test "a change that's undone while she reads it is corrected only if she answers" {
+  with_bow_damage(20, () => {
+    (ann, body) = (sign_up("ann"), `{"last_release":1,"owns":["bow"]}`)
+    (resumed, answered) = (ann.post("/tours", body), ann.post("/tours", body))
+    expect resumed.json_at("step.change.values") == `{"damage":{"from":10,"to":20}}`
+    set_damage(admin(), "bow", 10)
+
+    expect is_finished(resume(ann, resumed))
+    refused = answer(ann, resumed)
+    expect refused.status() == 409 and refused.text_at("error") == "stale_step"
+    expect answer(ann, answered).json_at("step.change.values") == `{"damage":{"from":20,"to":10}}`
+  })
+}
+
+test "a merge's step keeps its id when the heir is renamed" {
+  with_server(() => {
+    (dee, ann) = (admin(), sign_up("ann"))
+    publish(dee, [
+      `{"type":"add","feature":"bow","name":"Bow"}`,
+      `{"type":"add","feature":"sling","name":"Sling"}`,
+    ])
+
+    publish(dee, [`{"type":"merge","feature":"sling","into":"bow"}`])
+    merge = ann.post("/tours", `{"last_release":1,"owns":["sling"]}`)
+    expect merge.text_at("step.change.type") == "merged" and merge.int_at("tour.steps_left") == 1
+
+    publish(dee, [`{"type":"rename","feature":"bow","name":"Longbow"}`])
+    resumed = resume(ann, merge)
+    expect resumed.text_at("step.id") == merge.text_at("step.id")
+    expect resumed.text_at("step.change.into_name") == "Longbow"
+    expect resumed.int_at("tour.steps_left") == 2
+
+    bow = answer(ann, resumed)
+    expect label(bow) == "bow" and bow.text_at("step.change.renamed_from") == "Bow"
+    expect bow.json_at("step.absorbed") == `[{"feature":"sling","name":"Sling"}]`
   })
 }
 
