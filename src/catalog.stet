@@ -258,9 +258,9 @@ fn Catalog.apply(edit self, change: Edit, release: Int) {
 fn Catalog.find_heirs(edit self) {
   claim @has_right_heirs()
 
-  absorbed = @absorbed()
+  merges = @direct_merges()
   @heirs.clear()
-  for heir, _ in absorbed {
+  for heir, _ in merges {
     invariant @has_heirs_so_far()
     invariant every id: Id {
       if @merged_into(id) is some(into) and @has_live(into) and not _rest.has(into) {
@@ -268,7 +268,7 @@ fn Catalog.find_heirs(edit self) {
       }
     }
 
-    if @is_live(heir) { @bequeath(@parts_of(heir, absorbed), heir) }
+    if @is_live(heir) { @bequeath(@parts_of(heir, merges), heir) }
   }
 }
 
@@ -287,37 +287,37 @@ spec fn Catalog.has_heirs_so_far(self) -> Bool {
 }
 
 // The features that were merged straight into each one.
-fn Catalog.absorbed(self) -> Map<Id, List<Id>> {
+fn Catalog.direct_merges(self) -> Map<Id, List<Id>> {
   claim @lists_merges(result)
 
-  var absorbed = Map<Id, List<Id>>()
+  var merges = Map<Id, List<Id>>()
   for row in @latest.all() {
     invariant every into: Id, id: Id {
-      lists(absorbed, into, id) == (@merged_into(id) == into and _rest.rows_left().get(id) is none)
+      lists(merges, into, id) == (@merged_into(id) == into and _rest.rows_left().get(id) is none)
     }
 
-    if row.value().fate is :merged(into) { absorbed.get_or_insert(into, []).push(row.key()) }
+    if row.value().fate is :merged(into) { merges.get_or_insert(into, []).push(row.key()) }
   }
 
-  absorbed
+  merges
 }
 
-spec fn lists(absorbed: Map<Id, List<Id>>, into: Id, id: Id) -> Bool {
-  absorbed.get(into) is some(parts) and parts.has(id)
+spec fn lists(merges: Map<Id, List<Id>>, into: Id, id: Id) -> Bool {
+  merges.get(into) is some(parts) and parts.has(id)
 }
 
-spec fn Catalog.lists_merges(self, absorbed: Map<Id, List<Id>>) -> Bool {
-  every into: Id, id: Id { lists(absorbed, into, id) == (@merged_into(id) == into) }
+spec fn Catalog.lists_merges(self, merges: Map<Id, List<Id>>) -> Bool {
+  every into: Id, id: Id { lists(merges, into, id) == (@merged_into(id) == into) }
 }
 
 // The features that were merged into this one, however many merges away.
-fn Catalog.parts_of(self, heir: Id, absorbed: Map<Id, List<Id>>) -> Set<Id> {
-  proved require @lists_merges(absorbed)
+fn Catalog.parts_of(self, heir: Id, merges: Map<Id, List<Id>>) -> Set<Id> {
+  proved require @lists_merges(merges)
   claim every id: Id {
     result.has(id) == (@merged_into(id) is some(into) and (into == heir or result.has(into)))
   }
 
-  graph.reachable(absorbed.get(heir) else [], id => absorbed.get(id) else [])
+  graph.reachable(merges.get(heir) else [], id => merges.get(id) else [])
 }
 
 fn Catalog.bequeath(edit self, parts: Set<Id>, heir: Id) {

@@ -8,7 +8,7 @@ import ./change_views { ChangeView }
 import ./changes
 import ./dates
 import ./features { Id, Values }
-import ./paging { Page, Wanted }
+import ./paging { Page, PageQuery }
 import ./parts { Part }
 import ./player { Interests, Player }
 import ./state { database }
@@ -20,11 +20,11 @@ pub fn add_routes(edit router: http.Router<Text>) {
 
 data FeatureView is Json { id: Id, name: Text, values: Values, for_everyone: Bool }
 
-fn list(_: SignedIn<Text>, request: Request, wanted: Wanted) -> Page<FeatureView> {
-  database.read(request, state => features_page(state.catalog, wanted))
+fn list(_: SignedIn<Text>, request: Request, query: PageQuery) -> Page<FeatureView> {
+  database.read(request, state => features_page(state.catalog, query))
 }
 
-fn features_page(catalog: Catalog, wanted: Wanted) -> Page<FeatureView> {
+fn features_page(catalog: Catalog, query: PageQuery) -> Page<FeatureView> {
   // Each is in the game, and is shown as it is today.
   claim every item in result.items {
     catalog.latest.row(item.id) is some(feature)
@@ -33,7 +33,7 @@ fn features_page(catalog: Catalog, wanted: Wanted) -> Page<FeatureView> {
       and identical(item.values, feature.values)
   }
 
-  page = catalog.latest.all().page(wanted.from, wanted.limit, (id, feature) => {
+  page = catalog.latest.all().page(query.from, query.limit, (id, feature) => {
     if not feature.is_live() { return none }
     FeatureView {
       id,
@@ -53,21 +53,21 @@ fn list_changes(
   _: SignedIn<Text>,
   request: Request,
   since: Since,
-  wanted: Wanted,
+  query: PageQuery,
 ) -> Page<ChangedFeature> {
   now = Clock.now()
   database.read(request, state => {
     release = dates.last_release(state.catalog, since.last_played, since.last_release, now)
-    changes_page(state.catalog, release, wanted)
+    changes_page(state.catalog, release, query)
   })
 }
 
-fn changes_page(catalog: Catalog, release: Int, wanted: Wanted) -> Page<ChangedFeature> {
+fn changes_page(catalog: Catalog, release: Int, query: PageQuery) -> Page<ChangedFeature> {
   claim every item in result.items { is_news_since(release, item, catalog) }
 
   Page.of(
     catalog.latest.all()
-      .page(wanted.from, wanted.limit, (id, _) => changed_feature(catalog, release, id))
+      .page(query.from, query.limit, (id, _) => changed_feature(catalog, release, id))
   )
 }
 

@@ -6,7 +6,7 @@ import server/verbs { Verbs }
 import ./access
 import ./features { Id, Name }
 import ./lessons { Body, Lesson, Links, Topic }
-import ./paging { Page, Wanted }
+import ./paging { Page, PageQuery }
 import ./state { database }
 
 pub fn add_routes(edit router: http.Router<Text>) {
@@ -34,10 +34,10 @@ fn view(id: Str, lesson: Lesson) -> LessonView {
   LessonView { id, feature, topic, title, body, needs, mentions, retired: is_retired }
 }
 
-fn list(_: Staff<Text>, request: Request, wanted: Wanted) -> Page<LessonView> {
+fn list(_: Staff<Text>, request: Request, query: PageQuery) -> Page<LessonView> {
   database.read(request, state => {
     Page.of(
-      state.catalog.lessons.all().page(wanted.from, wanted.limit, (id, lesson) => view(id, lesson))
+      state.catalog.lessons.all().page(query.from, query.limit, (id, lesson) => view(id, lesson))
     )
   })
 }

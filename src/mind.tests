@@ -36,7 +36,7 @@ pub fn Mind.new(world: World, last_release: Int) -> Mind {
   Mind { last_release, game_she_left: game, believes: game }
 }
 
-pub fn Mind.may_hear_of(self, world: World, id: Id) -> Bool {
+pub fn Mind.is_live_or_known(self, world: World, id: Id) -> Bool {
   world.game.has(id) or @game_she_left.has(id) or @told_about.has(id)
 }
 
@@ -53,11 +53,11 @@ fn Mind.came_and_went(self, world: World, id: Id) -> Bool {
 pub fn Mind.check_words(self, world: World, reply: Str, lesson: LessonView? = none) {
   expect not feature_ids.any(id => @came_and_went(world, id) and reply.lower_ascii().contains(id))
   rest: Text = if lesson is some(shown) { reply.replace(shown.body, "") } else { reply }
-  expect feature_ids.all(id => @may_hear_of(world, id) or not rest.lower_ascii().contains(id))
+  expect feature_ids.all(id => @is_live_or_known(world, id) or not rest.lower_ascii().contains(id))
 }
 
 pub fn Mind.draw_interests(self, edit world: World) -> Interests {
-  choices = feature_ids.filter(id => @may_hear_of(world, id))
+  choices = feature_ids.filter(id => @is_live_or_known(world, id))
   Interests { owns: world.some_of(choices), wants: world.some_of(choices) }
 }
 
@@ -118,7 +118,7 @@ pub fn Mind.name_of(self, world: World, id: Id) -> Name {
 pub fn Mind.absorbed_by(self, world: World, heir: Id) -> List<Part> {
   feature_ids.sorted()
     .filter(id => id != heir and world.successor(id) == heir)
-    .filter(id => world.last_merged_in[id] > @last_release and @may_hear_of(world, id))
+    .filter(id => world.last_merged_in[id] > @last_release and @is_live_or_known(world, id))
     .map(id => Part { feature: id, name: @name_of(world, id) })
 }
 
@@ -174,7 +174,7 @@ fn with_heirs(world: World, ids: [Id]) -> List<Id> {
 
 // The features that she follows, in the groups that a tour takes in turn.
 fn Mind.followed(self, world: World) -> List<List<Id>> {
-  for_everyone = world.for_everyone.keys().filter(id => @may_hear_of(world, id))
+  for_everyone = world.for_everyone.keys().filter(id => @is_live_or_known(world, id))
   usual = [for_everyone, copy @interests.owns, copy @interests.wants]
   [@asked(world)] + usual.map(group => with_heirs(world, group))
 }
@@ -247,7 +247,8 @@ fn Mind.revisited(self, world: World) -> List<Id> {
 
 // The features of her tour, in the order that it takes them if she has no budget.
 fn Mind.usual_order(self, world: World) -> List<Id> {
-  for_everyone = feature_ids.filter(id => world.for_everyone.has(id) and @may_hear_of(world, id))
+  for_everyone =
+    feature_ids.filter(id => world.for_everyone.has(id) and @is_live_or_known(world, id))
   followed =
     (for_everyone + @interests.owns + @interests.wants).flat_map(id => with_heirs(world, [id]))
   Set.of(@asked(world) + followed + @told_about.keys()).keys()
@@ -355,8 +356,11 @@ pub fn Mind.check_tour(self, world: World, tour: TourView) {
 }
 
 fn Mind.shown_picks(self, world: World, picks: [Id]) -> List<Id> {
-  Set.of(picks.filter_map(id => if @may_hear_of(world, id) { id } else { world.successor(id) }))
-    .keys()
+  Set.of(picks.filter_map(id => if @is_live_or_known(world, id) {
+    id
+  } else {
+    world.successor(id)
+  })).keys()
 }
 
 // Checks a step as it's sent. There's none just if she's owed nothing.
@@ -372,7 +376,7 @@ pub fn Mind.check_step(edit self, world: World, sent: StepView?) {
   step = sent else return
   match step.summary {
     none => @check_is_true(world, step)
-    some(summary) => expect summary.all(item => @may_hear_of(world, item.feature))
+    some(summary) => expect summary.all(item => @is_live_or_known(world, item.feature))
   }
 }
 
@@ -387,7 +391,7 @@ fn Mind.check_is_next(self, world: World, sent: StepView?) {
 
 fn Mind.check_is_true(self, world: World, step: StepView) {
   id = step.feature else panic("a step has no feature")
-  expect @may_hear_of(world, id)
+  expect @is_live_or_known(world, id)
   expect step.name == @name_of(world, id) and step.change == @news(world, id)
   expect step.change is not none or step.lesson is not none
   expect step.absorbed == @absorbed_by(world, id)

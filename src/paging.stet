@@ -5,7 +5,7 @@ import server/store
 type PageSize = Int where 1 <= it <= 200
 
 // `from` is the previous page's `next`.
-pub data Wanted is http.Query { from: Text = "", limit: PageSize = 50 }
+pub data PageQuery is http.Query { from: Text = "", limit: PageSize = 50 }
 
 pub data Page<Item: Owned> { items: List<Item>, next: Text? }
 pub Page<Item: Json> is Json { writes_null = true }

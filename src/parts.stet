@@ -42,7 +42,8 @@ pub spec fn are_parts_of(heir: Id, listed: [Part], catalog: Catalog, player: Pla
 pub proof fn nothing_listed_misleads(heir: Id, listed: [Part], catalog: Catalog, player: Player) {
   require catalog.is_consistent() and are_parts_of(heir, listed, catalog, player)
   claim every part in listed {
-    not player.has_missed(catalog, part.feature) and catalog.merged_into(part.feature) is not none
+    not player.is_gone_and_unknown(catalog, part.feature)
+      and catalog.merged_into(part.feature) is not none
   }
 
   claim listed.is_empty() or catalog.has_live(heir)

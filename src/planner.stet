@@ -12,7 +12,7 @@ import ./rehearsal { Forecast, Rehearsal }
 pub data Plan { next: Stop?, is_free: Bool = false, forecast: Forecast }
 
 pub fn plan(catalog: Catalog, player: Player, budget: Budget? = none) -> Plan {
-  claim if result.next is some(stop) { may_be_sent(stop, catalog, player) }
+  claim if result.next is some(stop) { is_sound_stop(stop, catalog, player) }
   claim if result.next is some(:step(step)) and step.lesson is some(edition) {
     went_its_way(edition.id, catalog, player)
   }
@@ -82,7 +82,7 @@ pub fn plan(catalog: Catalog, player: Player, budget: Budget? = none) -> Plan {
   step = free else if time > 0 { guide.first_step(order.keys(), untaught, lessons) } else { none }
 
   // These keep the proof of this function within its limit.
-  prove if step is some(chosen) { may_be_shown(chosen, catalog, player) }
+  prove if step is some(chosen) { is_sound_step(chosen, catalog, player) }
   prove if not is_free and step is some(chosen) { not guide.asked.has(chosen.feature) }
   next = step.map(it => Stop.step(it)) else guide.summary(order, news)
   rehearsal = Rehearsal {
@@ -108,11 +108,11 @@ fn order_with_budget(leading: [Id], news: Map<Id, NewsSize>) -> Set<Id> {
 }
 
 // A summary has nothing but news, and has no feature twice.
-pub spec fn may_be_sent(stop: Stop, catalog: Catalog, player: Player) -> Bool {
+pub spec fn is_sound_stop(stop: Stop, catalog: Catalog, player: Player) -> Bool {
   match stop {
-    :step(step) => may_be_shown(step, catalog, player)
+    :step(step) => is_sound_step(step, catalog, player)
     :summary(summary) => every at, step in summary {
-      may_be_shown(step, catalog, player)
+      is_sound_step(step, catalog, player)
         and step.change is not none
         and step.lesson is none
         and every earlier in 0..at { summary[earlier].feature != step.feature }
@@ -120,14 +120,14 @@ pub spec fn may_be_sent(stop: Stop, catalog: Catalog, player: Player) -> Bool {
   }
 }
 
-pub spec fn may_be_shown(step: Step, catalog: Catalog, player: Player) -> Bool {
-  is_fit_for(step, catalog, player)
-    and if catalog.is_consistent() { names_nothing_missed(step, catalog, player) }
+pub spec fn is_sound_step(step: Step, catalog: Catalog, player: Player) -> Bool {
+  is_true_and_new(step, catalog, player)
+    and if catalog.is_consistent() { names_nothing_that_came_and_went(step, catalog, player) }
 }
 
 // What every step owes its player. It names nothing that came and went, its news starts from what
 // she last knew, and its lesson isn't one that she has finished in the same words.
-pub spec fn is_fit_for(step: Step, catalog: Catalog, player: Player) -> Bool {
+pub spec fn is_true_and_new(step: Step, catalog: Catalog, player: Player) -> Bool {
   (known, today) = (player.knows(catalog, step.feature), catalog.today(step.feature))
   (today.is_live() or known is not none)
     and identical(step.change, changes.between(known, today))
@@ -142,18 +142,19 @@ pub spec fn is_fit_for(step: Step, catalog: Catalog, player: Player) -> Bool {
     }
 }
 
-// She hasn't missed its feature, its lesson mentions none that came and went, and a merge leads
-// into today's game. This reads the tables itself, so that it shares no lookup with the code.
-pub spec fn names_nothing_missed(step: Step, catalog: Catalog, player: Player) -> Bool {
+// Its feature is in the game or is one that she has heard of, its lesson mentions none that came
+// and went, and a merge leads into today's game. This reads the tables itself, so that it shares no
+// lookup with the code.
+pub spec fn names_nothing_that_came_and_went(step: Step, catalog: Catalog, player: Player) -> Bool {
   opaque
-  not player.has_missed(catalog, step.feature)
+  not player.is_gone_and_unknown(catalog, step.feature)
     and (if step.change is some(:merged(heir)) { catalog.has_live(heir) })
     and if step.lesson is some(edition) { is_safe_lesson(edition.id, catalog, player) }
 }
 
 pub spec fn is_safe_lesson(id: Id, catalog: Catalog, player: Player) -> Bool {
   catalog.lessons.row(id) is some(lesson)
-    and not player.has_missed(catalog, lesson.feature)
+    and not player.is_gone_and_unknown(catalog, lesson.feature)
     and (if lesson.topic is :merged(merged) { catalog.has_live(merged.into) })
     and every other in lesson.mentions { not player.came_and_went(catalog, other) }
 }
@@ -236,7 +237,7 @@ fn Guide.new(catalog: Catalog, player: Player) -> Guide {
   claim every id in result.asked { not player.has_waved_away(id) }
 
   Interests { owns, wants } = player.interests
-  for_everyone = catalog.for_everyone().filter(id => player.may_hear_of(catalog, id))
+  for_everyone = catalog.for_everyone().filter(id => player.is_live_or_known(catalog, id))
   asked = asked_about(catalog, player)
   followed = asked.union(with_heirs(catalog, for_everyone + owns + wants))
   Guide { catalog, player, followed, asked, wanted: with_heirs(catalog, wants) }
@@ -332,17 +333,21 @@ fn Guide.leading(self, subjects: [Id], taught: Set<Id>) -> List<Id> {
 fn Guide.candidates(self, feature: Id) -> List<Id> {
   claim every id in result { @catalog.lessons_on(feature).has(id) }
 
-  is_deep = @player.pace(feature) is :deep
-  @catalog.lessons_on(feature).filter(id => {
-    is_asked_for = is_deep or (@followed.has(feature) and @catalog.lesson(id).topic is not :detail)
-    is_asked_for or @player.finished.has(id)
+  ids = @catalog.lessons_on(feature)
+  if @player.pace(feature) is :deep { return ids }
+  ids.filter(id => {
+    is_usual = @followed.has(feature) and @catalog.lesson(id).topic is not :detail
+    is_usual or @player.finished.has(id)
   })
 }
 
 // Whether a lesson is true of her, and would teach her something. It may still be withheld.
 fn Guide.is_needed(self, id: Id) -> Bool {
-  claim if result { @player.may_hear_of(@catalog, @catalog.lesson(id).feature) }
-  claim if result and @may_read(id) and @catalog.is_consistent() {
+  claim if result {
+    @player.is_live_or_known(@catalog, @catalog.lesson(id).feature)
+  }
+
+  claim if result and @has_allowed_mentions(id) and @catalog.is_consistent() {
     is_safe_lesson(id, @catalog, @player)
   }
 
@@ -362,11 +367,11 @@ fn Guide.is_needed(self, id: Id) -> Bool {
 }
 
 // This is false just if the lesson mentions a feature that came and went.
-fn Guide.may_read(self, id: Id) -> Bool {
+fn Guide.has_allowed_mentions(self, id: Id) -> Bool {
   claim @catalog.lessons.row(id) is some(lesson)
     and result == every other in lesson.mentions { not @player.came_and_went(@catalog, other) }
 
-  @catalog.lesson(id).mentions.all(other => @player.may_read_of(@catalog, other))
+  @catalog.lesson(id).mentions.all(other => @player.lesson_may_mention(@catalog, other))
 }
 
 spec fn Guide.builds_on(self, id: Id, needed: Id) -> Bool {
@@ -376,7 +381,7 @@ spec fn Guide.builds_on(self, id: Id, needed: Id) -> Bool {
 // The lessons of her tour, which are the goals that she needs and that aren't withheld, and the
 // prerequisites that she needs for those.
 fn Guide.due_lessons(self, goals: [Id]) -> Set<Id> {
-  claim every id in result { @is_needed(id) and @may_read(id) }
+  claim every id in result { @is_needed(id) and @has_allowed_mentions(id) }
   claim every id: Id, needed: Id {
     if result.has(id) and @builds_on(id, needed) { result.has(needed) or not @is_needed(needed) }
   }
@@ -385,10 +390,10 @@ fn Guide.due_lessons(self, goals: [Id]) -> Set<Id> {
 
   is_needed = @check_lessons(goals)
   lessons = is_needed.keys().filter(id => is_needed[id])
-  withheld = lessons.filter(id => not @may_read(id))
+  withheld = lessons.filter(id => not @has_allowed_mentions(id))
   prove every id: Id { lessons.has(id) == (is_needed.get(id) == true) }
   prove every id in lessons { @is_needed(id) }
-  prove every id in lessons { withheld.has(id) or @may_read(id) }
+  prove every id in lessons { withheld.has(id) or @has_allowed_mentions(id) }
   if withheld.is_empty() { return Set.of(lessons) }
 
   prerequisites.teachable(goals, @needs_of(lessons), withheld)
@@ -442,7 +447,7 @@ fn Guide.check_lessons(self, take waiting: List<Id>) -> Map<Id, Bool> {
 // prerequisite that she needs for those is missing.
 spec fn Guide.is_owed(self, untaught: Set<Id>, lessons: Set<Id>) -> Bool {
   (every id in untaught { @news(id) is not none })
-    and (every id in lessons { @is_needed(id) and @may_read(id) })
+    and (every id in lessons { @is_needed(id) and @has_allowed_mentions(id) })
     and every id: Id, needed: Id {
       if lessons.has(id) and @builds_on(id, needed) {
         lessons.has(needed) or not @is_needed(needed)
@@ -451,7 +456,7 @@ spec fn Guide.is_owed(self, untaught: Set<Id>, lessons: Set<Id>) -> Bool {
 }
 
 spec fn Guide.may_come_next(self, step: Step) -> Bool {
-  may_be_shown(step, @catalog, @player)
+  is_sound_step(step, @catalog, @player)
     and if step.lesson is some(edition) {
       went_its_way(edition.id, @catalog, @player)
         and every needed in @catalog.lesson(edition.id).needs { not @is_needed(needed) }
@@ -544,7 +549,9 @@ fn Guide.summary(self, order: Set<Id>, news: Map<Id, NewsSize>) -> Stop? {
     every id: Id { not news.has(id) }
   }
 
-  claim if result is some(stop) { stop is :summary(_) and may_be_sent(stop, @catalog, @player) }
+  claim if result is some(stop) {
+    stop is :summary(_) and is_sound_stop(stop, @catalog, @player)
+  }
 
   features = order.filter(id => news.has(id))
   if features.is_empty() { return none }
@@ -579,7 +586,9 @@ fn Guide.first_toward(self, goal: Id, lessons: Set<Id>) -> Id {
 }
 
 fn Guide.step(self, feature: Id, lesson: Id?) -> Step {
-  claim if lesson is none and @news(feature) is not none { may_be_shown(result, @catalog, @player) }
+  claim if lesson is none and @news(feature) is not none {
+    is_sound_step(result, @catalog, @player)
+  }
 
   Step {
     feature,

@@ -88,18 +88,19 @@ pub fn Player.knows(self, catalog: Catalog, id: Id) -> Feature? {
   @told.get(id) else catalog.feature_at(id, @last_release)
 }
 
-// This is false of a feature that came and went without her, and of one that went before she left.
-pub fn Player.may_hear_of(self, catalog: Catalog, id: Id) -> Bool {
-  claim result == not @has_missed(catalog, id)
+// Only such a feature can be one of her picks, or have a step. This is false of one that came and
+// went without her, and of one that went before she left.
+pub fn Player.is_live_or_known(self, catalog: Catalog, id: Id) -> Bool {
+  claim result == not @is_gone_and_unknown(catalog, id)
 
   catalog.is_live(id) or @knows(catalog, id) is not none
 }
 
 // A lesson's words may also name a feature that went before she left, and hasn't been back.
-pub fn Player.may_read_of(self, catalog: Catalog, id: Id) -> Bool {
+pub fn Player.lesson_may_mention(self, catalog: Catalog, id: Id) -> Bool {
   claim result == not @came_and_went(catalog, id)
 
-  @may_hear_of(catalog, id) or not catalog.was_touched_after(id, @last_release)
+  @is_live_or_known(catalog, id) or not catalog.was_touched_after(id, @last_release)
 }
 
 pub spec fn Player.has_heard_of(self, catalog: Catalog, id: Id) -> Bool {
@@ -107,14 +108,14 @@ pub spec fn Player.has_heard_of(self, catalog: Catalog, id: Id) -> Bool {
 }
 
 // It isn't in the game today, it wasn't when she left, and this tour hasn't told her of it.
-pub spec fn Player.has_missed(self, catalog: Catalog, id: Id) -> Bool {
+pub spec fn Player.is_gone_and_unknown(self, catalog: Catalog, id: Id) -> Bool {
   not catalog.has_live(id) and not @has_heard_of(catalog, id)
 }
 
-// She has missed the feature, and it has been in the game since she left. A release can do nothing
-// to an absent feature without adding it first.
+// The feature is gone and unknown to her, but has been in the game since she left. A release can do
+// nothing to an absent feature without adding it first.
 pub spec fn Player.came_and_went(self, catalog: Catalog, id: Id) -> Bool {
-  @has_missed(catalog, id) and any at: Int {
+  @is_gone_and_unknown(catalog, id) and any at: Int {
     at > @last_release and catalog.versions.row((id, at)) is not none
   }
 }
@@ -123,11 +124,11 @@ pub spec fn Player.came_and_went(self, catalog: Catalog, id: Id) -> Bool {
 // takes its place, so that she can always send these back as her interests.
 pub fn Player.current_picks(self, catalog: Catalog, picks: [Id]) -> List<Id> {
   claim if catalog.is_consistent() {
-    every id in result { not @has_missed(catalog, id) }
+    every id in result { not @is_gone_and_unknown(catalog, id) }
   }
 
   current = picks.filter_map(id => {
-    if @may_hear_of(catalog, id) { id } else { catalog.heirs.get(id) }
+    if @is_live_or_known(catalog, id) { id } else { catalog.heirs.get(id) }
   })
 
   Set.of(current).keys()

@@ -10,7 +10,7 @@ import ./catalog { Release }
 import ./dates
 import ./edits { Edit }
 import ./features { Name }
-import ./paging { Page, Wanted }
+import ./paging { Page, PageQuery }
 import ./state { database }
 
 pub fn add_routes(edit router: http.Router<Text>) {
@@ -23,13 +23,13 @@ pub fn add_routes(edit router: http.Router<Text>) {
 
 type Edits = List<Edit> where it.size <= 5_000
 data NewRelease is Json { name: Name, date: time.Date, changes: Edits = [] }
-data ReleaseSummary is Json { number: Int, name: Text, date: time.Date }
+data ReleaseHeading is Json { number: Int, name: Text, date: time.Date }
 data ReleaseView is Json { number: Int, name: Text, date: time.Date, changes: List<Edit> }
 
-fn list(_: Staff<Text>, request: Request, wanted: Wanted) -> Page<ReleaseSummary> {
+fn list(_: Staff<Text>, request: Request, query: PageQuery) -> Page<ReleaseHeading> {
   database.read(request, state => {
-    page = state.catalog.releases.all().page(wanted.from, wanted.limit, (number, release) => {
-      ReleaseSummary { number, name: release.name, date: release.date }
+    page = state.catalog.releases.all().page(query.from, query.limit, (number, release) => {
+      ReleaseHeading { number, name: release.name, date: release.date }
     })
 
     Page.of(page)
@@ -50,6 +50,6 @@ fn publish(caller: Staff<Text>, request: Request, new: NewRelease) -> Response {
     // A mistyped year would otherwise block every later release.
     dates.check_has_begun("date", new.date, tx.now)
     number = state.catalog.publish(Release { name: new.name, date: new.date, changes: new.changes })
-    Created(ReleaseSummary { number, name: new.name, date: new.date }).respond()
+    Created(ReleaseHeading { number, name: new.name, date: new.date }).respond()
   })
 }

@@ -107,7 +107,7 @@ fn Visit.change_budget(edit self, edit world: World) {
 
 // A feature that she mustn't hear of is refused just as one that never existed is.
 fn Visit.pick_unknown(self, edit world: World) {
-  unknown = feature_ids.filter(id => not @mind.may_hear_of(world, id))
+  unknown = feature_ids.filter(id => not @mind.is_live_or_known(world, id))
   if unknown.is_empty() { return }
   (interests, is_owned) = (@mind.draw_interests(edit world), world.one_in(2))
   ids: List<Id> = [world.pick(unknown), "unheard-of"]

@@ -10,7 +10,7 @@ import ./access
 import ./catalog { Catalog }
 import ./dates
 import ./features { Id }
-import ./paging { Page, Wanted }
+import ./paging { Page, PageQuery }
 import ./planner
 import ./player { Answer, Budget, Interests, Picks, Player, Stop }
 import ./progress
@@ -33,15 +33,15 @@ pub fn add_routes(edit router: http.Router<Text>) {
   })
 }
 
-data TourSummary is Json { id: Text, status: Status, last_release: Int, active_at: Moment }
+data TourHeading is Json { id: Text, status: Status, last_release: Int, active_at: Moment }
 
-fn list(caller: SignedIn<Text>, request: Request, wanted: Wanted) -> Page<TourSummary> {
+fn list(caller: SignedIn<Text>, request: Request, query: PageQuery) -> Page<TourHeading> {
   database.read(request, state => {
     viewer = access.viewer_for(caller)
     rows = state.tours.all().under(viewer.id())
-    page = rows.page(wanted.from, wanted.limit, ((_, id), stored) => {
+    page = rows.page(query.from, query.limit, ((_, id), stored) => {
       tour = try viewer.read(stored)
-      TourSummary {
+      TourHeading {
         id,
         status: tour.status(),
         last_release: tour.last_release,
@@ -194,12 +194,12 @@ fn check_interests(catalog: Catalog, player: Player) {
 
 // A feature that came and went is refused in the same words as one that never existed.
 fn check_picks(catalog: Catalog, player: Player, field: Str, picks: [Id]) {
-  claim match picks.find_where(id => not player.may_hear_of(catalog, id)) {
+  claim match picks.find_where(id => not player.is_live_or_known(catalog, id)) {
     none => succeeds
     some(index) => fails refusal and identical(refusal, unknown_pick(field, index))
   }
 
-  index = picks.find_where(id => not player.may_hear_of(catalog, id)) else return
+  index = picks.find_where(id => not player.is_live_or_known(catalog, id)) else return
   fail unknown_pick(field, index)
 }
 

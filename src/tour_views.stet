@@ -65,13 +65,13 @@ pub fn tour_view(
 
 pub spec fn has_only_known_picks(view: TourView, catalog: Catalog, player: Player) -> Bool {
   opaque
-  (every id in view.owns { not player.has_missed(catalog, id) })
-    and every id in view.wants { not player.has_missed(catalog, id) }
+  (every id in view.owns { not player.is_gone_and_unknown(catalog, id) })
+    and every id in view.wants { not player.is_gone_and_unknown(catalog, id) }
 }
 
 pub fn step_view(catalog: Catalog, player: Player, offer: Offer) -> StepView {
   // So no route can send a step that was planned before an update, or for someone else.
-  proved require planner.may_be_sent(offer.stop, catalog, player)
+  proved require planner.is_sound_stop(offer.stop, catalog, player)
   claim result.id == offer.id and shows(result, offer.stop, catalog)
   claim lists_parts(result, catalog, player)
 
