@@ -243,13 +243,12 @@ fn Guide.new(catalog: Catalog, player: Player) -> Guide {
   Guide { catalog, player, followed, asked, wanted: with_heirs(catalog, wants) }
 }
 
-// What she has just asked about goes first, with its heir unless she said that she knew that.
+// What she has asked more about, in the order that `Paces` keeps. Each is followed by its heir,
+// unless she has waved that away.
 fn asked_about(catalog: Catalog, player: Player) -> Set<Id> {
   claim every id: Id { result.has(id) == has_asked_about(id, catalog, player) }
 
-  deepened = player.paces.keys().filter(id => player.pace(id) is :deep).reversed()
-  prove every id: Id { deepened.has(id) == (player.pace(id) is :deep) }
-  with_heirs(catalog, deepened).filter(id => player.pace(id) is not :brief)
+  with_heirs(catalog, player.paces.deep_features()).filter(id => player.pace(id) is not :waved_away)
 }
 
 // An interest in a feature passes to the one that it was merged into.
@@ -358,7 +357,7 @@ fn Guide.is_needed(self, id: Id) -> Bool {
 
   lesson = @catalog.lesson(id)
   pace = @player.pace(lesson.feature)
-  if pace is :brief or lesson.is_retired or @player.has_finished(id, lesson) { return false }
+  if pace is :waved_away or lesson.is_retired or @player.has_finished(id, lesson) { return false }
 
   // This goes by the game that she left, so that a feature's first step doesn't cancel the rest.
   today = @catalog.today(lesson.feature)

@@ -3,6 +3,7 @@ import ./catalog { Catalog }
 import ./changes { Change }
 import ./features { Feature, Id }
 import ./lessons { Lesson, Wording }
+import ./paces { Pace, Paces }
 
 pub type Picks = List<Id> where it.size <= 1_000
 pub data Interests { owns: Picks, wants: Picks }
@@ -60,9 +61,6 @@ pub spec fn asks_about(summary: [Step], asked: [Id], feature: Id) -> Bool {
   }
 }
 
-// How much she's taught about a feature: no more lessons, the usual ones, or all that apply.
-pub type Pace = brief | usual | deep
-
 pub type Player {
   pub readonly last_release: Int,
   pub readonly interests: Interests,
@@ -72,7 +70,9 @@ pub type Player {
 
   // The lessons that she has finished, each as it was worded when she last did.
   pub readonly finished: Map<Id, Wording> = Map(),
-  pub readonly paces: Map<Id, Pace> = Map(),
+
+  // What her answers have said of how much she wants on each feature, and of which comes first.
+  pub readonly paces: Paces = Paces(),
 }
 
 pub fn Player.new(last_release: Int, take interests: Interests) -> Player {
@@ -138,9 +138,10 @@ pub fn Player.has_finished(self, id: Id, lesson: Lesson) -> Bool {
   @finished.get(id) is some(wording) and wording == lesson.wording()
 }
 
-pub fn Player.pace(self, feature: Id) -> Pace { @paces.get(feature) else :usual }
+pub fn Player.pace(self, feature: Id) -> Pace { @paces.get(feature) }
 
-pub spec fn Player.has_waved_away(self, feature: Id) -> Bool { @paces.get(feature) is some(:brief) }
+// Whether her `knew_it` on the feature stands.
+pub spec fn Player.has_waved_away(self, feature: Id) -> Bool { @pace(feature) is :waved_away }
 
 pub fn Player.record(edit self, step: Step, answer: Answer) {
   // She has finished this step's lesson, and no other is forgotten.
@@ -157,7 +158,8 @@ pub fn Player.record(edit self, step: Step, answer: Answer) {
     identical(@told.get(id), if id == step.feature { some(step.told) } else { (old @told).get(id) })
   }
 
-  // Only `knew_it` waves a feature away, and only `tell_me_more` takes that back.
+  // Only `knew_it` waves a feature away, and `tell_me_more` takes that back. So can new interests,
+  // but then `Tour.as_counted` makes the answer `got_it` before it gets here.
   claim every id: Id {
     @has_waved_away(id)
       == if step.sets_pace(answer, id) { answer is :knew_it } else { (old self).has_waved_away(id) }
@@ -171,12 +173,10 @@ pub fn Player.record(edit self, step: Step, answer: Answer) {
   if step.lesson is some(edition) { @finished[edition.id] = edition.wording }
   match answer {
     :got_it => {}
-    :knew_it => @paces[step.feature] = :brief
-    :tell_me_more => {
-      // The tour takes the last of these first, so the merge's own lessons come before its heir's.
-      if step.told.fate is :merged(heir) { @paces[heir] = :deep }
-      @paces[step.feature] = :deep
-    }
+    :knew_it => @paces.set_keeping_places([step.feature], :waved_away)
+
+    // Asking again at a step moves nothing, though it does at a summary.
+    :tell_me_more => @paces.set_keeping_places(step.feature_and_heir(), :deep)
   }
 }
 
@@ -188,24 +188,20 @@ pub fn Player.record_summary(edit self, summary: Summary, asked: [Id]) {
   }
 
   claim every id: Id {
-    @paces.get(id)
-      == if asks_about(summary, asked, id) { some(Pace.deep) } else { (old @paces).get(id) }
+    @pace(id) == if asks_about(summary, asked, id) { Pace.deep } else { (old self).pace(id) }
   }
 
   for step in summary { @told[step.feature] = step.told }
 
-  // The tour takes the last of these first, so one that already has a pace moves to the end.
-  deepened = asked_with_heirs(summary, asked)
-  @paces.retain((id, _) => not deepened.has(id))
-  spec others = @paces
-  for at, id in reverse deepened.keys() {
-    invariant every other: Id {
-      @paces.get(other)
-        == if deepened.keys()[at..].has(other) { some(Pace.deep) } else { others.get(other) }
-    }
+  // Here she gives an order herself, so it overrides the places that these features had.
+  @paces.set_at_front(asked_with_heirs(summary, asked).keys(), :deep)
+}
 
-    @paces[id] = :deep
-  }
+// What asking for more at this step is about. A merge's own lessons come before its heir's.
+fn Step.feature_and_heir(self) -> List<Id> {
+  claim every id: Id { result.has(id) == @sets_pace(:tell_me_more, id) }
+
+  if @told.fate is :merged(heir) { [@feature, heir] } else { [@feature] }
 }
 
 // The features in the order that she gave, each followed by the one that it went into.
@@ -224,9 +220,7 @@ fn asked_with_heirs(summary: [Step], asked: [Id]) -> Set<Id> {
           == (asks_about(summary, asked[..done], other) or asks_about(summary[..at], [id], other))
       }
 
-      if step.feature != id { continue }
-      found.add(id)
-      if step.told.fate is :merged(heir) { found.add(heir) }
+      if step.feature == id { found.extend(step.feature_and_heir()) }
     }
   }
 

@@ -22,6 +22,15 @@ test "what she asks about in a summary goes in her order, whatever she has said 
   var ann = newcomer()
   ann.record(step_on("club"), each(Answer.all))
   ann.record_summary(summary_of(["axe", "club", "sling"]), ["club", "sling", "axe"])
-  expect ann.paces.keys().reversed() == ["club", "sling", "bow", "axe"]
-  expect ann.paces.all((_, pace) => pace is :deep)
+  expect ann.paces.deep_features() == ["club", "sling", "bow", "axe"]
+}
+
+test "what she asks about at a step goes first, unless she has asked about it or waved it away" {
+  var ann = newcomer()
+  earlier = each(Answer.all)
+  ann.record(step_on("club"), earlier)
+  ann.record(step_on("sling"), :tell_me_more)
+  ann.record(step_on("club"), :tell_me_more)
+  expect ann.paces.deep_features().join(" ")
+    == if earlier is :got_it { "club sling bow" } else { "sling bow club" }
 }

@@ -33,7 +33,7 @@ pub spec fn has_replayed(
       identical(player.told.get(feature), last_told(feature, state, viewer, id, end))
     }
     and every feature: Id {
-      player.has_waved_away(feature) == said_she_knew(feature, state, viewer, id, tour, end)
+      player.has_waved_away(feature) == had_waved_away(feature, state, viewer, id, tour, end)
     }
 }
 
@@ -62,7 +62,7 @@ pub spec fn last_told(feature: Id, state: State, viewer: Viewer, id: Str, end: I
 
 // Whether she answered `knew_it` on the feature before `end`, and has neither asked for more nor
 // come to want it since.
-pub spec fn said_she_knew(
+pub spec fn had_waved_away(
   feature: Id,
   state: State,
   viewer: Viewer,
@@ -81,7 +81,7 @@ pub spec fn said_she_knew(
     }
   }
 
-  said_she_knew(feature, state, viewer, id, tour, end - 1)
+  had_waved_away(feature, state, viewer, id, tour, end - 1)
 }
 
 spec fn answered_at(state: State, viewer: Viewer, id: Str, position: Int) -> Answered? {
