@@ -5,8 +5,6 @@ import server/http
 import server/members
 import server/private_rows { Private, Reader }
 import server/saved_state { Tx }
-import ./player { Player }
-import ./progress
 import ./state { State }
 import ./tours { Tour }
 
@@ -59,20 +57,4 @@ pub fn Viewer.read<T: Copy + Owned>(self, stored: Private<T>) -> T? {
 pub fn tour(state: State, viewer: Viewer, id: Str) -> Tour {
   stored = error.found(state.tours.get((viewer.id(), id)))
   error.found(viewer.read(stored))
-}
-
-// Works out what a tour knows about its player, from her answers so far.
-pub fn player(state: State, viewer: Viewer, id: Str, tour: Tour) -> Player {
-  claim progress.is_of(result, state, viewer, id, tour)
-
-  var found = Player(tour.last_release, tour.interests)
-  for position in 0..state.answers.count_under((viewer.id(), id)) {
-    invariant progress.has_replayed(found, state, viewer, id, tour, position)
-
-    stored = state.answers.get((viewer.id(), id, position)) else panic("her answers have no gaps")
-    answered = viewer.read(stored) else panic("the answers under her id are hers")
-    tour.as_counted(answered, position).replay(edit found)
-  }
-
-  found
 }

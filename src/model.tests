@@ -51,13 +51,7 @@ fn play(edit world: World, has_budgets: Bool) {
 
   var mind = Mind(world, last_release), answers = List<Answered>()
   mind.change_interests(edit world)
-  var tour = Tour {
-    last_release,
-    interests: mind.interests,
-    offer: none,
-    active_at: Moment.epoch(),
-  }
-
+  var tour = Tour(last_release, mind.interests, none, Moment.epoch())
   var ann = Player(last_release, tour.interests)
 
   // Updates come while she's reading, and between her steps. She leaves some steps unanswered.

@@ -57,7 +57,7 @@ fn show(caller: SignedIn<Text>, request: Request, id: Str) -> TourView {
   database.read(request, state => {
     viewer = access.viewer_for(caller)
     tour = access.tour(state, viewer, id)
-    player = access.player(state, viewer, id, tour)
+    player = tour.player(state, viewer, id)
     forecast = planner.plan(state.catalog, player, tour.budget).forecast
     tour_views.tour_view(state.catalog, player, id, tour, forecast)
   })
@@ -75,9 +75,9 @@ fn begin(caller: SignedIn<Text>, request: Request, new: NewTour) -> Response {
   database.write(request, caller, (state, tx) => {
     last_release = dates.last_release(state.catalog, new.last_played, new.last_release, tx.now)
     interests = Interests { owns: new.owns, wants: new.wants }
-    tour = Tour { last_release, interests, offer: none, active_at: tx.now, budget: new.budget }
+    tour = Tour(last_release, interests, new.budget, tx.now)
     id = tx.new_id()
-    player = access.player(state, access.writer_for(tx), id, tour)
+    player = tour.player(state, access.writer_for(tx), id)
     check_interests(state.catalog, player)
     Created(offer_next(edit state, edit tx, id, tour, player)).respond()
   })
@@ -100,7 +100,7 @@ fn answer_step(caller: SignedIn<Text>, request: Request, id: Str, new: NewAnswer
 
     position = state.answers.count_under((tx.user_id, id))
     state.answers.insert((tx.user_id, id, position), Private(tx.user_id, answered))
-    player = access.player(state, viewer, id, tour)
+    player = tour.player(state, viewer, id)
     http.json_of(200, offer_next(edit state, edit tx, id, tour, player))
   })
 }
@@ -131,7 +131,7 @@ fn resume_tour(caller: SignedIn<Text>, request: Request, id: Str) -> Response {
   database.write(request, caller, (state, tx) => {
     viewer = access.writer_for(tx)
     tour = access.tour(state, viewer, id)
-    player = access.player(state, viewer, id, tour)
+    player = tour.player(state, viewer, id)
     http.json_of(200, offer_next(edit state, edit tx, id, tour, player))
   })
 }
@@ -142,14 +142,14 @@ fn set_interests(caller: SignedIn<Text>, request: Request, id: Str, new: NewInte
   database.write(request, caller, (state, tx) => {
     viewer = access.writer_for(tx)
     var tour = access.tour(state, viewer, id)
-    tour.change_interests(
-      Interests { owns: new.owns, wants: new.wants },
-      state.catalog,
-      access.player(state, viewer, id, tour),
-      state.answers.count_under((tx.user_id, id)),
-    )
 
-    player = access.player(state, viewer, id, tour)
+    // Her answers are replayed twice. Which wants are new depends on what she has been told, and
+    // those then take back `knew_it` answers, which changes what the replay finds.
+    before = tour.player(state, viewer, id)
+    interests = Interests { owns: new.owns, wants: new.wants }
+    answer_count = state.answers.count_under((tx.user_id, id))
+    tour.change_interests(interests, state.catalog, before, answer_count)
+    player = tour.player(state, viewer, id)
     check_interests(state.catalog, player)
     http.json_of(200, offer_next(edit state, edit tx, id, tour, player))
   })
@@ -163,8 +163,8 @@ fn set_budget(caller: SignedIn<Text>, request: Request, id: Str, new: NewBudget)
   database.write(request, caller, (state, tx) => {
     viewer = access.writer_for(tx)
     var tour = access.tour(state, viewer, id)
-    tour.budget = budget
-    player = access.player(state, viewer, id, tour)
+    tour.change_budget(budget)
+    player = tour.player(state, viewer, id)
     http.json_of(200, offer_next(edit state, edit tx, id, tour, player))
   })
 }
@@ -172,7 +172,7 @@ fn set_budget(caller: SignedIn<Text>, request: Request, id: Str, new: NewBudget)
 fn quit(caller: SignedIn<Text>, request: Request, id: Str) -> Response {
   database.write(request, caller, (state, tx) => {
     var tour = access.tour(state, access.writer_for(tx), id)
-    tour.has_quit = true
+    tour.quit()
     state.tours.put((tx.user_id, id), Private(tx.user_id, tour))
     http.empty(204)
   })
@@ -246,18 +246,7 @@ fn offer_next(edit state: State, edit tx: Tx, id: Str, take tour: Tour, player: 
   claim state.tours.row((tx.user_id, id))?.owner == tx.user_id and tx.user_id == old tx.user_id
 
   plan = planner.plan(state.catalog, player, tour.budget)
-
-  // The same step keeps its id, so that opening the tour on a second device doesn't spoil the
-  // first.
-  kept_id = if tour.offer?.stop == plan.next { copy tour.offer?.id } else { none }
-  tour.offer =
-    plan.next.map(stop => Offer { id: kept_id else tx.new_id(), stop, is_free: plan.is_free })
-
-  // The wait for an answer goes on while the step is the same, unless she's taking back a quit.
-  is_stalled = kept_id is not none and not tour.has_quit
-  tour.stalled_at = if is_stalled { tour.waiting_since() } else { none }
-  tour.active_at = tx.now
-  tour.has_quit = false
+  tour.put_on_offer(plan.next, plan.is_free, tx.now, () => tx.new_id())
   state.tours.put((tx.user_id, id), Private(tx.user_id, tour))
   Turn {
     tour: tour_views.tour_view(state.catalog, player, id, tour, plan.forecast),

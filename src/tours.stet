@@ -1,10 +1,14 @@
-// A tour as it's stored, and the indexes that let designers count tours without reading them.
+// A tour as it's stored, and the rules for changing it and for counting its answers. Its indexes
+// let designers count tours without reading them.
 import error
 import server/private_rows { Private }
 import server/store
+import ./access { Viewer }
 import ./catalog { Catalog }
 import ./features { Id }
 import ./player { Answer, Budget, Interests, Player, Step, Stop }
+import ./progress
+import ./state { State }
 
 pub const max_per_player = 20
 
@@ -50,6 +54,62 @@ pub data Tour {
   wanted_after: Map<Id, Int> = Map(),
 }
 
+// It has nothing on offer until its first step has been planned.
+pub fn Tour.new(
+  last_release: Int,
+  take interests: Interests,
+  budget: Budget?,
+  now: Moment,
+) -> Tour {
+  Tour { last_release, interests, offer: none, active_at: now, budget }
+}
+
+pub type Status = active | quit | finished
+
+pub fn Tour.status(self) -> Status {
+  if @offer is none { :finished } else if @has_quit { :quit } else { :active }
+}
+
+// When the wait began after which the report counts her as having given up.
+pub fn Tour.waiting_since(self) -> Moment { @stalled_at else @active_at }
+
+// Offers the step that has been planned, or finishes the tour if there's none. Either one takes
+// back a quit.
+pub fn Tour.put_on_offer(edit self, next: Stop?, is_free: Bool, now: Moment, new_id: fn() -> Text) {
+  // The same step keeps its id, so that opening the tour on a second device doesn't spoil the
+  // first.
+  kept_id = if @offer?.stop == next { copy @offer?.id } else { none }
+  @offer = next.map(stop => Offer { id: kept_id else new_id(), stop, is_free })
+
+  // The wait for an answer goes on while the step is the same, unless she's taking back a quit.
+  is_stalled = kept_id is not none and not @has_quit
+  @stalled_at = if is_stalled { @waiting_since() } else { none }
+  @active_at = now
+  @has_quit = false
+}
+
+// Takes the step off offer, so that it can be answered only once, and charges her for it.
+pub fn Tour.take_step(edit self, offer_id: Str) -> Stop {
+  claim succeeds == (old @offer is some(offer) and offer.id == offer_id)
+  claim if succeeds { @offer is none }
+  claim if succeeds and old @offer is some(offer) { identical(result, offer.stop) }
+  claim if succeeds and old @offer is some(offer) { offer.leaves(old @budget, @budget) }
+
+  if @offer?.id == offer_id and @offer.take() is some(offer) {
+    if offer.is_charged() and @budget is some(left) { @budget = left - 1 }
+    return offer.stop
+  }
+
+  fail error.conflict("that isn't the tour's current step", code: "stale_step")
+}
+
+// Her step stays on offer, so that she can come back to it. A finished tour stays finished.
+pub fn Tour.quit(edit self) { @has_quit = true }
+
+pub fn Tour.change_budget(edit self, budget: Budget?) { @budget = budget }
+
+// `player` is as she was before the change. It can alter how her earlier answers count, so they
+// have to be replayed again afterward.
 pub fn Tour.change_interests(
   edit self,
   take interests: Interests,
@@ -67,19 +127,6 @@ pub fn Tour.change_interests(
 
   @interests = interests
 }
-
-// Returns the answer at this position as it counts now. The saved one stays as she gave it.
-pub fn Tour.as_counted(self, take answered: Answered, position: Int) -> Answered {
-  is_taken_back = answered.answer is :knew_it
-    and answered.stop is :step(step)
-    and @wanted_after.get(step.feature) is some(count)
-    and position < count
-  if is_taken_back { answered.answer = :got_it }
-  answered
-}
-
-// When the wait began after which the report counts her as having given up.
-pub fn Tour.waiting_since(self) -> Moment { @stalled_at else @active_at }
 
 // `features` are those of a summary that she asked more about.
 pub data Answered { stop: Stop, answer: Answer, features: List<Id> = [] }
@@ -104,25 +151,30 @@ pub fn Answered.is_to(self, offer: Offer) -> Bool {
   @stop == offer.stop
 }
 
-pub type Status = active | quit | finished
+// Works out what the tour with this id knows about its player, by replaying her answers so far.
+pub fn Tour.player(self, state: State, viewer: Viewer, id: Str) -> Player {
+  claim progress.is_of(result, state, viewer, id, self)
 
-pub fn Tour.status(self) -> Status {
-  if @offer is none { :finished } else if @has_quit { :quit } else { :active }
-}
+  var found = Player(@last_release, @interests)
+  for position in 0..state.answers.count_under((viewer.id(), id)) {
+    invariant progress.has_replayed(found, state, viewer, id, self, position)
 
-// Takes the step off offer, so that it can be answered only once, and charges her for it.
-pub fn Tour.take_step(edit self, offer_id: Str) -> Stop {
-  claim succeeds == (old @offer is some(offer) and offer.id == offer_id)
-  claim if succeeds { @offer is none }
-  claim if succeeds and old @offer is some(offer) { identical(result, offer.stop) }
-  claim if succeeds and old @offer is some(offer) { offer.leaves(old @budget, @budget) }
-
-  if @offer?.id == offer_id and @offer.take() is some(offer) {
-    if offer.is_charged() and @budget is some(left) { @budget = left - 1 }
-    return offer.stop
+    stored = state.answers.get((viewer.id(), id, position)) else panic("her answers have no gaps")
+    answered = viewer.read(stored) else panic("the answers under her id are hers")
+    @as_counted(answered, position).replay(edit found)
   }
 
-  fail error.conflict("that isn't the tour's current step", code: "stale_step")
+  found
+}
+
+// Returns the answer at this position as it counts now. The saved one stays as she gave it.
+pub fn Tour.as_counted(self, take answered: Answered, position: Int) -> Answered {
+  is_taken_back = answered.answer is :knew_it
+    and answered.stop is :step(step)
+    and @wanted_after.get(step.feature) is some(count)
+    and position < count
+  if is_taken_back { answered.answer = :got_it }
+  answered
 }
 
 // What the report counts a step under. That's its lesson, or its feature if it has none.
