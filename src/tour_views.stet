@@ -4,9 +4,9 @@ import ./catalog { Catalog }
 import ./change_views { ChangeView }
 import ./features { Id }
 import ./parts { Part }
-import ./planner
 import ./player { Player, Step, Stop }
 import ./rehearsal { Forecast }
+import ./soundness
 import ./tours { Offer, Status, Tour }
 
 pub data TourView {
@@ -71,7 +71,7 @@ pub spec fn has_only_known_picks(view: TourView, catalog: Catalog, player: Playe
 
 pub fn step_view(catalog: Catalog, player: Player, offer: Offer) -> StepView {
   // So no route can send a step that was planned before an update, or for someone else.
-  proved require planner.is_sound_stop(offer.stop, catalog, player)
+  proved require soundness.is_sound_stop(offer.stop, catalog, player)
   claim result.id == offer.id and shows(result, offer.stop, catalog)
   claim lists_parts(result, catalog, player)
 
