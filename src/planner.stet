@@ -55,60 +55,58 @@ pub fn plan(catalog: Catalog, player: Player, budget: Budget? = none) -> Plan {
   }
 
   guide = Guide(catalog, player)
-  subjects = guide.subjects()
-
-  // A lesson that she has had comes again if it's rewritten, whatever feature it's on by then.
-  goals = subjects.flat_map(feature => guide.candidates(feature)) + player.finished.keys()
-  lessons = guide.due_lessons(goals)
-
-  // A feature's first lesson carries its news, which otherwise takes a step of its own.
-  taught = guide.taught_by(lessons)
-  time = budget else {
-    untaught = guide.untaught(subjects, taught)
-    next = guide.first_step(subjects, untaught, lessons).map(step => Stop.step(step))
-    prove if next is none {
-      every id in subjects { guide.news(id) is none }
-    }
-
-    return Plan {
-      next,
-      forecast: Forecast { steps_left: lessons.size + untaught.size, left_out: 0 },
-    }
+  agenda = Agenda(guide)
+  match budget {
+    none => plan_without_budget(agenda)
+    some(left) => plan_with_budget(agenda, left)
   }
-
-  news = guide.news_sizes(subjects)
-  untaught = Set.of(news.keys().filter(id => not taught.has(id)))
-  leading = guide.leading(subjects, taught)
-  order = order_with_budget(leading, news)
-
-  free = guide.first_step_for(guide.asked.keys(), untaught, lessons)
-  is_free = free is not none
-  step = free else if time > 0 { guide.first_step(order.keys(), untaught, lessons) } else { none }
-
-  // These keep the proof of this function within its limit.
-  prove if step is some(chosen) { is_sound_step(chosen, catalog, player) }
-  prove if not is_free and step is some(chosen) { not guide.asked.has(chosen.feature) }
-  next = step.map(it => Stop.step(it)) else guide.summary(order, news)
-  rehearsal = Rehearsal {
-    catalog,
-    asked: guide.asked,
-    goals: Set.of(goals),
-    leading: Set.of(leading),
-    lessons: guide.needs_of(lessons.keys()),
-    news: Set.of(news.keys()),
-    budget: time,
-  }
-
-  Plan { next, is_free, forecast: rehearsal.forecast() }
 }
 
-// After the leading features comes the biggest news. Ties stay in the order that they were in.
-fn order_with_budget(leading: [Id], news: Map<Id, NewsSize>) -> Set<Id> {
-  claim every id, _ in news { result.has(id) }
+// She gets the whole agenda, in its own order.
+fn plan_without_budget(agenda: Agenda) -> Plan {
+  proved require agenda.is_right()
+  claim agenda.allows(result.next) and not result.is_free
 
-  var features = news.keys()
-  features.sort_with((first, second) => news[first].exceeds(news[second]))
-  Set.of(leading + features)
+  Plan {
+    next: agenda.first_step(agenda.subjects).map(step => Stop.step(step)),
+    forecast: Forecast { steps_left: agenda.lessons.size + agenda.untaught.size, left_out: 0 },
+  }
+}
+
+// She gets the free steps, then those that she has time for, and then summaries of the other news.
+fn plan_with_budget(agenda: Agenda, budget: Budget) -> Plan {
+  proved require agenda.is_right()
+  claim agenda.allows(result.next)
+  claim match result.next {
+    some(:step(step)) => if result.is_free {
+      agenda.may_be_free(step)
+    } else {
+      budget > 0 and not agenda.guide.asked.has(step.feature)
+    }
+    else => not result.is_free
+  }
+
+  leading = agenda.leading()
+  order = agenda.order_with_budget(leading)
+  news = agenda.with_news(order)
+  rehearsal = Rehearsal {
+    catalog: agenda.guide.catalog,
+    asked: agenda.guide.asked,
+    goals: Set.of(agenda.goals),
+    leading: Set.of(leading),
+    lessons: agenda.guide.needs_of(agenda.lessons.keys()),
+    news,
+    budget,
+  }
+
+  forecast = rehearsal.forecast()
+  if agenda.first_free_step() is some(step) {
+    Plan { next: :step(step), is_free: true, forecast }
+  } else if budget > 0 {
+    Plan { next: agenda.first_step(order.keys()).map(step => Stop.step(step)), forecast }
+  } else {
+    Plan { next: agenda.guide.summary(news), forecast }
+  }
 }
 
 type Guide {
@@ -160,10 +158,10 @@ fn with_heirs(catalog: Catalog, ids: [Id]) -> Set<Id> {
 }
 
 // Whatever she has been told has to stay true, even if she no longer follows it.
+spec fn Guide.is_subject(self, id: Id) -> Bool { @followed.has(id) or @player.told.has(id) }
+
 fn Guide.subjects(self) -> List<Id> {
-  claim every id: Id {
-    result.has(id) == (@followed.has(id) or @player.told.has(id))
-  }
+  claim every id: Id { result.has(id) == @is_subject(id) }
 
   @followed.union(Set.of(@player.told.keys())).keys()
 }
@@ -172,6 +170,8 @@ fn Guide.subjects(self) -> List<Id> {
 fn Guide.news(self, id: Id) -> Change? {
   changes.between(@player.knows(@catalog, id), @catalog.today(id))
 }
+
+spec fn Guide.has_no_news(self, id: Id) -> Bool { @news(id) returns _ and @news(id) is none }
 
 spec fn Guide.teaches(self, lessons: Set<Id>, feature: Id) -> Bool {
   opaque
@@ -182,16 +182,6 @@ fn Guide.taught_by(self, lessons: Set<Id>) -> Set<Id> {
   claim every feature: Id { result.has(feature) == @teaches(lessons, feature) }
 
   Set.of(lessons.map(id => @catalog.lesson(id).feature))
-}
-
-// Those of these features that have news, and no lesson to carry it.
-fn Guide.untaught(self, features: [Id], taught: Set<Id>) -> Set<Id> {
-  claim every id in result { @news(id) is not none }
-  claim every id in features {
-    taught.has(id) or (@news(id) returns _ and (result.has(id) or @news(id) is none))
-  }
-
-  Set.of(features.filter(id => not taught.has(id) and @news(id) is not none))
 }
 
 // The size of the news of each of these features that has any.
@@ -209,12 +199,9 @@ fn Guide.news_sizes(self, features: [Id]) -> Map<Id, NewsSize> {
   sizes
 }
 
-// What a tour with a budget takes first, however small its news: what she has asked more about,
-// then what she wants, and then whatever else has a lesson due.
-fn Guide.leading(self, subjects: [Id], taught: Set<Id>) -> List<Id> {
-  subjects
-    .filter(id => @asked.has(id) or @wanted.has(id) or taught.has(id))
-    .sorted_by(id => if @asked.has(id) { 1 } else if @wanted.has(id) { 2 } else { 3 })
+// A lesson that she has had comes again if it's rewritten, whatever feature it's on by then.
+fn Guide.goals(self, subjects: [Id]) -> List<Id> {
+  subjects.flat_map(feature => @candidates(feature)) + @player.finished.keys()
 }
 
 // The lessons that she'd get for a feature's own sake, and not as prerequisites, if they're due.
@@ -331,148 +318,6 @@ fn Guide.check_lessons(self, take waiting: List<Id>) -> Map<Id, Bool> {
   is_needed
 }
 
-// Each of these features has news, each of these lessons is one that she needs and may read, and no
-// prerequisite that she needs for those is missing.
-spec fn Guide.is_owed(self, untaught: Set<Id>, lessons: Set<Id>) -> Bool {
-  (every id in untaught { @news(id) is not none })
-    and (every id in lessons { @is_needed(id) and @has_allowed_mentions(id) })
-    and every id: Id, needed: Id {
-      if lessons.has(id) and @builds_on(id, needed) {
-        lessons.has(needed) or not @is_needed(needed)
-      }
-    }
-}
-
-spec fn Guide.may_come_next(self, step: Step) -> Bool {
-  is_sound_step(step, @catalog, @player)
-    and if step.lesson is some(edition) {
-      went_its_way(edition.id, @catalog, @player)
-        and every needed in @catalog.lesson(edition.id).needs { not @is_needed(needed) }
-    }
-}
-
-// One of these steps is on the feature.
-spec fn Guide.has_step_on(self, feature: Id, untaught: Set<Id>, lessons: Set<Id>) -> Bool {
-  untaught.has(feature) or @teaches(lessons, feature)
-}
-
-fn Guide.first_step(self, subjects: [Id], untaught: Set<Id>, lessons: Set<Id>) -> Step? {
-  proved require @is_owed(untaught, lessons)
-  claim if result is some(step) { @may_come_next(step) }
-  claim if result is some(step) { @has_step_on(step.feature, untaught, lessons) }
-  claim if result is none {
-    every feature in subjects {
-      not untaught.has(feature) and every id in @candidates(feature) { not lessons.has(id) }
-    }
-  }
-
-  claim if result is none {
-    every feature in subjects {
-      @news(feature) is none or not @has_step_on(feature, untaught, lessons)
-    }
-  }
-
-  claim if result is none {
-    every id, _ in @player.finished { not lessons.has(id) }
-  }
-
-  if @first_step_for(subjects, untaught, lessons) is some(step) { return step }
-  rewritten = try @player.finished.keys().first_where(id => lessons.has(id))
-  @step_toward(rewritten, lessons)
-}
-
-// The first step that's for one of these features, or is a prerequisite of one that is.
-fn Guide.first_step_for(self, features: [Id], untaught: Set<Id>, lessons: Set<Id>) -> Step? {
-  proved require @is_owed(untaught, lessons)
-  claim if result is some(step) { @may_come_next(step) }
-  claim if result is some(step) { @has_step_on(step.feature, untaught, lessons) }
-  claim if result is some(step) {
-    features.has(step.feature) or not @player.has_waved_away(step.feature)
-  }
-
-  claim if result is some(step) {
-    any feature in features { is_for(step, feature, @catalog) }
-  }
-
-  claim if result is none {
-    every feature in features {
-      not untaught.has(feature) and every id in @candidates(feature) { not lessons.has(id) }
-    }
-  }
-
-  claim if result is none {
-    every feature in features {
-      if @asked.has(feature) or @news(feature) is not none {
-        not @has_step_on(feature, untaught, lessons)
-      }
-    }
-  }
-
-  for feature in features {
-    if untaught.has(feature) { return @step(feature, none) }
-    own_lesson = @candidates(feature).first_where(id => lessons.has(id))
-    if (own_lesson else @early_lesson(feature, lessons)) is some(goal) {
-      prove @catalog.lessons_on(feature).has(goal)
-      return @step_toward(goal, lessons)
-    }
-  }
-
-  none
-}
-
-fn Guide.step_toward(self, goal: Id, lessons: Set<Id>) -> Step {
-  proved require @is_owed(Set(), lessons) and lessons.has(goal)
-  claim @may_come_next(result) and @has_step_on(result.feature, Set(), lessons)
-  claim not @player.has_waved_away(result.feature)
-  claim result.lesson is some(edition) and rests_on(goal, edition.id, @catalog)
-
-  id = @first_toward(goal, lessons)
-  @step(@catalog.lesson(id).feature, id)
-}
-
-// Sums up as much of the news as fits, in this order.
-fn Guide.summary(self, order: Set<Id>, news: Map<Id, NewsSize>) -> Stop? {
-  proved require every id, _ in news { order.has(id) and @news(id) is not none }
-  claim if result is none {
-    every id: Id { not news.has(id) }
-  }
-
-  claim if result is some(stop) {
-    stop is :summary(_) and is_sound_stop(stop, @catalog, @player)
-  }
-
-  features = order.filter(id => news.has(id))
-  if features.is_empty() { return none }
-  :summary(features.keys().first_items(max_summary_size).map(id => @step(id, none)))
-}
-
-// The first of the tour's lessons on a feature that she has asked about, or that has news. If it's
-// only there as a prerequisite of something later, it comes early, so that neither waits for that.
-fn Guide.early_lesson(self, feature: Id, lessons: Set<Id>) -> Id? {
-  claim if result is some(id) { lessons.has(id) and @catalog.lessons_on(feature).has(id) }
-
-  if not @asked.has(feature) and @news(feature) is none { return none }
-  @catalog.lessons_on(feature).first_where(id => lessons.has(id))
-}
-
-// Follows a lesson's due prerequisites down to one that has none. They never form a cycle.
-fn Guide.first_toward(self, goal: Id, lessons: Set<Id>) -> Id {
-  proved require lessons.has(goal)
-  claim lessons.has(result) and rests_on(goal, result, @catalog)
-  claim every needed in @catalog.lesson(result).needs { not lessons.has(needed) }
-
-  var id = copy goal
-  spec var chain = Chain { links: 0 }
-  while @catalog.lesson(id).needs.first_where(needed => lessons.has(needed)) is some(first) {
-    invariant chain.links >= 0 and leads_to(goal, id, chain.links, @catalog)
-
-    id = first
-    spec chain = Chain { links: chain.links + 1 }
-  }
-
-  id
-}
-
 fn Guide.step(self, feature: Id, lesson: Id?) -> Step {
   claim if lesson is none and @news(feature) is not none {
     is_sound_step(result, @catalog, @player)
@@ -484,4 +329,230 @@ fn Guide.step(self, feature: Id, lesson: Id?) -> Step {
     change: @news(feature),
     lesson: lesson.map(id => Edition { id, wording: @catalog.lesson(id).wording() }),
   }
+}
+
+// Sums up the news of as many of these features as fit, in this order.
+fn Guide.summary(self, features: Set<Id>) -> Stop? {
+  proved require every id in features { @news(id) is not none }
+  claim (result is none) == features.is_empty()
+  claim if result is some(stop) {
+    stop is :summary(_) and is_sound_stop(stop, @catalog, @player)
+  }
+
+  if features.is_empty() { return none }
+  :summary(features.keys().first_items(max_summary_size).map(id => @step(id, none)))
+}
+
+// All the steps that she's still owed. There's one for each of `lessons` and of `untaught`, since a
+// feature's first lesson carries its news, which otherwise takes a step of its own.
+type Agenda {
+  guide: read Guide,
+  subjects: List<Id>,  // The features of her tour, in the order that it has with no budget.
+  goals: List<Id>,  // The lessons that she'd get for their own sake, if they're due.
+  lessons: Set<Id>,  // Those that are due, with the prerequisites that she needs.
+  taught: Set<Id>,  // The features that `lessons` are on.
+  untaught: Map<Id, NewsSize>,  // The other subjects that have news.
+}
+
+fn Agenda.new(guide: Guide) -> Agenda {
+  claim identical(result.guide, guide) and result.is_right()
+
+  subjects = guide.subjects()
+  goals = guide.goals(subjects)
+  lessons = guide.due_lessons(goals)
+  taught = guide.taught_by(lessons)
+  untaught = guide.news_sizes(subjects.filter(id => not taught.has(id)))
+  Agenda { guide, subjects, goals, lessons, taught, untaught }
+}
+
+spec fn Agenda.is_right(self) -> Bool { @is_owed() and @has_all_news() }
+
+// Each of `untaught` has news, each of `lessons` is one that she needs and that isn't withheld, and
+// no prerequisite that she needs for those is missing.
+spec fn Agenda.is_owed(self) -> Bool {
+  (every id, _ in @untaught { @guide.news(id) is not none })
+    and (every id in @lessons { @guide.is_needed(id) and @guide.has_allowed_mentions(id) })
+    and every id: Id, needed: Id {
+      if @lessons.has(id) and @guide.builds_on(id, needed) {
+        @lessons.has(needed) or not @guide.is_needed(needed)
+      }
+    }
+}
+
+// Whatever she follows or has been told of is a subject, and has a step if it has news.
+spec fn Agenda.has_all_news(self) -> Bool {
+  (every id: Id { @subjects.has(id) == @guide.is_subject(id) })
+    and (every id: Id { @taught.has(id) == @guide.teaches(@lessons, id) })
+    and every id in @subjects { @has_step_on(id) or @guide.has_no_news(id) }
+}
+
+spec fn Agenda.has_step_on(self, feature: Id) -> Bool {
+  @untaught.has(feature) or @guide.teaches(@lessons, feature)
+}
+
+// She may be sent this. Her tour may end only if none of its features has news.
+spec fn Agenda.allows(self, next: Stop?) -> Bool {
+  match next {
+    some(:step(step)) => @may_come_next(step)
+    some(summary) => is_sound_stop(summary, @guide.catalog, @guide.player)
+    none => every id in @subjects { @guide.has_no_news(id) }
+  }
+}
+
+spec fn Agenda.may_come_next(self, step: Step) -> Bool {
+  is_sound_step(step, @guide.catalog, @guide.player)
+    and if step.lesson is some(edition) {
+      went_its_way(edition.id, @guide.catalog, @guide.player)
+        and every needed in @guide.catalog.lesson(edition.id).needs { not @guide.is_needed(needed) }
+    }
+}
+
+spec fn Agenda.may_be_free(self, step: Step) -> Bool {
+  (@guide.asked.has(step.feature) or not @guide.player.has_waved_away(step.feature))
+    and any feature in @guide.asked { is_for(step, feature, @guide.catalog) }
+}
+
+// What a tour with a budget takes first, however small its news: what she has asked more about,
+// then what she wants, and then whatever else has a lesson due.
+fn Agenda.leading(self) -> List<Id> {
+  claim every id in @subjects { result.has(id) or not @taught.has(id) }
+
+  Guide { asked, wanted, .. } = @guide
+  @subjects
+    .filter(id => asked.has(id) or wanted.has(id) or @taught.has(id))
+    .sorted_by(id => if asked.has(id) { 1 } else if wanted.has(id) { 2 } else { 3 })
+}
+
+// After the leading features comes the biggest news. Ties stay in the order that they were in.
+fn Agenda.order_with_budget(self, leading: [Id]) -> Set<Id> {
+  claim every id: Id { result.has(id) == (leading.has(id) or @untaught.has(id)) }
+
+  var rest = @untaught.keys()
+  rest.sort_with((first, second) => @untaught[first].exceeds(@untaught[second]))
+  Set.of(leading + rest)
+}
+
+// Those of these subjects that have news, whether or not a lesson will carry it.
+fn Agenda.with_news(self, features: Set<Id>) -> Set<Id> {
+  proved require @is_owed()
+  claim every id in result { @guide.news(id) is not none }
+  claim every id in features {
+    if @untaught.has(id) or @taught.has(id) { result.has(id) or @guide.has_no_news(id) }
+  }
+
+  features.filter(id => @untaught.has(id) or (@taught.has(id) and @guide.news(id) is not none))
+}
+
+// The first step for what she has asked about.
+fn Agenda.first_free_step(self) -> Step? {
+  proved require @is_owed()
+  claim match result {
+    some(step) => @may_come_next(step) and @may_be_free(step)
+    none => every feature in @guide.asked { not @has_step_on(feature) }
+  }
+
+  @first_step_for(@guide.asked.keys())
+}
+
+// Takes the features in this order, and then any rewritten lesson that has moved elsewhere.
+fn Agenda.first_step(self, order: [Id]) -> Step? {
+  proved require @is_owed()
+  claim if result is some(step) { @may_come_next(step) }
+  claim if result is some(step) { @has_step_on(step.feature) }
+  claim if result is none {
+    every feature in order {
+      not @untaught.has(feature) and every id in @guide.candidates(feature) { not @lessons.has(id) }
+    }
+  }
+
+  claim if result is none {
+    every feature in order { @guide.has_no_news(feature) or not @has_step_on(feature) }
+  }
+
+  claim if result is none {
+    every id, _ in @guide.player.finished { not @lessons.has(id) }
+  }
+
+  if @first_step_for(order) is some(step) { return step }
+  rewritten = try @guide.player.finished.keys().first_where(id => @lessons.has(id))
+  @step_toward(rewritten)
+}
+
+// The first step that's for one of these features, or is a prerequisite of one that is.
+fn Agenda.first_step_for(self, features: [Id]) -> Step? {
+  proved require @is_owed()
+  claim if result is some(step) { @may_come_next(step) }
+  claim if result is some(step) { @has_step_on(step.feature) }
+  claim if result is some(step) {
+    features.has(step.feature) or not @guide.player.has_waved_away(step.feature)
+  }
+
+  claim if result is some(step) {
+    any feature in features { is_for(step, feature, @guide.catalog) }
+  }
+
+  claim if result is none {
+    every feature in features {
+      not @untaught.has(feature) and every id in @guide.candidates(feature) { not @lessons.has(id) }
+    }
+  }
+
+  claim if result is none {
+    every feature in features {
+      if @has_step_on(feature) {
+        not @guide.asked.has(feature) and @guide.has_no_news(feature)
+      }
+    }
+  }
+
+  for feature in features {
+    if @untaught.has(feature) { return @guide.step(feature, none) }
+    own_lesson = @guide.candidates(feature).first_where(id => @lessons.has(id))
+    if (own_lesson else @early_lesson(feature)) is some(goal) {
+      prove @guide.catalog.lessons_on(feature).has(goal)
+      return @step_toward(goal)
+    }
+  }
+
+  none
+}
+
+// The first of the tour's lessons on a feature that she has asked about, or that has news. If it's
+// only there as a prerequisite of something later, it comes early, so that neither waits for that.
+fn Agenda.early_lesson(self, feature: Id) -> Id? {
+  claim if result is some(id) {
+    @lessons.has(id) and @guide.catalog.lessons_on(feature).has(id)
+  }
+
+  if not @guide.asked.has(feature) and @guide.news(feature) is none { return none }
+  @guide.catalog.lessons_on(feature).first_where(id => @lessons.has(id))
+}
+
+fn Agenda.step_toward(self, goal: Id) -> Step {
+  proved require @is_owed() and @lessons.has(goal)
+  claim @may_come_next(result) and @guide.teaches(@lessons, result.feature)
+  claim not @guide.player.has_waved_away(result.feature)
+  claim result.lesson is some(edition) and rests_on(goal, edition.id, @guide.catalog)
+
+  id = @first_toward(goal)
+  @guide.step(@guide.catalog.lesson(id).feature, id)
+}
+
+// Follows a lesson's due prerequisites down to one that has none. They never form a cycle.
+fn Agenda.first_toward(self, goal: Id) -> Id {
+  proved require @lessons.has(goal)
+  claim @lessons.has(result) and rests_on(goal, result, @guide.catalog)
+  claim every needed in @guide.catalog.lesson(result).needs { not @lessons.has(needed) }
+
+  catalog = @guide.catalog
+  var id = copy goal
+  spec var chain = Chain { links: 0 }
+  while catalog.lesson(id).needs.first_where(needed => @lessons.has(needed)) is some(first) {
+    invariant chain.links >= 0 and leads_to(goal, id, chain.links, catalog)
+
+    id = first
+    spec chain = Chain { links: chain.links + 1 }
+  }
+
+  id
 }
