@@ -1,5 +1,5 @@
 import ./lessons { Direction, Lesson, Topic }
-import ./player { Answer, Interests }
+import ./player { Answer, Interests, Step }
 import ./samples { add, amount, game_with, lesson, merge, publish, remove, rename, returning, set }
 
 // Takes one step, and returns it.
