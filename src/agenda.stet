@@ -1,4 +1,7 @@
 // Gathers the steps that a player is owed, and says which comes first.
+//
+// src/rehearsal.stet goes through a whole tour in the same order, with code of its own. So a change
+// to the order needs a matching one there, or `steps_left` and `left_out` will be wrong.
 import ./features { Id }
 import ./guide { Guide }
 import ./news_size { NewsSize }
@@ -9,11 +12,14 @@ import ./soundness { Chain, is_for, is_sound_step, is_sound_stop, leads_to, rest
 // feature's first lesson carries its news, which otherwise takes a step of its own.
 pub type Agenda {
   pub readonly guide: read Guide,
+
   // The features of her tour, in the order that it has with no budget.
   pub readonly subjects: List<Id>,
-  pub readonly goals: List<Id>,  // The lessons that she'd get for their own sake, if they're due.
+
+  pub readonly goals: List<Id>,   // The lessons that she'd get for their own sake, if they're due.
   pub readonly lessons: Set<Id>,  // Those that are due, with the prerequisites that she needs.
-  taught: Set<Id>,  // The features that `lessons` are on.
+
+  taught: Set<Id>,                           // The features that `lessons` are on.
   pub readonly untaught: Map<Id, NewsSize>,  // The other subjects that have news.
 }
 
@@ -142,6 +148,7 @@ pub fn Agenda.first_step(self, order: [Id]) -> Step? {
 }
 
 // The first step that's for one of these features, or is a prerequisite of one that is.
+// `Rehearsal.visit` has to match this, and `early_lesson`.
 fn Agenda.first_step_for(self, features: [Id]) -> Step? {
   proved require @is_owed()
   claim if result is some(step) { @may_come_next(step) }
@@ -202,6 +209,7 @@ fn Agenda.step_toward(self, goal: Id) -> Step {
 }
 
 // Follows a lesson's due prerequisites down to one that has none. They never form a cycle.
+// `Rehearsal.work_toward` has to match this.
 fn Agenda.first_toward(self, goal: Id) -> Id {
   proved require @lessons.has(goal)
   claim @lessons.has(result) and rests_on(goal, result, @guide.catalog)

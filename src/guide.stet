@@ -14,6 +14,8 @@ pub type Guide {
   pub readonly catalog: read Catalog,
   pub readonly player: read Player,
   followed: Set<Id>,  // The features that matter to her, in the order of the tour.
+
+  // What she has asked more about, and what she wants. Both include heirs.
   pub readonly asked: Set<Id>,
   pub readonly wanted: Set<Id>,
 }

@@ -74,6 +74,7 @@ fn plan_without_budget(agenda: Agenda) -> Plan {
 }
 
 // She gets the free steps, then those that she has time for, and then summaries of the other news.
+// `Rehearsal.forecast` has to match this.
 fn plan_with_budget(agenda: Agenda, budget: Budget) -> Plan {
   proved require agenda.is_right()
   claim agenda.allows(result.next)
@@ -89,17 +90,7 @@ fn plan_with_budget(agenda: Agenda, budget: Budget) -> Plan {
   leading = agenda.leading()
   order = agenda.order_with_budget(leading)
   news = agenda.with_news(order)
-  rehearsal = Rehearsal {
-    catalog: agenda.guide.catalog,
-    asked: agenda.guide.asked,
-    goals: Set.of(agenda.goals),
-    leading: Set.of(leading),
-    lessons: agenda.guide.needs_of(agenda.lessons.keys()),
-    news,
-    budget,
-  }
-
-  forecast = rehearsal.forecast()
+  forecast = Rehearsal(agenda, leading, news, budget).forecast()
   if agenda.first_free_step() is some(step) {
     Plan { next: :step(step), is_free: true, forecast }
   } else if budget > 0 {

@@ -1,5 +1,9 @@
 // Counts how much of a tour fits her budget, by going through it as the planner will if she answers
 // `got_it` to everything. Planning each of those steps afresh would take far too long.
+//
+// So this repeats the order that src/agenda.stet gives, and the two have to change together.
+// src/budget.tests and src/model.tests check that each forecast comes true.
+import ./agenda { Agenda }
 import ./catalog { Catalog }
 import ./features { Id }
 import ./player { max_summary_size }
@@ -8,7 +12,7 @@ import ./prerequisites { Needs }
 // `left_out` counts the lessons that don't fit.
 pub data Forecast { steps_left: Int, left_out: Int }
 
-pub data Rehearsal {
+pub type Rehearsal {
   catalog: read Catalog,
   asked: Set<Id>,    // The features whose steps are free.
   goals: Set<Id>,    // The lessons that she'd get for their own sake, if they're due.
@@ -20,6 +24,18 @@ pub data Rehearsal {
   budget: Int,
 
   steps: Int = 0,
+}
+
+pub fn Rehearsal.new(agenda: Agenda, leading: [Id], news: Set<Id>, budget: Int) -> Rehearsal {
+  Rehearsal {
+    catalog: agenda.guide.catalog,
+    asked: agenda.guide.asked,
+    goals: Set.of(agenda.goals),
+    leading: Set.of(leading),
+    lessons: agenda.guide.needs_of(agenda.lessons.keys()),
+    news,
+    budget,
+  }
 }
 
 pub fn Rehearsal.forecast(take self) -> Forecast {
@@ -45,12 +61,17 @@ fn Rehearsal.visit(edit self, feature: Id) {
     if @goals.has(id) and @lessons.has(id) { @work_toward(id, feature) }
   }
 
+  // On what she has asked about, a lesson that's only due as a prerequisite comes now too, and is
+  // free, as in `Agenda.early_lesson`. Only the heir of a later merge has such lessons, since
+  // asking about a feature itself makes them all goals. They come after its goals, hence the second
+  // loop.
   if @asked.has(feature) {
     for id in lessons {
       if @lessons.has(id) { @work_toward(id, feature) }
     }
   }
 
+  // News that no lesson has carried yet goes with the first that's due, or takes a step of its own.
   if not @news.has(feature) or not @has_time_for(feature) { return }
   match lessons.first_where(id => @lessons.has(id)) {
     some(carrier) => @work_toward(carrier, feature)
