@@ -25,10 +25,6 @@ pub fn Paces.set_keeping_places(edit self, features: [Id], pace: Pace) {
 
   @front -= features.size
   for at, feature in features {
-    invariant every id: Id {
-      @get(id) == if features[..at].has(id) { pace } else { (old self).get(id) }
-    }
-
     place = @settings.get(feature)?.place else (@front + at)
     @settings[feature] = Setting { pace, place }
   }

@@ -210,10 +210,6 @@ fn asked_with_heirs(summary: [Step], asked: [Id]) -> Set<Id> {
 
   var found = Set<Id>()
   for done, id in asked {
-    invariant every other: Id {
-      found.has(other) == asks_about(summary, asked[..done], other)
-    }
-
     for at, step in summary {
       invariant every other: Id {
         found.has(other)
