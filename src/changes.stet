@@ -92,7 +92,8 @@ fn shifts(known: Values, today: Values) -> Map<Id, Shift> {
         == if today.has(id) and not _rest.has(id) { shift_of(id, known, today) } else { none }
     }
 
-    if known.get(value) != to { found[value] = Shift { from: known.get(value), to } }
+    from = known.get(value)
+    if from != to { found[value] = Shift { from, to } }
   }
 
   for value, from in known {
